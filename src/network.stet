@@ -1,0 +1,102 @@
+// All of the town's water: the tower, the mains, and meters for what has come and gone.
+import ./pipe { Minute, Pipe, Slug }
+import ./streets { Bore, Street }
+import ./tower { Tower }
+
+// Where water goes when it leaves the network.
+pub type Use = home | fire | flush | leak
+
+// Gallons since the waterworks was built.
+pub data Meters {
+  pumped: Int = 0,
+  homes: Int = 0,
+  fires: Int = 0,
+  flushed: Int = 0,
+  leaked: Int = 0,
+}
+
+pub spec fn gone(meters: Meters) -> Int {
+  meters.homes + meters.fires + meters.flushed + meters.leaked
+}
+
+fn Meters.record(edit self, use: Use, gallons: Int) {
+  match use {
+    :home => @homes += gallons
+    :fire => @fires += gallons
+    :flush => @flushed += gallons
+    :leak => @leaked += gallons
+  }
+}
+
+// A street with no main has no bore, and an empty pipe.
+pub data Main { bore: Bore?, pipe: Pipe }
+
+spec fn in_mains(mains: [Main]) -> Int { mains.sum(main => pipe.total(main.pipe.slugs)) }
+
+// `mains` has one entry for each street, in the order of `Street.all`.
+pub type Network { pub readonly tower: Tower, mains: List<Main>, pub readonly meters: Meters }
+  // Every gallon pumped is stored, used, flushed or leaked.
+  claim @meters.pumped == @tower.gallons + in_mains(@mains) + gone(@meters)
+
+pub fn Network.empty() -> Network {
+  unlaid = Main { bore: none, pipe: Pipe.holding([]) }
+  Network { tower: Tower.empty(), mains: List.filled(Street.all.size, unlaid), meters: Meters {} }
+}
+
+pub fn Network.bore(self, street: Street) -> Bore? { @mains[Int(street)].bore }
+
+// The water in a street's main, from its far end back to its start.
+pub fn Network.water(self, street: Street) -> [Slug] { @mains[Int(street)].pipe.slugs }
+
+// Pumps until the tower holds `limit`, or the offered water runs out. Returns the gallons pumped.
+pub fn Network.pump(edit self, offered: Int, limit: Int, now: Minute) -> Int {
+  require offered >= 0, limit <= tower.capacity
+  claim @tower.gallons <= max(limit, old @tower.gallons)
+
+  added = @tower.fill(offered, limit, now)
+  @meters.pumped += added
+  added
+}
+
+// Why a main can't be laid.
+pub type Obstacle = no_feeder(Street) | too_little_water(Int)
+
+// Lays a main, and fills it from the tower. The water in any main that it replaces is flushed.
+pub fn Network.lay(edit self, street: Street, bore: Bore) {
+  claim if fails { identical(self, old self) }
+
+  gallons = streets.capacity(street, bore)
+  feeder = streets.feeder(street)
+  if feeder is some(upstream) and @bore(upstream) is none { fail Obstacle.no_feeder(upstream) }
+  if gallons > @tower.gallons { fail Obstacle.too_little_water(gallons) }
+
+  route = if feeder is some(upstream) { upstream.route() } else { [] }
+  water = carry(edit @mains, route, @tower.release(gallons))
+  @meters.record(:flush, pipe.volume(@mains[Int(street)].pipe.slugs))
+  @mains[Int(street)] = Main { bore, pipe: Pipe.holding(water) }
+}
+
+// Takes water from the end of a street's main.
+fn Network.draw(edit self, street: Street, gallons: Int, use: Use) -> List<Slug> {
+  require 0 < gallons <= @tower.gallons
+  claim pipe.total(result) == gallons
+
+  water = carry(edit @mains, street.route(), @tower.release(gallons))
+  @meters.record(use, gallons)
+  water
+}
+
+// Pushes water through each main on a route in turn, and returns what comes out of the last.
+fn carry(edit mains: List<Main>, route: [Street], slug: Slug) -> List<Slug> {
+  claim pipe.total(result) == slug.gallons
+  claim in_mains(mains) == in_mains(old mains)
+
+  var water: List<Slug> = [slug]
+  for street in route {
+    invariant pipe.total(water) == slug.gallons and in_mains(mains) == in_mains(old mains)
+
+    water = mains[Int(street)].pipe.pass(water)
+  }
+
+  water
+}

@@ -1,0 +1,38 @@
+// Broad and Market hold water from minute 0, and the tower from minute 60.
+fn two_mains() -> Network {
+  var network = Network.empty()
+  _ = network.pump(1468 + 913, tower.capacity, 0)
+  network.lay(:broad, :six)
+  network.lay(:market, :four)
+  _ = network.pump(50_000, tower.capacity, 60)
+  network
+}
+
+test "fresh water reaches a street only after all that was in its route" {
+  var network = two_mains()
+  expect network.draw(:market, 2400, :home)
+    == [Slug { gallons: 2381, pumped_at: 0 }, Slug { gallons: 19, pumped_at: 60 }]
+  expect network.meters == Meters { pumped: 52_381, homes: 2400 }
+  expect network.tower.gallons == 47_600
+}
+
+test "a dead end stays old while the street above it draws" {
+  var network = two_mains()
+  _ = network.draw(:broad, 5000, :home)
+  expect network.water(:broad) == [Slug { gallons: 1468, pumped_at: 60 }]
+  expect network.water(:market) == [Slug { gallons: 913, pumped_at: 0 }]
+}
+
+test "a new main is filled through its feeder, and the old one's water is flushed" {
+  var network = two_mains()
+  network.lay(:market, :six)
+  expect network.water(:market)
+    == [Slug { gallons: 1468, pumped_at: 0 }, Slug { gallons: 588, pumped_at: 60 }]
+  expect network.meters.flushed == 913
+}
+
+test "a main needs a feeder, and water to fill it" {
+  var network = Network.empty()
+  expect network.lay(:market, :four) fails :no_feeder(:broad)
+  expect network.lay(:broad, :six) fails :too_little_water(1468)
+}

@@ -1,0 +1,38 @@
+// The tank on the tower. Its water is well mixed, so it all has one age.
+import ./pipe { Minute, Slug }
+
+pub const capacity = 160_000
+
+pub type Tower { pub readonly gallons: Int, pub readonly pumped_at: Minute }
+  claim 0 <= @gallons <= capacity
+
+pub fn Tower.empty() -> Tower { Tower { gallons: 0, pumped_at: 0 } }
+
+// Mixes in as much of the offered water as fits below `limit`, and returns how much that was.
+pub fn Tower.fill(edit self, offered: Int, limit: Int, now: Minute) -> Int {
+  require offered >= 0, limit <= capacity
+  claim @gallons == old @gallons + result
+  claim result == max(min(offered, limit - old @gallons), 0)
+
+  added = min(offered, limit - @gallons)
+  if added <= 0 { return 0 }
+  @pumped_at = (@pumped_at * @gallons + now * added).floor_div(@gallons + added)
+  @gallons += added
+  added
+}
+
+pub fn Tower.release(edit self, gallons: Int) -> Slug {
+  require 0 < gallons <= @gallons
+  claim result.gallons == gallons and @gallons == old @gallons - gallons
+
+  @gallons -= gallons
+  Slug { gallons, pumped_at: @pumped_at }
+}
+
+test "fresh water lowers the average age, and stops at the limit" {
+  var tower = Tower.empty()
+  expect tower.fill(3000, capacity, 100) == 3000
+  expect tower.fill(5000, 4000, 500) == 1000
+  expect tower.fill(5000, 2000, 900) == 0
+  expect tower.release(10) == Slug { gallons: 10, pumped_at: 200 }
+}
