@@ -1,5 +1,6 @@
 // All of the town's water: the tower, the mains, and meters for what has come and gone.
 import ./pipe { Minute, Pipe, Slug }
+import ./pressure { Supply, Tap }
 import ./streets { Bore, Street }
 import ./tower { Tower }
 
@@ -76,10 +77,44 @@ pub fn Network.lay(edit self, street: Street, bore: Bore) {
   @mains[Int(street)] = Main { bore, pipe: Pipe.holding(water) }
 }
 
+pub fn Network.supply(self) -> Supply {
+  Supply {
+    gallons: @tower.gallons,
+    surface: @tower.surface(),
+    bores: Street.all.map(street => @bore(street)),
+  }
+}
+
+// A tap that got its water, and when the oldest of that water was pumped.
+pub data Delivery { tap: Tap, pumped_at: Minute }
+
+// Gives an hour's water to each tap that the pressure reaches. No tap gets water in any other way.
+pub fn Network.deliver(edit self, wanted: [Tap]) -> List<Delivery> {
+  claim pressure.can_all_run((old self).supply(), result.map(delivery => delivery.tap))
+  claim if pressure.can_all_run((old self).supply(), wanted) {
+    result.map(delivery => delivery.tap) == wanted
+  }
+
+  claim @tower.gallons == old @tower.gallons - result.sum(delivery => delivery.tap.gallons)
+
+  var deliveries = List<Delivery>()
+  running = @supply().serve(wanted)
+  for index, tap in running {
+    invariant deliveries.map(delivery => delivery.tap) == running[..index]
+    invariant @tower.gallons
+      == old @tower.gallons - deliveries.sum(delivery => delivery.tap.gallons)
+
+    water = @draw(tap.street, tap.gallons, tap.use)
+    deliveries.push(Delivery { tap, pumped_at: water[0].pumped_at })
+  }
+
+  deliveries
+}
+
 // Takes water from the end of a street's main.
 fn Network.draw(edit self, street: Street, gallons: Int, use: Use) -> List<Slug> {
   require 0 < gallons <= @tower.gallons
-  claim pipe.total(result) == gallons
+  claim pipe.total(result) == gallons and @tower.gallons == old @tower.gallons - gallons
 
   water = carry(edit @mains, street.route(), @tower.release(gallons))
   @meters.record(use, gallons)

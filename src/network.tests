@@ -36,3 +36,13 @@ test "a main needs a feeder, and water to fill it" {
   expect network.lay(:market, :four) fails :no_feeder(:broad)
   expect network.lay(:broad, :six) fails :too_little_water(1468)
 }
+
+test "only the taps that the pressure reaches draw water, each on its own meter" {
+  var network = two_mains()
+  low = Tap { use: :home, street: :market, number: 1, height: 4000, gallons: 30 }
+  high = Tap { ..low, number: 2, height: 15_000 }
+  leak = Tap { ..high, use: :leak, gallons: 7 }
+  expect network.deliver([low, high, leak])
+    == [Delivery { tap: low, pumped_at: 0 }, Delivery { tap: leak, pumped_at: 0 }]
+  expect network.meters == Meters { pumped: 52_381, homes: 30, leaked: 7 }
+}

@@ -3,10 +3,17 @@ import ./pipe { Minute, Slug }
 
 pub const capacity = 160_000
 
+// In hundredths of a foot.
+const floor_height = 16_000
+const depth = 3000
+
 pub type Tower { pub readonly gallons: Int, pub readonly pumped_at: Minute }
   claim 0 <= @gallons <= capacity
 
 pub fn Tower.empty() -> Tower { Tower { gallons: 0, pumped_at: 0 } }
+
+// The height of the water's surface, in hundredths of a foot.
+pub fn Tower.surface(self) -> Int { floor_height + depth * @gallons / capacity }
 
 // Mixes in as much of the offered water as fits below `limit`, and returns how much that was.
 pub fn Tower.fill(edit self, offered: Int, limit: Int, now: Minute) -> Int {

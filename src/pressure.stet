@@ -1,0 +1,138 @@
+// Decides which taps get water. Heights and pressures are both in hundredths of a foot, since a
+// pressure is how high the water would rise in an open pipe.
+import ./network { Use }
+import ./streets { Bore, Street }
+
+pub const foot = 100
+pub const psi = 231
+
+// What a house or a hydrant needs.
+pub const service_pressure = 20 * psi
+
+// Something that wants water for an hour: a house, a hose or a leak. `number` tells apart the
+// houses on one street.
+pub data Tap { use: Use, street: Street, number: Int, height: Int, gallons: Int } where gallons > 0
+
+// A leak runs under any pressure at all.
+fn Tap.needs(self) -> Int {
+  if @use is :leak { 0 } else { service_pressure }
+}
+
+// What the taps draw on. `surface` is the height of the water in the tower, and `bores` has an
+// entry for each street.
+pub data Supply { gallons: Int, surface: Int, bores: List<Bore?> }
+  where bores.size == Street.all.size
+
+// The pressure lost along a main, by the Darcy-Weisbach equation with a friction factor of 0.04.
+spec fn friction(street: Street, bore: Bore, hourly_flow: Int) -> Int {
+  d = bore.inches
+  (street.feet * hourly_flow * hourly_flow).ceil_div(29_000 * d * d * d * d * d)
+}
+
+// All that's lost between the tower and the end of a street, or none if a main is missing.
+spec fn pipe_losses(supply: Supply, street: Street, running: [Tap]) -> Int? {
+  decreases Int(street)
+
+  bore = try supply.bores[Int(street)]
+  flow = running.sum(tap => if street.carries(tap.street) { tap.gallons } else { 0 })
+  before = if streets.feeder(street) is some(upstream) {
+    try pipe_losses(supply, upstream, running)
+  } else {
+    0
+  }
+
+  before + friction(street, bore, flow)
+}
+
+// Whether the pressure left after height and pipe losses is enough for a tap.
+pub spec fn is_reached(supply: Supply, tap: Tap, running: [Tap]) -> Bool {
+  pipe_losses(supply, tap.street, running) is some(lost)
+    and supply.surface - tap.height - lost >= if tap.use is :leak { 0 } else { 20 * 231 }
+}
+
+pub spec fn can_all_run(supply: Supply, taps: [Tap]) -> Bool {
+  taps.sum(tap => tap.gallons) <= supply.gallons
+    and every tap in taps { is_reached(supply, tap, taps) }
+}
+
+// For each street, the height that water would rise to at the end of its main while these taps run.
+// It's none for a street that no main reaches.
+pub fn Supply.grades(self, running: [Tap]) -> List<Int?> {
+  claim result.size == Street.all.size
+  claim every street: Street { is_grade(self, street, running, result[Int(street)]) }
+
+  // A feeder is listed before the streets that it feeds.
+  var grades = List<Int?>()
+  for index, street in Street.all {
+    invariant grades.size == index
+    invariant every done: Street {
+      if Int(done) < index { is_grade(self, done, running, grades[Int(done)]) }
+    }
+
+    start = if streets.feeder(street) is some(upstream) { grades[Int(upstream)] } else { @surface }
+    if start is some(grade) and @bores[index] is some(bore) {
+      flow = running.sum(tap => if street.carries(tap.street) { tap.gallons } else { 0 })
+      grades.push(grade - loss(street, bore, flow))
+    } else {
+      grades.push(none)
+    }
+  }
+
+  grades
+}
+
+spec fn is_grade(supply: Supply, street: Street, running: [Tap], grade: Int?) -> Bool {
+  match pipe_losses(supply, street, running) {
+    some(lost) => grade is some(height) and height == supply.surface - lost
+    none => grade is none
+  }
+}
+
+fn loss(street: Street, bore: Bore, flow: Int) -> Int {
+  claim result == friction(street, bore, flow)
+
+  (street.feet * flow * flow).ceil_div(29_000 * bore.inches.pow(5))
+}
+
+// The pressure that a tap has beyond what it needs, or none if no main reaches it.
+fn Tap.margin(self, grades: [Int?]) -> Int? { (try grades[Int(@street)]) - @height - @needs() }
+
+fn Supply.can_run(self, taps: [Tap]) -> Bool {
+  claim result == can_all_run(self, taps)
+
+  if taps.sum(tap => tap.gallons) > @gallons { return false }
+  grades = @grades(taps)
+  taps.all(tap => tap.margin(grades) is some(margin) and margin >= 0)
+}
+
+// Returns the taps that get water. Each gets all that it wants for the hour, or nothing.
+pub fn Supply.serve(self, wanted: [Tap]) -> List<Tap> {
+  require @gallons >= 0
+
+  // The tower has the water, and every tap has the pressure while all the others run too.
+  claim can_all_run(self, result)
+  claim if can_all_run(self, wanted) { result == wanted }
+  claim every tap in result { wanted.has(tap) }
+
+  // The weakest tap fails first, which leaves more pressure for the rest.
+  var running = copy wanted, closed = List<Tap>()
+  while not @can_run(running) {
+    invariant every tap in running + closed { wanted.has(tap) }
+
+    grades = @grades(running)
+    weakest = running.find_min_by(tap => tap.margin(grades) else Int.min_value())
+      else panic("an empty list of taps can always run")
+    closed.push(running.remove(weakest))
+  }
+
+  // Closing a hose can free enough for houses that closed before it.
+  for tap in reverse closed {
+    invariant can_all_run(self, running) and every each in running { wanted.has(each) }
+    invariant if can_all_run(self, wanted) { running == wanted }
+
+    running.push(tap)
+    if not @can_run(running) { _ = running.pop() }
+  }
+
+  running
+}
