@@ -52,7 +52,8 @@ pub fn Network.water(self, street: Street) -> [Slug] { @mains[Int(street)].pipe.
 // Pumps until the tower holds `limit`, or the offered water runs out. Returns the gallons pumped.
 pub fn Network.pump(edit self, offered: Int, limit: Int, now: Minute) -> Int {
   require offered >= 0, limit <= tower.capacity
-  claim @tower.gallons <= max(limit, old @tower.gallons)
+  claim @tower.gallons == old @tower.gallons + result
+  claim result == max(min(offered, limit - old @tower.gallons), 0)
 
   added = @tower.fill(offered, limit, now)
   @meters.pumped += added

@@ -1,0 +1,59 @@
+// The pump, and the schedule that the player sets for it.
+import ./network { Network }
+import ./tower
+import ./weather { Hour, Weather }
+
+pub const gallons_per_hour = 8000
+
+pub type Percent = Int where 0 <= it <= 100
+
+// A float switch stops the pump when the tower is `fill_to` percent full.
+pub data Schedule { hours: [Bool; 24], fill_to: Percent }
+
+// From the start of one hour to the start of another, which may be past midnight.
+pub data Span { from: Hour, to: Int } where 0 <= to <= 24 and from != to
+
+pub fn hours_in(spans: [Span]) -> [Bool; 24] {
+  var hours = [false; 24]
+  for span in spans {
+    end = if span.to > span.from { span.to } else { span.to + 24 }
+    for hour in span.from..end { hours[hour % 24] = true }
+  }
+
+  hours
+}
+
+// The fewest spans that cover these hours.
+pub fn spans_of(hours: [Bool; 24]) -> List<Span> {
+  if hours.all(is_on => is_on) { return [Span { from: 0, to: 24 }] }
+
+  var spans = List<Span>()
+  for from in 0..24 {
+    if not hours[from] or hours[(from + 23) % 24] { continue }
+    var end = from + 1
+    while hours[end % 24] { end += 1 }
+    spans.push(Span { from, to: if end > 24 { end - 24 } else { end } })
+  }
+
+  spans
+}
+
+// Pumps for one hour if the schedule says to. Returns the cost in cents, which is only for the time
+// that the pump ran.
+pub fn Schedule.run(self, edit network: Network, sky: Weather, day: Int, hour: Hour) -> Int {
+  // The pump runs only in the chosen hours, and never past the float switch.
+  claim if not @hours[hour] { identical(network, old network) and result == 0 }
+  claim network.tower.gallons <= max(old network.tower.gallons, tower.capacity * @fill_to / 100)
+
+  // In those hours it does run, if it has power.
+  claim if @hours[hour] and sky.has_power(hour) {
+    network.tower.gallons
+      >= min(old network.tower.gallons + gallons_per_hour, tower.capacity * @fill_to / 100)
+  }
+
+  if not @hours[hour] or not sky.has_power(hour) { return 0 }
+  pumped = network.pump(gallons_per_hour, tower.capacity * @fill_to / 100, minute(day, hour))
+  pumped * sky.price(weather.band(hour)) * 100 / gallons_per_hour
+}
+
+pub fn minute(day: Int, hour: Hour) -> Int { ((day - 1) * 24 + hour) * 60 }
