@@ -49,6 +49,13 @@ pub fn Network.bore(self, street: Street) -> Bore? { @mains[Int(street)].bore }
 // The water in a street's main, from its far end back to its start.
 pub fn Network.water(self, street: Street) -> [Slug] { @mains[Int(street)].pipe.slugs }
 
+// The gallons in the tower and the mains.
+pub fn Network.stored(self) -> Int {
+  claim result == @meters.pumped - gone(@meters)
+
+  @tower.gallons + @mains.sum(main => pipe.volume(main.pipe.slugs))
+}
+
 // Pumps until the tower holds `limit`, or the offered water runs out. Returns the gallons pumped.
 pub fn Network.pump(edit self, offered: Int, limit: Int, now: Minute) -> Int {
   require offered >= 0, limit <= tower.capacity

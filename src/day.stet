@@ -1,0 +1,101 @@
+// Runs one day, an hour at a time, and gathers its report.
+import ./game { Game, Reading }
+import ./network { Delivery }
+import ./pipe { Minute }
+import ./pump
+import ./streets { Street }
+import ./town
+import ./weather { Hour, Weather }
+
+pub const minutes_per_day = 24 * 60
+
+// Water that's older than this is stale.
+pub const fresh_minutes = 4 * minutes_per_day
+
+pub const cents_per_thousand_gallons = 750
+pub const daily_wages = 120 * 100
+
+// How the houses on one street fared. The sets hold house numbers.
+pub data Service {
+  dry: Set<Int> = Set(),
+  dry_hours: Int = 0,  // Added up over the houses.
+  first_dry_hour: Int? = none,
+  was_tower_dry: Bool = false,
+  stale: Set<Int> = Set(),
+  oldest: Minute = 0,            // The age of the oldest water that a house drew.
+  lowest_pressure: Int? = none,  // At the highest house, if a main reaches it.
+}
+
+// Money is in cents. `service` has an entry for each street.
+pub data Report {
+  day: Int,
+  sky: Weather,
+  opening: Reading,
+  closing: Reading,
+  lowest_tower: Int,
+  service: List<Service>,
+  power: Int = 0,
+  sales: Int = 0,
+}
+
+pub fn run(edit state: Game) -> Report {
+  var report = Report {
+    day: state.day,
+    sky: state.sky(),
+    opening: state.last_reading,
+    closing: state.last_reading,
+    lowest_tower: state.network.tower.gallons,
+    service: List.filled(Street.all.size, Service {}),
+  }
+
+  for hour in 0..24 { run_hour(edit state, edit report, hour) }
+
+  report.closing = game.take_reading(state.network)
+  state.last_reading = report.closing
+  sold = report.closing.meters.homes - report.opening.meters.homes
+  report.sales = sold * cents_per_thousand_gallons / 1000
+  state.cents += report.sales - report.power - daily_wages
+  state.day += 1
+  report
+}
+
+fn run_hour(edit state: Game, edit report: Report, hour: Hour) {
+  report.power += state.schedule.run(edit state.network, report.sky, state.day, hour)
+
+  wanted = state.town.taps(report.sky, hour)
+  supply = state.network.supply()
+  deliveries = state.network.deliver(wanted)
+  report.lowest_tower = min(report.lowest_tower, state.network.tower.gallons)
+
+  grades = supply.grades(deliveries.map(delivery => delivery.tap))
+  is_tower_dry = state.network.tower.gallons < town.gallons_per_home(report.sky, hour)
+  for index, street in Street.all {
+    homes = state.town.homes_on(street)
+    edit service = report.service[index]
+    served = deliveries.filter(each => each.tap.use is :home and each.tap.street == street)
+    service.note_ages(served, pump.minute(state.day, hour))
+    if served.size < homes { service.note_dry(homes, served, hour, is_tower_dry) }
+    if homes > 0 and grades[index] is some(grade) {
+      left = grade - town.house_height(street, homes)
+      service.lowest_pressure = min(service.lowest_pressure else left, left)
+    }
+  }
+}
+
+fn Service.note_ages(edit self, served: [Delivery], now: Minute) {
+  for delivery in served {
+    age = now - delivery.pumped_at
+    @oldest = max(@oldest, age)
+    if age > fresh_minutes { @stale.add(delivery.tap.number) }
+  }
+}
+
+fn Service.note_dry(edit self, homes: Int, served: [Delivery], hour: Hour, is_tower_dry: Bool) {
+  for number in 1..=homes {
+    if not served.any(delivery => delivery.tap.number == number) { @dry.add(number) }
+  }
+
+  @dry_hours += homes - served.size
+  @first_dry_hour = @first_dry_hour else hour
+  @was_tower_dry = @was_tower_dry or is_tower_dry
+}

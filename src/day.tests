@@ -1,0 +1,55 @@
+import ./pump { Span }
+
+fn on(report: Report, street: Street) -> Service { report.service[Int(street)] }
+
+fn pump_between(edit state: Game, from: Hour, to: Hour) {
+  state.schedule.hours = pump.hours_in([Span { from, to }])
+}
+
+fn run_days(edit state: Game, days: Int) -> Report {
+  for _ in 1..days { _ = run(edit state) }
+  run(edit state)
+}
+
+test "on the first day every house is served, and the books add up" {
+  var state = Game.new(1)
+  report = run(edit state)
+  expect report.service.all(service => service.dry.is_empty() and service.stale.is_empty())
+  expect report.closing.meters.homes == 179 * 250
+  expect report.closing.stored - report.opening.stored == 5 * 8000 - 179 * 250
+
+  // The pump ran for three morning hours and two at midday.
+  expect report.power == (3 * 36 + 2 * 28) * 100
+  expect report.sales == 33_562
+  expect state.cents == 400_000 + 33_562 - 16_400 - 12_000
+}
+
+test "in a full tower, the water for a dead end goes stale" {
+  var state = Game.new(1)
+  pump_between(edit state, 22, 6)
+  report = run_days(edit state, 6)
+  expect on(report, :pond).stale.size == state.town.homes_on(:pond)
+  expect on(report, :market).stale.is_empty()
+}
+
+test "a lower tower gives fresher water, and less pressure" {
+  var full = Game.new(1)
+  pump_between(edit full, 22, 6)
+  var low = copy full
+  low.schedule.fill_to = 50
+  when_full = on(run_days(edit full, 5), :hill)
+  when_low = on(run_days(edit low, 5), :hill)
+  expect when_low.oldest < when_full.oldest
+  expect when_low.lowest_pressure is some(less)
+    and when_full.lowest_pressure is some(more)
+    and less < more
+}
+
+test "with the pump off, the town runs dry" {
+  var state = Game.new(1)
+  state.schedule.hours = [false; 24]
+  report = run_days(edit state, 3)
+  expect on(report, :hill).was_tower_dry
+  expect on(report, :hill).dry_hours == 24 * state.town.homes_on(:hill)
+  expect state.network.tower.gallons == 0
+}
