@@ -38,6 +38,9 @@ pub data Report {
   sales: Int = 0,
 }
 
+// Whether something happened that the player shouldn't skip past.
+pub fn Report.is_eventful(self) -> Bool { @service.any(service => not service.dry.is_empty()) }
+
 pub fn run(edit state: Game) -> Report {
   var report = Report {
     day: state.day,

@@ -1,5 +1,6 @@
 // The state of a game, and the orders that the player gives. Orders are given at midnight.
 import ./network { Meters, Network }
+import ./pipe { Minute }
 import ./pump { Schedule, Span }
 import ./tower
 import ./town { Town }
@@ -41,3 +42,5 @@ pub fn Game.new(seed: Int) -> Game {
 }
 
 pub fn Game.sky(self) -> Weather { weather.on_day(@seed, @day) }
+
+pub fn Game.now(self) -> Minute { pump.minute(@day, 0) }

@@ -56,4 +56,14 @@ pub fn Schedule.run(self, edit network: Network, sky: Weather, day: Int, hour: H
   pumped * sky.price(weather.band(hour)) * 100 / gallons_per_hour
 }
 
+// What a day's pumping comes to if the float switch never stops it.
+pub fn Schedule.most_gallons(self, sky: Weather) -> Int {
+  var hours = 0
+  for hour in 0..24 {
+    if @hours[hour] and sky.has_power(hour) { hours += 1 }
+  }
+
+  hours * gallons_per_hour
+}
+
 pub fn minute(day: Int, hour: Hour) -> Int { ((day - 1) * 24 + hour) * 60 }

@@ -1,0 +1,76 @@
+// Words a day's report.
+import ./day { Report, Service }
+import ./pressure
+import ./streets { Street }
+import ./view { clock, days, dollars, labeled, percent_full }
+
+pub fn lines(report: Report) -> List<Text> {
+  ["", "=== Day {report.day}, {report.sky.name} ==="]
+    + meter_readings(report)
+    + [gauges(report), accounts(report)]
+    + complaints(report)
+}
+
+fn meter_readings(report: Report) -> List<Text> {
+  before = report.opening.meters
+  after = report.closing.meters
+  pumped = (after.pumped - before.pumped).with_commas()
+  homes = (after.homes - before.homes).with_commas()
+  fires = (after.fires - before.fires).with_commas()
+  flushed = (after.flushed - before.flushed).with_commas()
+  leaked = (after.leaked - before.leaked).with_commas()
+  change = report.closing.stored - report.opening.stored
+  storage = "{if change < 0 { "from" } else { "into" }} storage {change.abs().with_commas()}"
+  [
+    labeled("Meters", "pumped {pumped} gal, {storage}"),
+    labeled("", "homes {homes}, fires {fires}, flushed {flushed}, unaccounted for {leaked}"),
+  ]
+}
+
+fn gauges(report: Report) -> Text {
+  var text = "tower down to {percent_full(report.lowest_tower)}%"
+  pressures = Street.all.filter_map(
+    street => report.service[Int(street)].lowest_pressure.map(lowest => (lowest, street))
+  )
+  if pressures.min_by(((lowest, _)) => lowest) is some((lowest, street)) {
+    text.add(", lowest pressure {lowest.floor_div(pressure.psi)} psi on {street.title}")
+  }
+
+  labeled("Gauges", text)
+}
+
+fn accounts(report: Report) -> Text {
+  costs = "power {dollars(report.power)}, wages {dollars(day.daily_wages)}"
+  labeled("Money", "sales {dollars(report.sales)}, {costs}")
+}
+
+fn complaints(report: Report) -> List<Text> {
+  var all = List<Text>()
+  for index, service in report.service {
+    street = Street.all[index]
+    if service.first_dry_hour is some(hour) {
+      who = "{street.title}: {service.dry.size.with_noun("home")}"
+      all.push("{who} ran dry at {clock(hour)}. {why_dry(service)}")
+    }
+
+    if not service.stale.is_empty() {
+      who = "{street.title}: {service.stale.size.with_noun("home")}"
+      remark = stale_remarks[(report.day + index) % stale_remarks.size]
+      all.push("{who} drew stale water, {days(service.oldest)} old. \"{remark}\"")
+    }
+  }
+
+  view.section("Calls", if all.is_empty() { ["no complaints"] } else { all })
+}
+
+fn why_dry(service: Service) -> Str {
+  if service.was_tower_dry { "The tower was empty." } else { "The pressure was too low." }
+}
+
+const stale_remarks: List<Text> = [
+  "My tea tastes of pond.",
+  "The cat won't touch it.",
+  "It smells of old pennies.",
+  "My whites came out beige.",
+  "Should it be this color?",
+]

@@ -1,0 +1,58 @@
+// Reads a line of input as a command.
+import ./pump { Percent, Span }
+import ./weather { Hour }
+
+pub type Command = next(days: Int) | pump(List<Span>) | fill(Percent) | status | help | quit
+
+// A verb may be cut short, and then means the first one here that starts that way.
+pub table Verb | usage: Str        | purpose: Str {
+  next         | "next [DAYS]"     | "run a day, or several until something needs you"
+  pump         | "pump 22-6 10-14" | "set the hours when the pump runs, or `pump off`"
+  fill         | "fill PERCENT"    | "stop the pump when the tower is this full"
+  status       | "status"          | "show the tower, the schedule and the forecast"
+  help         | "help"            | "show this"
+  quit         | "quit"            | "leave the game"
+}
+
+pub type Mistake = unknown_verb | misused(Verb)
+
+// Returns none for a blank line.
+pub fn parse(line: Str) -> Command? {
+  lower = line.lower_ascii()
+  words = lower.words().list()
+  first = try words.first()
+  verb = Verb.all.first_where(verb => verb.name.starts_with(first)) else fail Mistake.unknown_verb
+  with_operands(verb, words[1..]) else fail Mistake.misused(verb)
+}
+
+fn with_operands(verb: Verb, operands: [Str]) -> Command? {
+  match (verb, operands) {
+    (:next, []) => :next(1)
+    (:next, [days]) => :next(try positive(days))
+    (:pump, ["off"]) => :pump([])
+    (:pump, [_, ..]) => :pump(try spans(operands))
+    (:fill, [percent]) => :fill(try Percent.of(try percent.trim_suffix("%").to_int()))
+    (:status, []) => :status
+    (:help, _) => :help
+    (:quit, []) => :quit
+    else => none
+  }
+}
+
+fn positive(word: Str) -> Int? {
+  number = try word.to_int()
+  if number > 0 { number } else { none }
+}
+
+fn spans(words: [Str]) -> List<Span>? {
+  var found = List<Span>()
+  for word in words {
+    (start, end) = word.trim_suffix(",").cut('-')
+    from = try Hour.of(try start.to_int())
+    to = try (try end).to_int()
+    if not (0 <= to <= 24) or from == to { return none }
+    found.push(Span { from, to })
+  }
+
+  found
+}

@@ -1,0 +1,27 @@
+expect parse(" \t") is none
+expect parse("N") == :next(1)
+expect parse("next 7") == :next(7)
+expect parse("pump off") == :pump([])
+expect parse("p 22-6, 10-24") == :pump([Span { from: 22, to: 6 }, Span { from: 10, to: 24 }])
+expect parse("fill 80%") == :fill(80)
+expect parse("dance") fails :unknown_verb
+
+test "operands that make no sense are refused" {
+  line = each(
+    "next 0",
+    "next -1",
+    "next 99999999999999999999",
+    "next 1 2",
+    "pump",
+    "pump 6",
+    "pump 6-6",
+    "pump 24-3",
+    "pump 3-25",
+    "pump 3--1",
+    "pump 1-2 off",
+    "fill",
+    "fill 101",
+    "quit now",
+  )
+  expect parse(line) fails :misused(_)
+}

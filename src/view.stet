@@ -1,0 +1,84 @@
+// What the player sees between days. Each function returns whole lines.
+import ./commands { Verb }
+import ./day
+import ./game { Game }
+import ./pipe { Minute }
+import ./pump { Schedule }
+import ./tower
+import ./weather { Band, Weather }
+
+pub fn dollars(cents: Int) -> Text {
+  sign = if cents <= -100 { "-" } else { "" }
+  "{sign}${(cents.abs() / 100).with_commas()}"
+}
+
+// Rounds up, so that stale water never reads as exactly the limit.
+pub fn days(age: Minute) -> Text {
+  tenths = (age * 10).ceil_div(day.minutes_per_day)
+  "{tenths / 10}.{tenths % 10} days"
+}
+
+pub fn percent_full(gallons: Int) -> Int { gallons * 100 / tower.capacity }
+
+pub fn clock(hour: Int) -> Text { "{hour.zero_pad(2)}:00" }
+
+pub fn labeled(label: Str, text: Str) -> Text { "{label.pad_end(10)}{text}" }
+
+// Labels the first line, and indents the rest to match.
+pub fn section(label: Str, lines: [Text]) -> List<Text> {
+  List.filled_by(lines.size, index => labeled(if index == 0 { label } else { "" }, lines[index]))
+}
+
+pub fn welcome(seed: Int) -> List<Text> {
+  [
+    "     .-^-.",
+    "    |~~~~~|     THE TOWN WATER TOWER  (seed {seed})",
+    "    |_____|",
+    "     |\\ /|      A full tower puts out fires, but water that sits goes stale.",
+    "     |/ \\|      The last superintendent pumped whenever he was awake.",
+    "  ___|___|___   Type `help` for the commands, or `next` to run a day.",
+  ]
+}
+
+pub fn help() -> List<Text> {
+  Verb.all.map(verb => "  {verb.usage.pad_end(26)}{verb.purpose}")
+}
+
+pub fn status(state: Game) -> List<Text> {
+  tank = state.network.tower
+  filled = percent_full(tank.gallons) / 5
+  bar = "#".repeat(filled) + ".".repeat(20 - filled)
+  age = if tank.gallons > 0 { ", {days(state.now() - tank.pumped_at)} old" } else { "" }
+  [
+    "--- Before day {state.day}: {state.town.size()} homes, {dollars(state.cents)} ---",
+    labeled(
+      "Tower",
+      "[{bar}] {percent_full(tank.gallons)}%, {tank.gallons.with_commas()} gal{age}",
+    ),
+    labeled("Forecast", state.sky().outlook),
+    labeled("Then", weather.on_day(state.seed, state.day + 1).outlook),
+    labeled("Power", prices(state.sky())),
+  ] + plan(state)
+}
+
+fn prices(sky: Weather) -> Text {
+  Band.all.map(band => "{band.hours} ${sky.price(band)}").join(", ") + " for each hour pumped"
+}
+
+// The schedule, set against what the coming day will need.
+pub fn plan(state: Game) -> List<Text> {
+  most = state.schedule.most_gallons(state.sky()).with_commas()
+  need = state.town.daily_need(state.sky()).with_commas()
+  [
+    labeled("Pump", schedule(state.schedule)),
+    labeled("", "That's up to {most} gal, and homes will want {need}."),
+  ]
+}
+
+fn schedule(chosen: Schedule) -> Text {
+  spans = pump.spans_of(chosen.hours).map(span => "{span.from}-{span.to}")
+  if spans.is_empty() { "off" } else { "{spans.join(" ")}, filling to {chosen.fill_to}%" }
+}
+
+expect dollars(123_456) == "$1,234" and dollars(-250) == "-$2" and dollars(-50) == "$0"
+expect days(day.fresh_minutes) == "4.0 days" and days(day.fresh_minutes + 1) == "4.1 days"
