@@ -1,20 +1,31 @@
 // Reads a line of input as a command.
 import ./pump { Percent, Span }
+import ./streets { Street }
 import ./weather { Hour }
 
-pub type Command = next(days: Int) | pump(List<Span>) | fill(Percent) | status | help | quit
+pub type Command =
+  | next(days: Int)
+  | pump(List<Span>)
+  | fill(Percent)
+  | map
+  | look(Street)
+  | status
+  | help
+  | quit
 
 // A verb may be cut short, and then means the first one here that starts that way.
 pub table Verb | usage: Str        | purpose: Str {
   next         | "next [DAYS]"     | "run a day, or several until something needs you"
   pump         | "pump 22-6 10-14" | "set the hours when the pump runs, or `pump off`"
   fill         | "fill PERCENT"    | "stop the pump when the tower is this full"
+  map          | "map"             | "show every main, with its water's age and pressure"
+  look         | "look STREET"     | "show one street and the water in its main"
   status       | "status"          | "show the tower, the schedule and the forecast"
   help         | "help"            | "show this"
   quit         | "quit"            | "leave the game"
 }
 
-pub type Mistake = unknown_verb | misused(Verb)
+pub type Mistake = unknown_verb | unknown_street | misused(Verb)
 
 // Returns none for a blank line.
 pub fn parse(line: Str) -> Command? {
@@ -32,11 +43,18 @@ fn with_operands(verb: Verb, operands: [Str]) -> Command? {
     (:pump, ["off"]) => :pump([])
     (:pump, [_, ..]) => :pump(try spans(operands))
     (:fill, [percent]) => :fill(try Percent.of(try percent.trim_suffix("%").to_int()))
+    (:map, []) => :map
+    (:look, [name]) => :look(street_named(name))
     (:status, []) => :status
     (:help, _) => :help
     (:quit, []) => :quit
     else => none
   }
+}
+
+// A street's name may be cut short too, and each has its own first letter.
+fn street_named(word: Str) -> Street {
+  Street.all.first_where(street => street.name.starts_with(word)) else fail Mistake.unknown_street
 }
 
 fn positive(word: Str) -> Int? {

@@ -25,3 +25,10 @@ test "operands that make no sense are refused" {
   )
   expect parse(line) fails :misused(_)
 }
+
+test "a street is named by its title, or its first letter" {
+  street = each(Street.all)
+  expect parse("look {street.title}") == :look(street)
+  expect parse("look {street.title.first_bytes(1)}") == :look(street)
+  expect parse("look {street.title}x") fails :unknown_street
+}

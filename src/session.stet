@@ -4,6 +4,7 @@ import ./commands { Command, Mistake }
 import ./day
 import ./game { Game }
 import ./pump
+import ./survey
 import ./view
 
 pub data Reply { lines: List<Text>, is_last: Bool = false }
@@ -27,6 +28,8 @@ fn obey(edit state: Game, command: Command) -> List<Text> {
       state.schedule.fill_to = percent
       view.plan(state)
     }
+    :map => survey.map(state)
+    :look(street) => survey.look(state, street)
     :status => view.status(state)
     :help => view.help()
     :quit => ["You hang the valve key back on its nail."]
@@ -49,6 +52,7 @@ fn run_days(edit state: Game, days: Int) -> List<Text> {
 fn explain(mistake: Mistake) -> Text {
   match mistake {
     :unknown_verb => "That isn't a command. Type `help` for the list."
+    :unknown_street => "There's no such street. Type `map` to see them all."
     :misused(verb) => "Write `{verb.usage}` to {verb.purpose}."
   }
 }

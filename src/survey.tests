@@ -1,0 +1,36 @@
+fn aged(gallons: Int, whole_days: Int) -> Slug {
+  Slug { gallons, pumped_at: -whole_days * day.minutes_per_day }
+}
+
+expect age_strip([aged(10, 12), aged(20, 5), aged(30, 1)], 0) == "1111115555++"
+expect age_strip([], 0) == ""
+
+expect stretches([aged(1000, 5), aged(20, 5), aged(30, 1)], 0)
+  == ["1,020 gal, 5.0 days old", "   30 gal, 1.0 days old"]
+
+test "the map draws each street under its feeder" {
+  expect Street.all.map(street => branch(street) + street.title).join("\n") == """
+    `-Broad
+      |-Market
+      | |-Tannery
+      | | `-Ferry
+      | `-Depot
+      |   `-Union
+      |-Church
+      | |-Hill
+      | | `-Vista
+      | `-Orchard
+      `-School
+        `-Pond
+    """
+}
+
+test "a street can be looked at, with a main or without" {
+  expect look(Game.new(1), :pond) == [
+    "--- Pond: 1,800 ft long, fed by School ---",
+    "Homes     6 of 12 lots built, from 25 to 35 ft up",
+    "Main      6 in, holding 2,643 gal",
+    "Next out  2,643 gal, 1.0 days old",
+  ]
+  expect look(Game.new(1), :vista).has("Main      none")
+}
