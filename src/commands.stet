@@ -1,12 +1,13 @@
 // Reads a line of input as a command.
 import ./pump { Percent, Span }
-import ./streets { Street }
+import ./streets { Bore, Street }
 import ./weather { Hour }
 
 pub type Command =
   | next(days: Int)
   | pump(List<Span>)
   | fill(Percent)
+  | lay(Street, Bore)
   | map
   | look(Street)
   | status
@@ -14,15 +15,16 @@ pub type Command =
   | quit
 
 // A verb may be cut short, and then means the first one here that starts that way.
-pub table Verb | usage: Str        | purpose: Str {
-  next         | "next [DAYS]"     | "run a day, or several until something needs you"
-  pump         | "pump 22-6 10-14" | "set the hours when the pump runs, or `pump off`"
-  fill         | "fill PERCENT"    | "stop the pump when the tower is this full"
-  map          | "map"             | "show every main, with its water's age and pressure"
-  look         | "look STREET"     | "show one street and the water in its main"
-  status       | "status"          | "show the tower, the schedule and the forecast"
-  help         | "help"            | "show this"
-  quit         | "quit"            | "leave the game"
+pub table Verb | usage: Str          | purpose: Str {
+  next         | "next [DAYS]"       | "run a day, or several until something needs you"
+  pump         | "pump 22-6 10-14"   | "set the hours when the pump runs, or `pump off`"
+  fill         | "fill PERCENT"      | "stop the pump when the tower is this full"
+  lay          | "lay STREET INCHES" | "lay or replace a main: 3, 4, 6 or 8 inches"
+  map          | "map"               | "show every main, with its water's age and pressure"
+  look         | "look STREET"       | "show a street, its water and what a main costs"
+  status       | "status"            | "show the tower, the schedule and the forecast"
+  help         | "help"              | "show this"
+  quit         | "quit"              | "leave the game"
 }
 
 pub type Mistake = unknown_verb | unknown_street | misused(Verb)
@@ -43,6 +45,7 @@ fn with_operands(verb: Verb, operands: [Str]) -> Command? {
     (:pump, ["off"]) => :pump([])
     (:pump, [_, ..]) => :pump(try spans(operands))
     (:fill, [percent]) => :fill(try Percent.of(try percent.trim_suffix("%").to_int()))
+    (:lay, [name, inches]) => :lay(street_named(name), try bore_of(inches))
     (:map, []) => :map
     (:look, [name]) => :look(street_named(name))
     (:status, []) => :status
@@ -55,6 +58,11 @@ fn with_operands(verb: Verb, operands: [Str]) -> Command? {
 // A street's name may be cut short too, and each has its own first letter.
 fn street_named(word: Str) -> Street {
   Street.all.first_where(street => street.name.starts_with(word)) else fail Mistake.unknown_street
+}
+
+fn bore_of(word: Str) -> Bore? {
+  inches = try word.trim_suffix("\"").to_int()
+  Bore.all.first_where(bore => bore.inches == inches)
 }
 
 fn positive(word: Str) -> Int? {

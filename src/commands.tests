@@ -4,6 +4,7 @@ expect parse("next 7") == :next(7)
 expect parse("pump off") == :pump([])
 expect parse("p 22-6, 10-24") == :pump([Span { from: 22, to: 6 }, Span { from: 10, to: 24 }])
 expect parse("fill 80%") == :fill(80)
+expect parse("lay hill 6") == :lay(:hill, :six)
 expect parse("dance") fails :unknown_verb
 
 test "operands that make no sense are refused" {
@@ -21,6 +22,8 @@ test "operands that make no sense are refused" {
     "pump 1-2 off",
     "fill",
     "fill 101",
+    "lay hill",
+    "lay hill 5",
     "quit now",
   )
   expect parse(line) fails :misused(_)

@@ -45,3 +45,14 @@ test "a run of days stops when houses go dry" with scenarios {
 test "a seed that isn't a number is refused" with scenarios {
   with_game(() => { expect run_command("--seed x").exit_code == 2 })
 }
+
+test "a main is laid, or the player is told why not" with scenarios {
+  with_game(() => {
+    expect transcript("lay union 4\nlay depot 6\nlay ferry 8\n").ends_with("""
+      Depot needs a main first.
+      The crew lays 6-inch pipe along Depot for $1,320. You have $2,680.
+      That costs $3,960. You have $2,680.
+
+      """)
+  })
+}

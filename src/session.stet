@@ -3,6 +3,7 @@ import ./bulletin
 import ./commands { Command, Mistake }
 import ./day
 import ./game { Game }
+import ./orders { Refusal }
 import ./pump
 import ./survey
 import ./view
@@ -14,7 +15,8 @@ pub fn greeting(state: Game) -> List<Text> { view.welcome(state.seed) + [""] + v
 pub fn answer(edit state: Game, line: Str) -> Reply {
   parsed = commands.parse(line) catch mistake { return Reply { lines: [explain(mistake)] } }
   command = parsed else return Reply { lines: [] }
-  Reply { lines: obey(edit state, command), is_last: command is :quit }
+  lines = obey(edit state, command) catch refusal { [refuse(refusal, state)] }
+  Reply { lines, is_last: command is :quit }
 }
 
 fn obey(edit state: Game, command: Command) -> List<Text> {
@@ -27,6 +29,11 @@ fn obey(edit state: Game, command: Command) -> List<Text> {
     :fill(percent) => {
       state.schedule.fill_to = percent
       view.plan(state)
+    }
+    :lay(street, bore) => {
+      orders.lay(edit state, street, bore)
+      paid = view.dollars(orders.main_price(street, bore))
+      ["The crew lays {bore.inches}-inch pipe along {street.title} for {paid}. {balance(state)}"]
     }
     :map => survey.map(state)
     :look(street) => survey.look(state, street)
@@ -54,5 +61,17 @@ fn explain(mistake: Mistake) -> Text {
     :unknown_verb => "That isn't a command. Type `help` for the list."
     :unknown_street => "There's no such street. Type `map` to see them all."
     :misused(verb) => "Write `{verb.usage}` to {verb.purpose}."
+  }
+}
+
+fn balance(state: Game) -> Text { "You have {view.dollars(state.cents)}." }
+
+fn refuse(refusal: Refusal, state: Game) -> Text {
+  match refusal {
+    :too_costly(cents) => "That costs {view.dollars(cents)}. {balance(state)}"
+    :already_laid => "That street has a main of that width already."
+    :obstacle(:no_feeder(street)) => "{street.title} needs a main first."
+    :obstacle(:too_little_water(gallons)) =>
+      "It takes {gallons.with_commas()} gal to fill that main, and the tower has less."
   }
 }

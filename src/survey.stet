@@ -2,9 +2,10 @@
 import unicode
 import ./day
 import ./game { Game }
+import ./orders
 import ./pipe { Minute, Slug }
 import ./pressure
-import ./streets { Street }
+import ./streets { Bore, Street }
 import ./town
 import ./view { days, labeled }
 
@@ -77,7 +78,14 @@ pub fn look(state: Game, street: Street) -> List<Text> {
   [
     "--- {street.title}: {street.feet.with_commas()} ft long, fed by {source} ---",
     labeled("Homes", "{homes}, from {street.foot} to {street.crest} ft up"),
-  ] + main_details(state, street)
+  ]
+    + main_details(state, street)
+    + view.section("To lay", Bore.all.map(bore => quote(street, bore)))
+}
+
+fn quote(street: Street, bore: Bore) -> Text {
+  price = view.dollars(orders.main_price(street, bore)).pad_start(6)
+  "{bore.inches} in {price}, holds {streets.capacity(street, bore).with_commas().pad_start(5)} gal"
 }
 
 fn main_details(state: Game, street: Street) -> List<Text> {

@@ -31,6 +31,10 @@ test "a street can be looked at, with a main or without" {
     "Homes     6 of 12 lots built, from 25 to 35 ft up",
     "Main      6 in, holding 2,643 gal",
     "Next out  2,643 gal, 1.0 days old",
+    "To lay    3 in   $990, holds   660 gal",
+    "          4 in $1,350, holds 1,175 gal",
+    "          6 in $2,160, holds 2,643 gal",
+    "          8 in $3,240, holds 4,700 gal",
   ]
   expect look(Game.new(1), :vista).has("Main      none")
 }

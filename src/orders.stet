@@ -1,0 +1,23 @@
+// The work that the player can pay for. The crew does it at once, at midnight.
+import ./game { Game }
+import ./network { Obstacle }
+import ./streets { Bore, Street }
+
+// Why an order wasn't carried out.
+pub type Refusal = too_costly(cents: Int) | already_laid | obstacle(Obstacle)
+
+pub fn main_price(street: Street, bore: Bore) -> Int { street.feet * bore.cents_per_foot }
+
+// Lays a street's first main, or replaces the one that it has.
+pub fn lay(edit state: Game, street: Street, bore: Bore) {
+  claim if fails { identical(state, old state) }
+  claim if succeeds {
+    state.cents == old state.cents - main_price(street, bore) and state.cents >= 0
+  }
+
+  if state.network.bore(street) == bore { fail Refusal.already_laid }
+  price = main_price(street, bore)
+  if price > state.cents { fail Refusal.too_costly(price) }
+  state.network.lay(street, bore) catch obstacle { fail Refusal.obstacle(obstacle) }
+  state.cents -= price
+}

@@ -1,0 +1,14 @@
+test "a main is paid for by the foot" {
+  var state = Game.new(1)
+  lay(edit state, :depot, :six)
+  expect state.network.bore(:depot) == :six
+  expect state.cents == Game.new(1).cents - 1100 * 120
+}
+
+test "a main is refused if it's there already, has no feeder or costs too much" {
+  var state = Game.new(1)
+  expect lay(edit state, :hill, :three) fails :already_laid
+  expect lay(edit state, :union, :four) fails :obstacle(:no_feeder(:depot))
+  state.cents = 1100 * 120 - 1
+  expect lay(edit state, :depot, :six) fails :too_costly(132_000)
+}
