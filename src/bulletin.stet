@@ -9,6 +9,18 @@ pub fn lines(report: Report) -> List<Text> {
     + meter_readings(report)
     + [gauges(report), accounts(report)]
     + complaints(report)
+    + view.section("News", news(report))
+}
+
+fn news(report: Report) -> List<Text> {
+  var all = List<Text>()
+  if report.new_homes > 0 {
+    fees = dollars(report.new_homes * day.hookup_fee)
+    all.push("{report.new_homes.with_noun("new home")} paid {fees} to be hooked up.")
+  }
+
+  if report.opened is some(street) { all.push("The first families have moved to {street.title}.") }
+  all
 }
 
 fn meter_readings(report: Report) -> List<Text> {
@@ -64,6 +76,7 @@ fn complaints(report: Report) -> List<Text> {
 }
 
 fn why_dry(service: Service) -> Str {
+  if service.lowest_pressure is none { return "There's no main." }
   if service.was_tower_dry { "The tower was empty." } else { "The pressure was too low." }
 }
 

@@ -13,6 +13,7 @@ pub const minutes_per_day = 24 * 60
 pub const fresh_minutes = 4 * minutes_per_day
 
 pub const cents_per_thousand_gallons = 750
+pub const hookup_fee = 25 * 100
 pub const daily_wages = 120 * 100
 
 // How the houses on one street fared. The sets hold house numbers.
@@ -36,10 +37,14 @@ pub data Report {
   service: List<Service>,
   power: Int = 0,
   sales: Int = 0,
+  new_homes: Int = 0,
+  opened: Street? = none,  // A street that its first families have just reached.
 }
 
 // Whether something happened that the player shouldn't skip past.
-pub fn Report.is_eventful(self) -> Bool { @service.any(service => not service.dry.is_empty()) }
+pub fn Report.is_eventful(self) -> Bool {
+  @opened is not none or @service.any(service => not service.dry.is_empty())
+}
 
 pub fn run(edit state: Game) -> Report {
   var report = Report {
@@ -58,8 +63,17 @@ pub fn run(edit state: Game) -> Report {
   sold = report.closing.meters.homes - report.opening.meters.homes
   report.sales = sold * cents_per_thousand_gallons / 1000
   state.cents += report.sales - report.power - daily_wages
+  grow(edit state, edit report)
   state.day += 1
   report
+}
+
+fn grow(edit state: Game, edit report: Report) {
+  var rng = game.dice(state.seed, state.day, :growth)
+  piped = Street.all.filter(street => state.network.bore(street) is not none)
+  report.new_homes = state.town.grow(rng.between(3, 7), piped, edit rng)
+  report.opened = state.town.open_street(state.day + 1)
+  state.cents += report.new_homes * hookup_fee
 }
 
 fn run_hour(edit state: Game, edit report: Report, hour: Hour) {

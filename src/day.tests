@@ -21,7 +21,8 @@ test "on the first day every house is served, and the books add up" {
   // The pump ran for three morning hours and two at midday.
   expect report.power == (3 * 36 + 2 * 28) * 100
   expect report.sales == 33_562
-  expect state.cents == 400_000 + 33_562 - 16_400 - 12_000
+  expect state.cents == 400_000 + 33_562 - 16_400 - 12_000 + report.new_homes * 2500
+  expect state.town.size() == 179 + report.new_homes
 }
 
 test "in a full tower, the water for a dead end goes stale" {
@@ -48,8 +49,20 @@ test "a lower tower gives fresher water, and less pressure" {
 test "with the pump off, the town runs dry" {
   var state = Game.new(1)
   state.schedule.hours = [false; 24]
-  report = run_days(edit state, 3)
+  _ = run_days(edit state, 2)
+  homes = state.town.homes_on(:hill)
+  report = run(edit state)
   expect on(report, :hill).was_tower_dry
-  expect on(report, :hill).dry_hours == 24 * state.town.homes_on(:hill)
+  expect on(report, :hill).dry_hours == 24 * homes
   expect state.network.tower.gallons == 0
+}
+
+test "a new street is dry until it has a main" {
+  var state = Game.new(1)
+  pump_between(edit state, 22, 8)
+  street = run_days(edit state, 6).opened else panic("a street opens on day 7")
+  expect on(run(edit state), street).dry.size == town.first_families
+
+  state.network.lay(street, :four)
+  expect on(run(edit state), street).dry.is_empty()
 }

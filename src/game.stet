@@ -1,4 +1,5 @@
-// The state of a game, and the orders that the player gives. Orders are given at midnight.
+// The state of a game, as it stands at midnight between two days.
+import random { Rng }
 import ./network { Meters, Network }
 import ./pipe { Minute }
 import ./pump { Schedule, Span }
@@ -23,8 +24,17 @@ pub fn take_reading(network: Network) -> Reading {
   Reading { meters: network.meters, stored: network.stored() }
 }
 
+// The things that are left to chance.
+pub type Chance = founding | growth
+
+// Each matter has its own dice on each day, so that what the player does about one doesn't change
+// their luck in another. The weather uses the negative streams.
+pub fn dice(seed: Int, day: Int, matter: Chance) -> Rng {
+  random.stream(seed, day * Chance.all.size + Int(matter))
+}
+
 pub fn Game.new(seed: Int) -> Game {
-  var network = Network.empty()
+  var network = Network.empty(), rng = dice(seed, 0, :founding)
   _ = network.pump(tower.capacity * 6 / 10, tower.capacity, pump.minute(0, 0))
   for (street, _, bore) in town.founded {
     network.lay(street, bore) catch _ { panic("the first mains are listed from the tower down") }
@@ -36,7 +46,7 @@ pub fn Game.new(seed: Int) -> Game {
     cents: 4000 * 100,
     last_reading: take_reading(network),
     network,
-    town: Town.new(),
+    town: Town.new(edit rng),
     schedule: Schedule { hours: pump.hours_in([Span { from: 7, to: 12 }]), fill_to: 100 },
   }
 }

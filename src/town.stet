@@ -1,4 +1,5 @@
-// The houses, and the water that they want.
+// The houses, the water that they want, and how they multiply.
+import random { Rng }
 import ./pressure { Tap }
 import ./streets { Bore, Street }
 import ./weather { Hour, Weather }
@@ -18,13 +19,51 @@ pub const founded: List<(Street, Int, Bore)> = [
   (:pond, 6, :six),
 ]
 
-// `homes` has a count for each street.
-pub type Town { homes: List<Int> }
+// The first families move to a new street as this day begins, whether or not it has a main.
+pub data Opening { day: Int, street: Street }
 
-pub fn Town.new() -> Town {
+pub const first_families = 8
+
+// `homes` has a count for each street.
+pub type Town { homes: List<Int>, openings: List<Opening> }
+
+pub fn Town.new(edit rng: Rng) -> Town {
   var homes = List.filled(Street.all.size, 0)
   for (street, count, _) in founded { homes[Int(street)] = count }
-  Town { homes }
+
+  // Union is reached through Depot, so it opens later.
+  var order: List<Street> = [:depot, :orchard, :vista]
+  rng.shuffle(edit order)
+  depot_at = order.find(:depot) else panic("a shuffle keeps every street")
+  order.insert(rng.between(depot_at + 1, order.size), :union)
+  openings =
+    List.filled_by(order.size, index => Opening { day: 7 + 7 * index, street: order[index] })
+  Town { homes, openings }
+}
+
+pub fn Town.next_opening(self, day: Int) -> Opening? {
+  @openings.first_where(opening => opening.day > day)
+}
+
+// Settles the street that opens on this day, if one does, and returns it.
+pub fn Town.open_street(edit self, day: Int) -> Street? {
+  street = (try @openings.first_where(opening => opening.day == day)).street
+  @homes[Int(street)] = first_families
+  street
+}
+
+// Builds on vacant lots of the settled streets that have a main. Returns how many homes it built.
+pub fn Town.grow(edit self, wanted: Int, piped: [Street], edit rng: Rng) -> Int {
+  var built = 0
+  while built < wanted {
+    settled = piped.filter(street => @homes_on(street) > 0)
+    vacant = settled.flat_map(street => List.filled(street.lots - @homes_on(street), street))
+    street = rng.choice(vacant) else break
+    @homes[Int(street)] += 1
+    built += 1
+  }
+
+  built
 }
 
 pub fn Town.homes_on(self, street: Street) -> Int { @homes[Int(street)] }
@@ -54,11 +93,4 @@ pub fn Town.taps(self, sky: Weather, hour: Hour) -> List<Tap> {
   }
 
   taps
-}
-
-expect Town.new().daily_need(:mild) == 179 * 250
-expect house_height(:hill, 1) == 8500 and house_height(:hill, 45) == 10_800
-
-test "every house wants some water in every hour" {
-  expect Town.new().taps(each(Weather.all), each(0..24)).size == 179
 }

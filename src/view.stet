@@ -4,6 +4,7 @@ import ./day
 import ./game { Game }
 import ./pipe { Minute }
 import ./pump { Schedule }
+import ./streets { Street }
 import ./tower
 import ./weather { Band, Weather }
 
@@ -58,7 +59,22 @@ pub fn status(state: Game) -> List<Text> {
     labeled("Forecast", state.sky().outlook),
     labeled("Then", weather.on_day(state.seed, state.day + 1).outlook),
     labeled("Power", prices(state.sky())),
-  ] + plan(state)
+  ]
+    + plan(state)
+    + section("To do", reminders(state))
+}
+
+// The streets that need a main now, or soon will.
+fn reminders(state: Game) -> List<Text> {
+  unpiped = Street.all.filter(street => state.network.bore(street) is none)
+  var lines = unpiped
+    .filter(street => state.town.homes_on(street) > 0)
+    .map(street => "{street.title} has families, and no main.")
+  if state.town.next_opening(state.day) is some(next) and unpiped.has(next.street) {
+    lines.push("{next.street.title} will need a main by day {next.day}.")
+  }
+
+  lines
 }
 
 fn prices(sky: Weather) -> Text {
