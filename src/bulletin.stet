@@ -14,6 +14,12 @@ pub fn lines(report: Report) -> List<Text> {
 
 fn news(report: Report) -> List<Text> {
   var all = List<Text>()
+  for flush in report.flushes {
+    if flush.drawn < flush.wanted {
+      all.push("There wasn't the water or the pressure to finish flushing {flush.street.title}.")
+    }
+  }
+
   if report.new_homes > 0 {
     fees = dollars(report.new_homes * day.hookup_fee)
     all.push("{report.new_homes.with_noun("new home")} paid {fees} to be hooked up.")
@@ -52,7 +58,7 @@ fn gauges(report: Report) -> Text {
 }
 
 fn accounts(report: Report) -> Text {
-  costs = "power {dollars(report.power)}, wages {dollars(day.daily_wages)}"
+  costs = "power {dollars(report.power)}, wages {dollars(report.wages())}"
   labeled("Money", "sales {dollars(report.sales)}, {costs}")
 }
 

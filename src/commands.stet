@@ -1,4 +1,5 @@
 // Reads a line of input as a command.
+import ./flushing { Frequency }
 import ./pump { Percent, Span }
 import ./streets { Bore, Street }
 import ./weather { Hour }
@@ -8,6 +9,7 @@ pub type Command =
   | pump(List<Span>)
   | fill(Percent)
   | lay(Street, Bore)
+  | flush(Street, Frequency)
   | map
   | look(Street)
   | status
@@ -15,16 +17,17 @@ pub type Command =
   | quit
 
 // A verb may be cut short, and then means the first one here that starts that way.
-pub table Verb | usage: Str          | purpose: Str {
-  next         | "next [DAYS]"       | "run a day, or several until something needs you"
-  pump         | "pump 22-6 10-14"   | "set the hours when the pump runs, or `pump off`"
-  fill         | "fill PERCENT"      | "stop the pump when the tower is this full"
-  lay          | "lay STREET INCHES" | "lay or replace a main: 3, 4, 6 or 8 inches"
-  map          | "map"               | "show every main, with its water's age and pressure"
-  look         | "look STREET"       | "show a street, its water and what a main costs"
-  status       | "status"            | "show the tower, the schedule and the forecast"
-  help         | "help"              | "show this"
-  quit         | "quit"              | "leave the game"
+pub table Verb | usage: Str                   | purpose: Str {
+  next         | "next [DAYS]"                | "run a day, or several until something needs you"
+  pump         | "pump 22-6 10-14"            | "set the hours when the pump runs, or `pump off`"
+  fill         | "fill PERCENT"               | "stop the pump when the tower is this full"
+  lay          | "lay STREET INCHES"          | "lay or replace a main: 3, 4, 6 or 8 inches"
+  flush        | "flush STREET [every N|off]" | "renew a main's water tonight, or every N days"
+  map          | "map"                        | "show every main, with its water's age and pressure"
+  look         | "look STREET"                | "show a street, its water and what a main costs"
+  status       | "status"                     | "show the tower, the schedule and the forecast"
+  help         | "help"                       | "show this"
+  quit         | "quit"                       | "leave the game"
 }
 
 pub type Mistake = unknown_verb | unknown_street | misused(Verb)
@@ -46,6 +49,9 @@ fn with_operands(verb: Verb, operands: [Str]) -> Command? {
     (:pump, [_, ..]) => :pump(try spans(operands))
     (:fill, [percent]) => :fill(try Percent.of(try percent.trim_suffix("%").to_int()))
     (:lay, [name, inches]) => :lay(street_named(name), try bore_of(inches))
+    (:flush, [name]) => :flush(street_named(name), :once)
+    (:flush, [name, "every", days]) => :flush(street_named(name), :repeating(try positive(days)))
+    (:flush, [name, "off"]) => :flush(street_named(name), :stop)
     (:map, []) => :map
     (:look, [name]) => :look(street_named(name))
     (:status, []) => :status

@@ -5,6 +5,7 @@ expect parse("pump off") == :pump([])
 expect parse("p 22-6, 10-24") == :pump([Span { from: 22, to: 6 }, Span { from: 10, to: 24 }])
 expect parse("fill 80%") == :fill(80)
 expect parse("lay hill 6") == :lay(:hill, :six)
+expect parse("flush pond every 2") == :flush(:pond, :repeating(2))
 expect parse("dance") fails :unknown_verb
 
 test "operands that make no sense are refused" {
@@ -24,6 +25,7 @@ test "operands that make no sense are refused" {
     "fill 101",
     "lay hill",
     "lay hill 5",
+    "flush pond every 0",
     "quit now",
   )
   expect parse(line) fails :misused(_)

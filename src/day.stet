@@ -1,4 +1,5 @@
 // Runs one day, an hour at a time, and gathers its report.
+import ./flushing { Flush }
 import ./game { Game, Reading }
 import ./network { Delivery }
 import ./pipe { Minute }
@@ -14,7 +15,7 @@ pub const fresh_minutes = 4 * minutes_per_day
 
 pub const cents_per_thousand_gallons = 750
 pub const hookup_fee = 25 * 100
-pub const daily_wages = 120 * 100
+const daily_wages = 120 * 100
 
 // How the houses on one street fared. The sets hold house numbers.
 pub data Service {
@@ -35,11 +36,14 @@ pub data Report {
   closing: Reading,
   lowest_tower: Int,
   service: List<Service>,
+  flushes: List<Flush>,
   power: Int = 0,
   sales: Int = 0,
   new_homes: Int = 0,
   opened: Street? = none,  // A street that its first families have just reached.
 }
+
+pub fn Report.wages(self) -> Int { daily_wages + @flushes.size * flushing.price }
 
 // Whether something happened that the player shouldn't skip past.
 pub fn Report.is_eventful(self) -> Bool {
@@ -54,6 +58,8 @@ pub fn run(edit state: Game) -> Report {
     closing: state.last_reading,
     lowest_tower: state.network.tower.gallons,
     service: List.filled(Street.all.size, Service {}),
+    flushes: state.flushes.due(state.day)
+      .map(street => Flush { street, wanted: pipe.volume(state.network.water(street)) }),
   }
 
   for hour in 0..24 { run_hour(edit state, edit report, hour) }
@@ -62,7 +68,7 @@ pub fn run(edit state: Game) -> Report {
   state.last_reading = report.closing
   sold = report.closing.meters.homes - report.opening.meters.homes
   report.sales = sold * cents_per_thousand_gallons / 1000
-  state.cents += report.sales - report.power - daily_wages
+  state.cents += report.sales - report.power - report.wages()
   grow(edit state, edit report)
   state.day += 1
   report
@@ -79,10 +85,11 @@ fn grow(edit state: Game, edit report: Report) {
 fn run_hour(edit state: Game, edit report: Report, hour: Hour) {
   report.power += state.schedule.run(edit state.network, report.sky, state.day, hour)
 
-  wanted = state.town.taps(report.sky, hour)
+  wanted = state.town.taps(report.sky, hour) + report.flushes.filter_map(flush => flush.tap(hour))
   supply = state.network.supply()
   deliveries = state.network.deliver(wanted)
   report.lowest_tower = min(report.lowest_tower, state.network.tower.gallons)
+  for edit flush in report.flushes { flush.note(deliveries) }
 
   grades = supply.grades(deliveries.map(delivery => delivery.tap))
   is_tower_dry = state.network.tower.gallons < town.gallons_per_home(report.sky, hour)

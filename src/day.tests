@@ -66,3 +66,15 @@ test "a new street is dry until it has a main" {
   state.network.lay(street, :four)
   expect on(run(edit state), street).dry.is_empty()
 }
+
+test "a flush replaces all the water in a dead end, and is paid for" {
+  var left = Game.new(1)
+  _ = run_days(edit left, 5)
+  var flushed = copy left
+  flushed.flushes.book(:pond, :once, flushed.day)
+  when_flushed = run(edit flushed)
+  when_left = run(edit left)
+  expect when_flushed.closing.meters.flushed == pipe.volume(left.network.water(:pond))
+  expect when_flushed.wages() == when_left.wages() + 2000
+  expect flushed.network.water(:pond)[0].pumped_at > left.network.water(:pond)[0].pumped_at
+}

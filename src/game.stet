@@ -1,5 +1,6 @@
 // The state of a game, as it stands at midnight between two days.
 import random { Rng }
+import ./flushing { Roster }
 import ./network { Meters, Network }
 import ./pipe { Minute }
 import ./pump { Schedule, Span }
@@ -14,6 +15,7 @@ pub data Game {
   network: Network,
   town: Town,
   schedule: Schedule,
+  flushes: Roster,
   last_reading: Reading,
 }
 
@@ -48,6 +50,7 @@ pub fn Game.new(seed: Int) -> Game {
     network,
     town: Town.new(edit rng),
     schedule: Schedule { hours: pump.hours_in([Span { from: 7, to: 12 }]), fill_to: 100 },
+    flushes: Roster.new(),
   }
 }
 

@@ -1,10 +1,11 @@
-// The work that the player can pay for. The crew does it at once, at midnight.
+// The work that the player can order. The crew starts at once, at midnight.
+import ./flushing { Frequency }
 import ./game { Game }
 import ./network { Obstacle }
 import ./streets { Bore, Street }
 
 // Why an order wasn't carried out.
-pub type Refusal = too_costly(cents: Int) | already_laid | obstacle(Obstacle)
+pub type Refusal = too_costly(cents: Int) | already_laid | no_main | obstacle(Obstacle)
 
 pub fn main_price(street: Street, bore: Bore) -> Int { street.feet * bore.cents_per_foot }
 
@@ -20,4 +21,12 @@ pub fn lay(edit state: Game, street: Street, bore: Bore) {
   if price > state.cents { fail Refusal.too_costly(price) }
   state.network.lay(street, bore) catch obstacle { fail Refusal.obstacle(obstacle) }
   state.cents -= price
+}
+
+// A flush is paid for with the bills of the day that it's done.
+pub fn flush(edit state: Game, street: Street, frequency: Frequency) {
+  claim if fails { identical(state, old state) }
+
+  if state.network.bore(street) is none { fail Refusal.no_main }
+  state.flushes.book(street, frequency, state.day)
 }

@@ -12,3 +12,8 @@ test "a main is refused if it's there already, has no feeder or costs too much" 
   state.cents = 1100 * 120 - 1
   expect lay(edit state, :depot, :six) fails :too_costly(132_000)
 }
+
+test "a street with no main can't be flushed" {
+  var state = Game.new(1)
+  expect flush(edit state, :vista, :once) fails :no_main
+}

@@ -2,6 +2,7 @@
 import ./bulletin
 import ./commands { Command, Mistake }
 import ./day
+import ./flushing
 import ./game { Game }
 import ./orders { Refusal }
 import ./pump
@@ -34,6 +35,18 @@ fn obey(edit state: Game, command: Command) -> List<Text> {
       orders.lay(edit state, street, bore)
       paid = view.dollars(orders.main_price(street, bore))
       ["The crew lays {bore.inches}-inch pipe along {street.title} for {paid}. {balance(state)}"]
+    }
+    :flush(street, frequency) => {
+      orders.flush(edit state, street, frequency)
+      price = view.dollars(flushing.price)
+      [
+        match frequency {
+          :once => "The crew will flush {street.title} tonight, for {price}."
+          :repeating(_) =>
+            "The crew will start flushing {street.title} tonight, for {price} each time."
+          :stop => "The crew won't flush {street.title}."
+        },
+      ]
     }
     :map => survey.map(state)
     :look(street) => survey.look(state, street)
@@ -69,6 +82,7 @@ fn balance(state: Game) -> Text { "You have {view.dollars(state.cents)}." }
 fn refuse(refusal: Refusal, state: Game) -> Text {
   match refusal {
     :too_costly(cents) => "That costs {view.dollars(cents)}. {balance(state)}"
+    :no_main => "That street has no main."
     :already_laid => "That street has a main of that width already."
     :obstacle(:no_feeder(street)) => "{street.title} needs a main first."
     :obstacle(:too_little_water(gallons)) =>

@@ -1,6 +1,7 @@
 // What the player sees between days. Each function returns whole lines.
 import ./commands { Verb }
 import ./day
+import ./flushing { Booking }
 import ./game { Game }
 import ./pipe { Minute }
 import ./pump { Schedule }
@@ -42,7 +43,7 @@ pub fn welcome(seed: Int) -> List<Text> {
 }
 
 pub fn help() -> List<Text> {
-  Verb.all.map(verb => "  {verb.usage.pad_end(26)}{verb.purpose}")
+  Verb.all.map(verb => "  {verb.usage.pad_end(28)}{verb.purpose}")
 }
 
 pub fn status(state: Game) -> List<Text> {
@@ -61,7 +62,21 @@ pub fn status(state: Game) -> List<Text> {
     labeled("Power", prices(state.sky())),
   ]
     + plan(state)
+    + section("Flushing", flush_orders(state))
     + section("To do", reminders(state))
+}
+
+fn flush_orders(state: Game) -> List<Text> {
+  state.flushes.bookings
+    .filter(booking => booking.interval is not none or booking.day == state.day)
+    .map(booking => flush_order(booking, state.day))
+}
+
+fn flush_order(booking: Booking, today: Int) -> Text {
+  name = booking.street.title
+  interval = booking.interval else return "{name}, tonight"
+  if interval == 1 { return "{name}, every night" }
+  "{name}, every {interval} days{if booking.is_due(today) { ", including tonight" } else { "" }}"
 }
 
 // The streets that need a main now, or soon will.

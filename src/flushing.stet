@@ -1,0 +1,69 @@
+// Flushing, which runs a main's water into the gutter so that fresher water takes its place.
+import ./network { Delivery }
+import ./pressure { Tap }
+import ./streets { Street }
+import ./weather { Hour }
+
+pub const price = 20 * 100
+
+// A gentle flow that ends by 03:00, so that it seldom robs a house of pressure. That's time enough
+// for the largest main.
+const gallons_per_hour = 2000
+const hours = 3
+
+pub type Frequency = once | repeating(days: Int) | stop
+
+// The first day that a street is flushed, and the days between flushes if they repeat.
+pub data Booking { street: Street, day: Int, interval: Int? }
+
+pub type Roster { pub readonly bookings: List<Booking> }
+
+pub fn Roster.new() -> Roster { Roster { bookings: [] } }
+
+// Replaces any earlier order for the street. The first flush is on `today`.
+pub fn Roster.book(edit self, street: Street, frequency: Frequency, today: Int) {
+  @bookings.retain(booking => booking.street != street)
+  match frequency {
+    :once => @bookings.push(Booking { street, day: today, interval: none })
+    :repeating(days) => @bookings.push(Booking { street, day: today, interval: days })
+    :stop => {}
+  }
+}
+
+pub fn Roster.due(self, today: Int) -> List<Street> {
+  @bookings.filter(booking => booking.is_due(today)).map(booking => booking.street)
+}
+
+pub fn Booking.is_due(self, today: Int) -> Bool {
+  if @interval is some(days) { (today - @day) % days == 0 } else { today == @day }
+}
+
+// One night's flush of one main.
+pub data Flush { street: Street, wanted: Int, drawn: Int = 0 }
+
+pub fn Flush.tap(self, hour: Hour) -> Tap? {
+  gallons = min(@wanted - @drawn, gallons_per_hour)
+  if hour >= hours or gallons <= 0 { return none }
+  Tap { use: :flush, street: @street, number: 0, height: @street.foot * pressure.foot, gallons }
+}
+
+pub fn Flush.note(edit self, deliveries: [Delivery]) {
+  for delivery in deliveries {
+    tap = delivery.tap
+    if tap.use is :flush and tap.street == @street { @drawn += tap.gallons }
+  }
+}
+
+expect Street.all.all(street => streets.capacity(street, :eight) <= hours * gallons_per_hour)
+
+test "a flush is done once, or at its interval until it's stopped" {
+  var roster = Roster.new()
+  roster.book(:pond, :once, 4)
+  roster.book(:ferry, :repeating(2), 4)
+  expect roster.due(4) == [:pond, :ferry]
+  expect roster.due(5) == []
+  expect roster.due(6) == [:ferry]
+
+  roster.book(:ferry, :stop, 7)
+  expect roster.due(8) == []
+}
