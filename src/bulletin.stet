@@ -42,7 +42,14 @@ fn meter_readings(report: Report) -> List<Text> {
   [
     labeled("Meters", "pumped {pumped} gal, {storage}"),
     labeled("", "homes {homes}, fires {fires}, flushed {flushed}, unaccounted for {leaked}"),
+    labeled("", night_flow(report)),
   ]
+}
+
+fn night_flow(report: Report) -> Text {
+  flow = "flow at {clock(day.quiet_hour)} {report.night_flow.with_commas()} gal/h"
+  if report.night_flow == report.night_use { return flow }
+  "{flow}, though the homes drew only {report.night_use.with_commas()}"
 }
 
 fn gauges(report: Report) -> Text {
@@ -76,6 +83,10 @@ fn complaints(report: Report) -> List<Text> {
       remark = stale_remarks[(report.day + index) % stale_remarks.size]
       all.push("{who} drew stale water, {days(service.oldest)} old. \"{remark}\"")
     }
+  }
+
+  for street in report.surfaced_leaks {
+    all.push("{street.title}: water is bubbling up through the road.")
   }
 
   view.section("Calls", if all.is_empty() { ["no complaints"] } else { all })

@@ -10,6 +10,8 @@ pub type Command =
   | fill(Percent)
   | lay(Street, Bore)
   | flush(Street, Frequency)
+  | listen(Street)
+  | repair(Street)
   | map
   | look(Street)
   | status
@@ -22,7 +24,9 @@ pub table Verb | usage: Str                   | purpose: Str {
   pump         | "pump 22-6 10-14"            | "set the hours when the pump runs, or `pump off`"
   fill         | "fill PERCENT"               | "stop the pump when the tower is this full"
   lay          | "lay STREET INCHES"          | "lay or replace a main: 3, 4, 6 or 8 inches"
-  flush        | "flush STREET [every N|off]" | "renew a main's water tonight, or every N days"
+  flush        | "flush STREET [every N|off]" | "flush a main tonight, or every N days ($20)"
+  listen       | "listen STREET"              | "measure the leaks on a main and beyond it ($40)"
+  repair       | "repair STREET"              | "dig up one main and mend any leak ($200)"
   map          | "map"                        | "show every main, with its water's age and pressure"
   look         | "look STREET"                | "show a street, its water and what a main costs"
   status       | "status"                     | "show the tower, the schedule and the forecast"
@@ -52,6 +56,8 @@ fn with_operands(verb: Verb, operands: [Str]) -> Command? {
     (:flush, [name]) => :flush(street_named(name), :once)
     (:flush, [name, "every", days]) => :flush(street_named(name), :repeating(try positive(days)))
     (:flush, [name, "off"]) => :flush(street_named(name), :stop)
+    (:listen, [name]) => :listen(street_named(name))
+    (:repair, [name]) => :repair(street_named(name))
     (:map, []) => :map
     (:look, [name]) => :look(street_named(name))
     (:status, []) => :status

@@ -1,3 +1,5 @@
+import ./orders
+
 expect parse(" \t") is none
 expect parse("N") == :next(1)
 expect parse("next 7") == :next(7)
@@ -36,4 +38,10 @@ test "a street is named by its title, or its first letter" {
   expect parse("look {street.title}") == :look(street)
   expect parse("look {street.title.first_bytes(1)}") == :look(street)
   expect parse("look {street.title}x") fails :unknown_street
+}
+
+test "the help gives the prices that are charged" {
+  expect Verb.flush.purpose.ends_with("(${flushing.price / 100})")
+  expect Verb.listen.purpose.ends_with("(${orders.listen_price / 100})")
+  expect Verb.repair.purpose.ends_with("(${orders.repair_price / 100})")
 }

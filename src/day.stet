@@ -1,7 +1,7 @@
 // Runs one day, an hour at a time, and gathers its report.
 import ./flushing { Flush }
 import ./game { Game, Reading }
-import ./network { Delivery }
+import ./network { Delivery, Use }
 import ./pipe { Minute }
 import ./pump
 import ./streets { Street }
@@ -12,6 +12,8 @@ pub const minutes_per_day = 24 * 60
 
 // Water that's older than this is stale.
 pub const fresh_minutes = 4 * minutes_per_day
+
+pub const quiet_hour = 3
 
 pub const cents_per_thousand_gallons = 750
 pub const hookup_fee = 25 * 100
@@ -37,6 +39,9 @@ pub data Report {
   lowest_tower: Int,
   service: List<Service>,
   flushes: List<Flush>,
+  surfaced_leaks: List<Street>,
+  night_flow: Int = 0,  // The gallons that homes and leaks drew in the quiet hour.
+  night_use: Int = 0,   // The homes' share of that.
   power: Int = 0,
   sales: Int = 0,
   new_homes: Int = 0,
@@ -58,6 +63,7 @@ pub fn run(edit state: Game) -> Report {
     closing: state.last_reading,
     lowest_tower: state.network.tower.gallons,
     service: List.filled(Street.all.size, Service {}),
+    surfaced_leaks: state.leaks.surfaced(),
     flushes: state.flushes.due(state.day)
       .map(street => Flush { street, wanted: pipe.volume(state.network.water(street)) }),
   }
@@ -70,14 +76,15 @@ pub fn run(edit state: Game) -> Report {
   report.sales = sold * cents_per_thousand_gallons / 1000
   state.cents += report.sales - report.power - report.wages()
   grow(edit state, edit report)
+  var rng = game.dice(state.seed, state.day, :leaks)
+  state.leaks.pass_day(state.piped_streets(), edit rng)
   state.day += 1
   report
 }
 
 fn grow(edit state: Game, edit report: Report) {
   var rng = game.dice(state.seed, state.day, :growth)
-  piped = Street.all.filter(street => state.network.bore(street) is not none)
-  report.new_homes = state.town.grow(rng.between(3, 7), piped, edit rng)
+  report.new_homes = state.town.grow(rng.between(3, 7), state.piped_streets(), edit rng)
   report.opened = state.town.open_street(state.day + 1)
   state.cents += report.new_homes * hookup_fee
 }
@@ -85,11 +92,17 @@ fn grow(edit state: Game, edit report: Report) {
 fn run_hour(edit state: Game, edit report: Report, hour: Hour) {
   report.power += state.schedule.run(edit state.network, report.sky, state.day, hour)
 
-  wanted = state.town.taps(report.sky, hour) + report.flushes.filter_map(flush => flush.tap(hour))
+  wanted = state.town.taps(report.sky, hour)
+    + state.leaks.taps()
+    + report.flushes.filter_map(flush => flush.tap(hour))
   supply = state.network.supply()
   deliveries = state.network.deliver(wanted)
   report.lowest_tower = min(report.lowest_tower, state.network.tower.gallons)
   for edit flush in report.flushes { flush.note(deliveries) }
+  if hour == quiet_hour {
+    report.night_use = gallons_for(:home, deliveries)
+    report.night_flow = report.night_use + gallons_for(:leak, deliveries)
+  }
 
   grades = supply.grades(deliveries.map(delivery => delivery.tap))
   is_tower_dry = state.network.tower.gallons < town.gallons_per_home(report.sky, hour)
@@ -104,6 +117,10 @@ fn run_hour(edit state: Game, edit report: Report, hour: Hour) {
       service.lowest_pressure = min(service.lowest_pressure else left, left)
     }
   }
+}
+
+fn gallons_for(use: Use, deliveries: [Delivery]) -> Int {
+  deliveries.sum(delivery => if delivery.tap.use == use { delivery.tap.gallons } else { 0 })
 }
 
 fn Service.note_ages(edit self, served: [Delivery], now: Minute) {

@@ -78,3 +78,12 @@ test "a flush replaces all the water in a dead end, and is paid for" {
   expect when_flushed.wages() == when_left.wages() + 2000
   expect flushed.network.water(:pond)[0].pumped_at > left.network.water(:pond)[0].pumped_at
 }
+
+test "a leak shows in the night flow, and isn't sold" {
+  var state = Game.new(1)
+  state.leaks.spring(:tannery, 300)
+  report = run(edit state)
+  expect report.night_use == 179 and report.night_flow == 479
+  expect report.closing.meters.leaked == 24 * 300
+  expect report.sales == 33_562
+}

@@ -1,9 +1,11 @@
 // The state of a game, as it stands at midnight between two days.
 import random { Rng }
 import ./flushing { Roster }
+import ./leaks { Leaks }
 import ./network { Meters, Network }
 import ./pipe { Minute }
 import ./pump { Schedule, Span }
+import ./streets { Street }
 import ./tower
 import ./town { Town }
 import ./weather { Weather }
@@ -16,6 +18,7 @@ pub data Game {
   town: Town,
   schedule: Schedule,
   flushes: Roster,
+  leaks: Leaks,
   last_reading: Reading,
 }
 
@@ -27,7 +30,7 @@ pub fn take_reading(network: Network) -> Reading {
 }
 
 // The things that are left to chance.
-pub type Chance = founding | growth
+pub type Chance = founding | growth | leaks
 
 // Each matter has its own dice on each day, so that what the player does about one doesn't change
 // their luck in another. The weather uses the negative streams.
@@ -51,9 +54,14 @@ pub fn Game.new(seed: Int) -> Game {
     town: Town.new(edit rng),
     schedule: Schedule { hours: pump.hours_in([Span { from: 7, to: 12 }]), fill_to: 100 },
     flushes: Roster.new(),
+    leaks: Leaks.none_yet(),
   }
 }
 
 pub fn Game.sky(self) -> Weather { weather.on_day(@seed, @day) }
 
 pub fn Game.now(self) -> Minute { pump.minute(@day, 0) }
+
+pub fn Game.piped_streets(self) -> List<Street> {
+  Street.all.filter(street => @network.bore(street) is not none)
+}

@@ -7,6 +7,9 @@ import ./streets { Bore, Street }
 // Why an order wasn't carried out.
 pub type Refusal = too_costly(cents: Int) | already_laid | no_main | obstacle(Obstacle)
 
+pub const listen_price = 40 * 100
+pub const repair_price = 200 * 100
+
 pub fn main_price(street: Street, bore: Bore) -> Int { street.feet * bore.cents_per_foot }
 
 // Lays a street's first main, or replaces the one that it has.
@@ -20,6 +23,7 @@ pub fn lay(edit state: Game, street: Street, bore: Bore) {
   price = main_price(street, bore)
   if price > state.cents { fail Refusal.too_costly(price) }
   state.network.lay(street, bore) catch obstacle { fail Refusal.obstacle(obstacle) }
+  state.leaks.mend(street)
   state.cents -= price
 }
 
@@ -29,4 +33,34 @@ pub fn flush(edit state: Game, street: Street, frequency: Frequency) {
 
   if state.network.bore(street) is none { fail Refusal.no_main }
   state.flushes.book(street, frequency, state.day)
+}
+
+// Returns the gallons an hour that leak from this main and those beyond it.
+pub fn listen(edit state: Game, street: Street) -> Int {
+  claim if fails { identical(state, old state) }
+  claim if succeeds {
+    state.cents == old state.cents - listen_price and state.cents >= 0
+  }
+
+  pay_for_visit(edit state, street, listen_price)
+  state.leaks.beyond(street)
+}
+
+// Returns the gallons an hour that this main was losing. Digging costs the same if that's none.
+pub fn repair(edit state: Game, street: Street) -> Int {
+  claim if fails { identical(state, old state) }
+  claim if succeeds {
+    state.cents == old state.cents - repair_price and state.cents >= 0
+  }
+
+  pay_for_visit(edit state, street, repair_price)
+  rate = state.leaks.rate(street)
+  state.leaks.mend(street)
+  rate
+}
+
+fn pay_for_visit(edit state: Game, street: Street, price: Int) {
+  if state.network.bore(street) is none { fail Refusal.no_main }
+  if price > state.cents { fail Refusal.too_costly(price) }
+  state.cents -= price
 }

@@ -17,3 +17,15 @@ test "a street with no main can't be flushed" {
   var state = Game.new(1)
   expect flush(edit state, :vista, :once) fails :no_main
 }
+
+test "a leak is found by listening, and mended by a repair or a new main" {
+  var state = Game.new(1)
+  state.leaks.spring(:hill, 300)
+  state.leaks.spring(:pond, 200)
+  expect listen(edit state, :church) == 300
+  expect repair(edit state, :church) == 0
+  expect repair(edit state, :hill) == 300
+  lay(edit state, :pond, :three)
+  expect listen(edit state, :broad) == 0
+  expect state.cents == Game.new(1).cents - (2 * 40 + 2 * 200 + 990) * 100
+}

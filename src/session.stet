@@ -48,6 +48,16 @@ fn obey(edit state: Game, command: Command) -> List<Text> {
         },
       ]
     }
+    :listen(street) => {
+      rate = orders.listen(edit state, street)
+      heard = if rate == 0 { "nothing" } else { "{rate.with_commas()} gal/h" }
+      ["The crew hears {heard} leaking from {street.title} or beyond it. {balance(state)}"]
+    }
+    :repair(street) => {
+      rate = orders.repair(edit state, street)
+      found = if rate == 0 { "finds no leak" } else { "stops {rate.with_commas()} gal/h" }
+      ["The crew digs up {street.title} and {found}. {balance(state)}"]
+    }
     :map => survey.map(state)
     :look(street) => survey.look(state, street)
     :status => view.status(state)
