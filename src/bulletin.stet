@@ -1,5 +1,6 @@
 // Words a day's report.
 import ./day { Report, Service }
+import ./fire { Fire }
 import ./pressure
 import ./streets { Street }
 import ./view { clock, days, dollars, labeled, percent_full }
@@ -8,6 +9,7 @@ pub fn lines(report: Report) -> List<Text> {
   ["", "=== Day {report.day}, {report.sky.name} ==="]
     + meter_readings(report)
     + [gauges(report), accounts(report)]
+    + view.section("FIRE", report.fire.map(burned => fire_story(burned)) else [])
     + complaints(report)
     + view.section("News", news(report))
 }
@@ -67,6 +69,30 @@ fn gauges(report: Report) -> Text {
 fn accounts(report: Report) -> Text {
   costs = "power {dollars(report.power)}, wages {dollars(report.wages())}"
   labeled("Money", "sales {dollars(report.sales)}, {costs}")
+}
+
+fn fire_story(burned: Fire) -> List<Text> {
+  blaze = burned.blaze
+  ending = match burned.outcome() {
+    :saved => "It was put out with little harm, and the town cheers the waterworks."
+    :damaged => "It was put out, but only after the roof fell in."
+    :lost => "It burned to the ground."
+  }
+
+  cause = if burned.outcome() is :saved {
+    ""
+  } else if burned.was_tower_dry {
+    " The tower ran dry."
+  } else {
+    " The pressure fell short."
+  }
+
+  [
+    "{blaze.title} on {burned.street.title} at {clock(burned.start)}!",
+    "Its {blaze.hoses} hoses needed {burned.needed().with_commas()} gal, "
+      + "and got {burned.drawn.with_commas()}.{cause}",
+    ending,
+  ]
 }
 
 fn complaints(report: Report) -> List<Text> {

@@ -1,8 +1,10 @@
 // Runs one day, an hour at a time, and gathers its report.
+import ./fire { Fire }
 import ./flushing { Flush }
 import ./game { Game, Reading }
 import ./network { Delivery, Use }
 import ./pipe { Minute }
+import ./pressure { Supply }
 import ./pump
 import ./streets { Street }
 import ./town
@@ -39,6 +41,7 @@ pub data Report {
   lowest_tower: Int,
   service: List<Service>,
   flushes: List<Flush>,
+  fire: Fire?,
   surfaced_leaks: List<Street>,
   night_flow: Int = 0,  // The gallons that homes and leaks drew in the quiet hour.
   night_use: Int = 0,   // The homes' share of that.
@@ -52,10 +55,15 @@ pub fn Report.wages(self) -> Int { daily_wages + @flushes.size * flushing.price 
 
 // Whether something happened that the player shouldn't skip past.
 pub fn Report.is_eventful(self) -> Bool {
-  @opened is not none or @service.any(service => not service.dry.is_empty())
+  @fire is not none or @opened is not none or @service.any(service => not service.dry.is_empty())
 }
 
 pub fn run(edit state: Game) -> Report {
+  var rng = game.dice(state.seed, state.day, :fire)
+  run_with(edit state, fire.on_day(state.day, state.town, edit rng))
+}
+
+fn run_with(edit state: Game, outbreak: Fire?) -> Report {
   var report = Report {
     day: state.day,
     sky: state.sky(),
@@ -63,6 +71,7 @@ pub fn run(edit state: Game) -> Report {
     closing: state.last_reading,
     lowest_tower: state.network.tower.gallons,
     service: List.filled(Street.all.size, Service {}),
+    fire: outbreak,
     surfaced_leaks: state.leaks.surfaced(),
     flushes: state.flushes.due(state.day)
       .map(street => Flush { street, wanted: pipe.volume(state.network.water(street)) }),
@@ -94,16 +103,32 @@ fn run_hour(edit state: Game, edit report: Report, hour: Hour) {
 
   wanted = state.town.taps(report.sky, hour)
     + state.leaks.taps()
+    + (report.fire.map(burning => burning.taps(hour)) else [])
     + report.flushes.filter_map(flush => flush.tap(hour))
   supply = state.network.supply()
   deliveries = state.network.deliver(wanted)
   report.lowest_tower = min(report.lowest_tower, state.network.tower.gallons)
   for edit flush in report.flushes { flush.note(deliveries) }
+  if edit report.fire is some(burning) {
+    burning.note(hour, gallons_for(:fire, deliveries), state.network.tower.gallons)
+  }
+
   if hour == quiet_hour {
     report.night_use = gallons_for(:home, deliveries)
     report.night_flow = report.night_use + gallons_for(:leak, deliveries)
   }
 
+  note_service(state, edit report, hour, supply, deliveries)
+}
+
+// `supply` is what the hour began with.
+fn note_service(
+  state: Game,
+  edit report: Report,
+  hour: Hour,
+  supply: Supply,
+  deliveries: [Delivery],
+) {
   grades = supply.grades(deliveries.map(delivery => delivery.tap))
   is_tower_dry = state.network.tower.gallons < town.gallons_per_home(report.sky, hour)
   for index, street in Street.all {

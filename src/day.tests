@@ -1,3 +1,4 @@
+import ./pressure { Tap }
 import ./pump { Span }
 
 fn on(report: Report, street: Street) -> Service { report.service[Int(street)] }
@@ -86,4 +87,31 @@ test "a leak shows in the night flow, and isn't sold" {
   expect report.night_use == 179 and report.night_flow == 479
   expect report.closing.meters.leaked == 24 * 300
   expect report.sales == 33_562
+}
+
+fn burn(edit state: Game, blaze: fire.Blaze, street: Street) -> Fire {
+  report = run_with(edit state, Fire { blaze, street, start: 2 })
+  report.fire else panic("the report keeps its fire")
+}
+
+test "a large fire is put out from the reserve, and lost without one" {
+  var full = Game.new(1), low = Game.new(1)
+  _ = low.network.deliver([
+    Tap { use: :flush, street: :broad, number: 0, height: 0, gallons: 60_000 },
+  ])
+  expect burn(edit full, :row, :market).outcome() == :saved
+  expect full.network.meters.fires == 54_000
+
+  lost = burn(edit low, :row, :market)
+  expect lost.outcome() == :lost and lost.was_tower_dry
+}
+
+test "a fire on the hill needs wider mains" {
+  var narrow = Game.new(1), wide = Game.new(1)
+  wide.network.lay(:church, :six)
+  wide.network.lay(:hill, :six)
+  expect burn(edit wide, :house, :hill).outcome() == :saved
+
+  lost = burn(edit narrow, :house, :hill)
+  expect lost.outcome() == :lost and not lost.was_tower_dry
 }

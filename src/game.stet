@@ -30,7 +30,7 @@ pub fn take_reading(network: Network) -> Reading {
 }
 
 // The things that are left to chance.
-pub type Chance = founding | growth | leaks
+pub type Chance = founding | growth | leaks | fire
 
 // Each matter has its own dice on each day, so that what the player does about one doesn't change
 // their luck in another. The weather uses the negative streams.

@@ -1,6 +1,7 @@
 // Shows the pipes: a map of them all, or one in detail.
 import unicode
 import ./day
+import ./fire
 import ./game { Game }
 import ./orders
 import ./pipe { Minute, Slug }
@@ -12,7 +13,9 @@ import ./view { days, labeled }
 const strip_width = 12
 
 pub fn map(state: Game) -> List<Text> {
-  var rows: List<List<Text>> = [["Tower", "Homes", "Height", "Main", "Age in days", "07:00"]]
+  var rows: List<List<Text>> = [
+    ["Tower", "Homes", "Height", "Main", "Age in days", "07:00", "Hoses"],
+  ]
   grades = shower_grades(state)
   for index, street in Street.all {
     homes = state.town.homes_on(street)
@@ -24,13 +27,15 @@ pub fn map(state: Game) -> List<Text> {
       state.network.bore(street).map(bore => "{bore.inches} in") else "none",
       age_strip(state.network.water(street), state.now()),
       grades[index].map(grade => "{max(grade - top, 0) / pressure.psi} psi") else "",
+      "{fire.rating(state.network.supply(), street)}",
     ])
   }
 
-  text = unicode.format_table(rows, [:left, :right, :right, :right, :left, :right])
+  text = unicode.format_table(rows, [:left, :right, :right, :right, :left, :right, :right])
   text.lines().map(line => "{line.trim_end()}") + [
     "Water flows left to right along each main, and is stale from 4 days old.",
-    "07:00 is the top house's pressure at shower time, at the tower's present level.",
+    "At the tower's present level, 07:00 is the top house's pressure at shower time",
+    "(it needs 20 psi), and Hoses is what the hydrant can feed (fires need 2 to 6).",
   ]
 }
 

@@ -1,0 +1,79 @@
+// Fires, which need a great deal of water at short notice.
+import random { Rng }
+import ./pressure { Supply, Tap }
+import ./streets { Street }
+import ./town { Town }
+import ./weather { Hour }
+
+// Each hose draws this much an hour, or nothing if the hydrant hasn't the pressure for it.
+pub const hose_gallons = 3000
+
+pub table Blaze | title: Str                | hoses: Int | hours: Int {
+  kitchen       | "A kitchen fire"          | 2          | 2
+  house         | "A house fire"            | 4          | 3
+  row           | "A row of houses on fire" | 6          | 3
+}
+
+pub data Fire {
+  blaze: Blaze,
+  street: Street,
+  start: Int,
+  drawn: Int = 0,
+  was_tower_dry: Bool = false,
+}
+
+// There's a fire about every sixth day, at a house chosen at random, and it's out by midnight. The
+// first days have none, and the largest fires wait for the third week.
+pub fn on_day(day: Int, homes: Town, edit rng: Rng) -> Fire? {
+  if day < 5 or rng.below(6) != 0 { return none }
+  blaze = Blaze.all[rng.below(if day > 14 { 3 } else { 2 })]
+  start = rng.between(0, 24 - blaze.hours)
+  street = try rng.choice(Street.all.flat_map(each => List.filled(homes.homes_on(each), each)))
+  Fire { blaze, street, start }
+}
+
+fn hoses(street: Street, count: Int) -> List<Tap> {
+  height = street.foot * pressure.foot
+  List.filled_by(count, number => Tap { use: :fire, street, number, height, gallons: hose_gallons })
+}
+
+pub fn Fire.taps(self, hour: Hour) -> List<Tap> {
+  if @start <= hour < @start + @blaze.hours { hoses(@street, @blaze.hoses) } else { [] }
+}
+
+// Records what the hoses drew in an hour, and what that left in the tower.
+pub fn Fire.note(edit self, hour: Hour, gallons: Int, left_in_tower: Int) {
+  @drawn += gallons
+  if gallons < @taps(hour).size * hose_gallons and left_in_tower < hose_gallons {
+    @was_tower_dry = true
+  }
+}
+
+pub fn Fire.needed(self) -> Int { @blaze.hoses * @blaze.hours * hose_gallons }
+
+pub type Outcome = saved | damaged | lost
+
+pub fn Fire.outcome(self) -> Outcome {
+  if @drawn == @needed() { :saved } else if @drawn * 2 >= @needed() { :damaged } else { :lost }
+}
+
+// How many of the largest fire's hoses a street's hydrant could feed if nothing else were running.
+pub fn rating(supply: Supply, street: Street) -> Int {
+  supply.serve(hoses(street, Blaze.row.hoses)).size
+}
+
+test "a fire is judged by how much of its water it got" {
+  fire = Fire { blaze: :house, street: :hill, start: 3 }
+  expect [36_000, 33_000, 18_000, 15_000].map(drawn => Fire { ..fire, drawn }.outcome())
+    == [:saved, :damaged, :damaged, :lost]
+}
+
+test "a fire is where people live, and has all its hours before midnight" (seed: u32) {
+  var rng = random.new(seed)
+  homes = Town.new(edit rng)
+  for day in 1..40 {
+    fire = on_day(day, homes, edit rng) else continue
+    expect homes.homes_on(fire.street) > 0
+    expect List.filled_by(24, hour => fire.taps(hour).size * hose_gallons).sum() == fire.needed()
+  }
+}
