@@ -12,6 +12,13 @@ pub fn lines(report: Report) -> List<Text> {
     + view.section("FIRE", report.fire.map(burned => fire_story(burned)) else [])
     + complaints(report)
     + view.section("News", news(report))
+    + [labeled("Trust", trust_changes(report))]
+}
+
+fn trust_changes(report: Report) -> Text {
+  report.marks
+    .map(mark => "{if mark.points > 0 { "+" } else { "" }}{mark.points} {mark.reason}")
+    .join(", ")
 }
 
 fn news(report: Report) -> List<Text> {

@@ -1,4 +1,5 @@
 // Runs one day, an hour at a time, and gathers its report.
+import ./council { Mark }
 import ./fire { Fire }
 import ./flushing { Flush }
 import ./game { Game, Reading }
@@ -47,6 +48,7 @@ pub data Report {
   night_use: Int = 0,   // The homes' share of that.
   power: Int = 0,
   sales: Int = 0,
+  marks: List<Mark> = [],
   new_homes: Int = 0,
   opened: Street? = none,  // A street that its first families have just reached.
 }
@@ -85,15 +87,19 @@ fn run_with(edit state: Game, outbreak: Fire?) -> Report {
   report.sales = sold * cents_per_thousand_gallons / 1000
   state.cents += report.sales - report.power - report.wages()
   grow(edit state, edit report)
+  report.marks = council.marks(report, state.cents)
+  state.trust = council.trust_after(state.trust, report.marks)
   var rng = game.dice(state.seed, state.day, :leaks)
   state.leaks.pass_day(state.piped_streets(), edit rng)
   state.day += 1
   report
 }
 
+// People move to a town whose water they trust.
 fn grow(edit state: Game, edit report: Report) {
   var rng = game.dice(state.seed, state.day, :growth)
-  report.new_homes = state.town.grow(rng.between(3, 7), state.piped_streets(), edit rng)
+  report.new_homes =
+    state.town.grow(state.trust / 15 + rng.below(4), state.piped_streets(), edit rng)
   report.opened = state.town.open_street(state.day + 1)
   state.cents += report.new_homes * hookup_fee
 }

@@ -4,7 +4,7 @@ import ./flushing { Roster }
 import ./leaks { Leaks }
 import ./network { Meters, Network }
 import ./pipe { Minute }
-import ./pump { Schedule, Span }
+import ./pump { Percent, Schedule, Span }
 import ./streets { Street }
 import ./tower
 import ./town { Town }
@@ -14,6 +14,7 @@ pub data Game {
   seed: Int,
   day: Int,  // The day that's about to begin, from 1.
   cents: Int,
+  trust: Percent,
   network: Network,
   town: Town,
   schedule: Schedule,
@@ -49,6 +50,7 @@ pub fn Game.new(seed: Int) -> Game {
     seed,
     day: 1,
     cents: 4000 * 100,
+    trust: 50,
     last_reading: take_reading(network),
     network,
     town: Town.new(edit rng),

@@ -56,3 +56,12 @@ test "a main is laid, or the player is told why not" with scenarios {
       """)
   })
 }
+
+test "a superintendent who lets the town go dry is dismissed" with scenarios {
+  with_game(() => {
+    text = transcript("pump off\n" + "next\n".repeat(20))
+    expect text.count("asks for the valve key back") == 1
+    expect text.ends_with("To try this town again, use --seed 1.\n")
+    expect not text.contains("=== Day 10")
+  })
+}

@@ -1,6 +1,7 @@
 // Answers each line of input with lines of output. It uses no ports.
 import ./bulletin
 import ./commands { Command, Mistake }
+import ./council
 import ./day
 import ./flushing
 import ./game { Game }
@@ -17,7 +18,7 @@ pub fn answer(edit state: Game, line: Str) -> Reply {
   parsed = commands.parse(line) catch mistake { return Reply { lines: [explain(mistake)] } }
   command = parsed else return Reply { lines: [] }
   lines = obey(edit state, command) catch refusal { [refuse(refusal, state)] }
-  Reply { lines, is_last: command is :quit }
+  Reply { lines, is_last: command is :quit or council.is_over(state) }
 }
 
 fn obey(edit state: Game, command: Command) -> List<Text> {
@@ -72,6 +73,7 @@ fn run_days(edit state: Game, days: Int) -> List<Text> {
   for _ in 0..days {
     report = day.run(edit state)
     lines.append(bulletin.lines(report))
+    if council.is_over(state) { return lines + [""] + view.ending(state) }
     is_weather_turning = state.sky() != report.sky and state.sky() is :hot | :stormy
     if report.is_eventful() or is_weather_turning { break }
   }

@@ -1,5 +1,6 @@
 // What the player sees between days. Each function returns whole lines.
 import ./commands { Verb }
+import ./council
 import ./day
 import ./flushing { Booking }
 import ./game { Game }
@@ -43,8 +44,38 @@ pub fn welcome(seed: Int) -> List<Text> {
 }
 
 pub fn help() -> List<Text> {
-  Verb.all.map(verb => "  {verb.usage.pad_end(28)}{verb.purpose}")
+  Verb.all.map(verb => "  {verb.usage.pad_end(28)}{verb.purpose}") + [
+    "Commands and streets can be cut short, as in `n 3` or `lay h 6`.",
+    "",
+    "Keep the town's trust for {council.term_days} days. It falls when taps run dry, water is",
+    "over 4 days old, a leak surfaces, a fire is short of water or you're in debt.",
+    "  - A fuller tower has more pressure and more for fires, but older water.",
+    "  - A wider main loses less pressure, but its water moves more slowly.",
+    "  - Night flow that the homes didn't draw is a leak. Listen along the branches.",
+    "Your score is homes times trust, plus dollars, over ten.",
+  ]
 }
+
+fn standing(state: Game) -> Text {
+  "{state.town.size()} homes, {dollars(state.cents)}, trust {state.trust}"
+}
+
+pub fn ending(state: Game) -> List<Text> {
+  meters = state.network.meters
+  [
+    "=== After {(state.day - 1).with_noun("day")}: {standing(state)} ===",
+    labeled("Pumped", gallons(meters.pumped)),
+    labeled("Stored", gallons(state.network.stored())),
+    labeled("Used", gallons(meters.homes + meters.fires)),
+    labeled("Flushed", gallons(meters.flushed)),
+    labeled("Leaked", gallons(meters.leaked)),
+    "",
+    council.verdict(state.trust),
+    "Your score is {council.score(state).with_commas()}. To try this town again, use --seed {state.seed}.",
+  ]
+}
+
+fn gallons(count: Int) -> Text { "{count.with_commas().pad_start(9)} gal" }
 
 pub fn status(state: Game) -> List<Text> {
   tank = state.network.tower
@@ -52,7 +83,7 @@ pub fn status(state: Game) -> List<Text> {
   bar = "#".repeat(filled) + ".".repeat(20 - filled)
   age = if tank.gallons > 0 { ", {days(state.now() - tank.pumped_at)} old" } else { "" }
   [
-    "--- Before day {state.day}: {state.town.size()} homes, {dollars(state.cents)} ---",
+    "--- Before day {state.day} of {council.term_days}: {standing(state)} ---",
     labeled(
       "Tower",
       "[{bar}] {percent_full(tank.gallons)}%, {tank.gallons.with_commas()} gal{age}",

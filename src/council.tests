@@ -1,0 +1,22 @@
+fn first_report() -> Report {
+  var state = Game.new(1)
+  day.run(edit state)
+}
+
+test "a quiet day earns trust, and debt costs it" {
+  quiet = Mark { reason: "no complaints", points: 2 }
+  expect marks(first_report(), 0) == [quiet]
+  expect marks(first_report(), -1) == [quiet, Mark { reason: "debt", points: -3 }]
+}
+
+test "each kind of trouble costs trust, and one bad day can't cost it all" {
+  var report = first_report()
+  report.service[0].dry_hours = 5000
+  report.service[1].stale = Set.of([1, 2, 3])
+  report.surfaced_leaks = [:pond, :hill]
+  report.fire = fire.Fire { blaze: :house, street: :hill, start: 0 }
+  expect marks(report, 0).map(mark => mark.points) == [-15, -1, -2, -12]
+}
+
+expect trust_after(99, [Mark { reason: "", points: 2 }]) == 100
+expect trust_after(3, [Mark { reason: "", points: -12 }]) == 0
