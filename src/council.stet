@@ -11,15 +11,16 @@ pub data Mark { reason: Text, points: Int }
 
 // `cents` is the balance after the day's bills.
 pub fn marks(report: Report, cents: Int) -> List<Mark> {
+  dry_homes = report.service.sum(service => service.dry.size)
   dry_hours = report.service.sum(service => service.dry_hours)
   stale_homes = report.service.sum(service => service.stale.size)
   leaks = report.surfaced_leaks.size
   all: List<Mark> = [
     Mark {
       reason: "no complaints",
-      points: if dry_hours + stale_homes + leaks == 0 { 2 } else { 0 },
+      points: if dry_hours + stale_homes + leaks == 0 { 1 } else { 0 },
     },
-    Mark { reason: "dry taps", points: -min(dry_hours.ceil_div(30), 15) },
+    Mark { reason: "dry taps", points: -min(dry_homes.ceil_div(8) + dry_hours / 40, 15) },
     Mark { reason: "stale water", points: -min(stale_homes.ceil_div(10), 8) },
     Mark { reason: "leaks", points: -leaks },
     Mark { reason: "fire", points: report.fire.map(fire => for_fire(fire.outcome())) else 0 },

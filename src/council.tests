@@ -4,7 +4,7 @@ fn first_report() -> Report {
 }
 
 test "a quiet day earns trust, and debt costs it" {
-  quiet = Mark { reason: "no complaints", points: 2 }
+  quiet = Mark { reason: "no complaints", points: 1 }
   expect marks(first_report(), 0) == [quiet]
   expect marks(first_report(), -1) == [quiet, Mark { reason: "debt", points: -3 }]
 }

@@ -99,7 +99,7 @@ fn run_with(edit state: Game, outbreak: Fire?) -> Report {
 fn grow(edit state: Game, edit report: Report) {
   var rng = game.dice(state.seed, state.day, :growth)
   report.new_homes =
-    state.town.grow(state.trust / 15 + rng.below(4), state.piped_streets(), edit rng)
+    state.town.grow(state.trust / 20 + rng.below(4), state.piped_streets(), edit rng)
   report.opened = state.town.open_street(state.day + 1)
   state.cents += report.new_homes * hookup_fee
 }

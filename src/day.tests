@@ -50,7 +50,7 @@ test "a lower tower gives fresher water, and less pressure" {
 test "with the pump off, the town runs dry" {
   var state = Game.new(1)
   state.schedule.hours = [false; 24]
-  _ = run_days(edit state, 2)
+  _ = run_days(edit state, 3)
   homes = state.town.homes_on(:hill)
   report = run(edit state)
   expect on(report, :hill).was_tower_dry
@@ -100,7 +100,7 @@ test "a large fire is put out from the reserve, and lost without one" {
     Tap { use: :flush, street: :broad, number: 0, height: 0, gallons: 60_000 },
   ])
   expect burn(edit full, :row, :market).outcome() == :saved
-  expect full.network.meters.fires == 54_000
+  expect full.network.meters.fires == 90_000
 
   lost = burn(edit low, :row, :market)
   expect lost.outcome() == :lost and lost.was_tower_dry

@@ -10,8 +10,8 @@ pub const hose_gallons = 3000
 
 pub table Blaze | title: Str                | hoses: Int | hours: Int {
   kitchen       | "A kitchen fire"          | 2          | 2
-  house         | "A house fire"            | 4          | 3
-  row           | "A row of houses on fire" | 6          | 3
+  house         | "A house fire"            | 4          | 4
+  row           | "A row of houses on fire" | 6          | 5
 }
 
 pub data Fire {
@@ -64,7 +64,7 @@ pub fn rating(supply: Supply, street: Street) -> Int {
 
 test "a fire is judged by how much of its water it got" {
   fire = Fire { blaze: :house, street: :hill, start: 3 }
-  expect [36_000, 33_000, 18_000, 15_000].map(drawn => Fire { ..fire, drawn }.outcome())
+  expect [48_000, 45_000, 24_000, 21_000].map(drawn => Fire { ..fire, drawn }.outcome())
     == [:saved, :damaged, :damaged, :lost]
 }
 

@@ -38,7 +38,7 @@ test "nothing is read after quit" with scenarios {
 test "a run of days stops when houses go dry" with scenarios {
   with_game(() => {
     text = transcript("pump off\nnext 30\n")
-    expect text.contains("=== Day 2") and not text.contains("=== Day 3")
+    expect text.contains("=== Day 3") and not text.contains("=== Day 4")
   })
 }
 

@@ -19,9 +19,9 @@ test "any hours can be written as spans" (hours: [Bool; 24]) {
 test "the float switch stops the pump, and the bill with it" {
   var network = Network.empty()
   expect nights(7).run(edit network, :mild, 1, 0) == 1400
-  expect nights(7).run(edit network, :mild, 1, 1) == 560
+  expect nights(7).run(edit network, :mild, 1, 1) == 1050
   expect nights(7).run(edit network, :mild, 1, 2) == 0
-  expect network.tower.gallons == 11_200
+  expect network.tower.gallons == 14_000
 }
 
 test "nothing is pumped in a power cut" {

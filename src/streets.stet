@@ -6,7 +6,7 @@ pub table Street | title: Str | feet: Int | foot: Int | crest: Int | lots: Int {
   broad          | "Broad"    | 1000      | 50        | 55         | 40
   market         | "Market"   | 1400      | 35        | 45         | 50
   tannery        | "Tannery"  | 1200      | 20        | 30         | 30
-  ferry          | "Ferry"    | 2200      | 5         | 15         | 8
+  ferry          | "Ferry"    | 2200      | 5         | 15         | 5
   depot          | "Depot"    | 1100      | 35        | 45         | 45
   union          | "Union"    | 1300      | 45        | 65         | 55
   church         | "Church"   | 1600      | 60        | 80         | 40
@@ -14,7 +14,7 @@ pub table Street | title: Str | feet: Int | foot: Int | crest: Int | lots: Int {
   vista          | "Vista"    | 900       | 105       | 116        | 30
   orchard        | "Orchard"  | 1500      | 65        | 85         | 45
   school         | "School"   | 1300      | 45        | 55         | 40
-  pond           | "Pond"     | 1800      | 25        | 35         | 12
+  pond           | "Pond"     | 1800      | 25        | 35         | 6
 }
 
 // Returns none for the street that the tower feeds.

@@ -28,7 +28,7 @@ test "the map draws each street under its feeder" {
 test "a street can be looked at, with a main or without" {
   expect look(Game.new(1), :pond) == [
     "--- Pond: 1,800 ft long, fed by School ---",
-    "Homes     6 of 12 lots built, from 25 to 35 ft up",
+    "Homes     4 of 6 lots built, from 25 to 35 ft up",
     "Main      6 in, holding 2,643 gal",
     "Next out  2,643 gal, 1.0 days old",
     "To lay    3 in   $990, holds   660 gal",

@@ -1,7 +1,7 @@
 // The tank on the tower. Its water is well mixed, so it all has one age.
 import ./pipe { Minute, Slug }
 
-pub const capacity = 160_000
+pub const capacity = 200_000
 
 // In hundredths of a foot.
 const floor_height = 16_000

@@ -11,12 +11,12 @@ const habits = [2, 1, 1, 1, 2, 7, 24, 34, 24, 12, 9, 9, 10, 9, 8, 8, 10, 15, 19,
 pub const founded: List<(Street, Int, Bore)> = [
   (:broad, 30, :eight),
   (:market, 36, :six),
-  (:tannery, 20, :four),
-  (:ferry, 5, :four),
-  (:church, 30, :four),
+  (:tannery, 22, :four),
+  (:ferry, 3, :six),
+  (:church, 30, :three),
   (:hill, 26, :three),
-  (:school, 26, :six),
-  (:pond, 6, :six),
+  (:school, 28, :six),
+  (:pond, 4, :six),
 ]
 
 // The first families move to a new street as this day begins, whether or not it has a main.

@@ -24,6 +24,6 @@ test "every empty street opens, and never before its feeder" (seed: u32) {
 test "the town grows only on settled streets with a main, until their lots are gone" {
   var town = new_town(), rng = random.new(1)
   expect town.grow(3, [:broad, :ferry, :depot], edit rng) == 3
-  expect town.grow(100, [:broad, :ferry, :depot], edit rng) == 10
-  expect town.homes_on(:broad) == 40 and town.homes_on(:ferry) == 8 and town.size() == 192
+  expect town.grow(100, [:broad, :ferry, :depot], edit rng) == 9
+  expect town.homes_on(:broad) == 40 and town.homes_on(:ferry) == 5 and town.size() == 191
 }

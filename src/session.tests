@@ -1,0 +1,101 @@
+// These tests play whole games, through the commands that a player types.
+import ./streets { Street }
+import ./tower
+import ./weather
+
+// The ways that a simulated player looks after the waterworks.
+data Habits {
+  fill_to: Int = 70,
+  minds_prices: Bool = true,
+  widens_mains: Bool = true,
+  mends_leaks: Bool = true,
+  flushes: Bool = true,
+}
+
+fn say(edit state: Game, line: Str) -> Text { answer(edit state, line).lines.join("\n") }
+
+// Pumps enough for the day and to refill the tower, but a shortfall can wait for a cheap hour.
+fn schedule_pump(edit state: Game, habits: Habits) {
+  sky = state.sky()
+  is_storm_next = weather.on_day(state.seed, state.day + 1) is :stormy
+  fill_to = if is_storm_next { 100 } else { habits.fill_to }
+  shortfall = tower.capacity * (fill_to - 15) / 100 - state.network.tower.gallons
+  needed = state.town.daily_need(sky) + 24 * state.leaks.beyond(:broad) + max(shortfall, 0)
+  hours = List
+    .filled_by(24, hour => hour)
+    .filter(hour => sky.has_power(hour))
+    .sorted_by(hour => sky.price(weather.band(hour)))
+    .first_items(if habits.minds_prices { needed / pump.gallons_per_hour + 1 } else { 24 })
+    .map(hour => "{hour}-{hour + 1}")
+  _ = say(edit state, "pump {hours.join(" ")}")
+  _ = say(edit state, "fill {fill_to}")
+}
+
+// Follows the sound of a leak down the branches.
+fn hunt_leak(edit state: Game, street: Street) {
+  for branch in state.piped_streets() {
+    if streets.feeder(branch) == street
+        and not say(edit state, "listen {branch.name}").contains("nothing") {
+      return hunt_leak(edit state, branch)
+    }
+  }
+
+  _ = say(edit state, "repair {street.name}")
+}
+
+fn play_day(edit state: Game, habits: Habits) -> Text {
+  for street in Street.all {
+    if state.town.homes_on(street) > 0 and state.network.bore(street) is none {
+      if habits.widens_mains { _ = say(edit state, "lay {street.name} 6") }
+      if state.network.bore(street) is none { _ = say(edit state, "lay {street.name} 4") }
+    }
+  }
+
+  // It keeps enough in hand for the next new street.
+  for street in [Street.church, Street.hill] {
+    can_afford = state.cents > orders.main_price(street, :six) + 1200 * 100
+    if habits.widens_mains and can_afford { _ = say(edit state, "lay {street.name} 6") }
+  }
+
+  if habits.mends_leaks and state.leaks.beyond(:broad) > 0 { hunt_leak(edit state, :broad) }
+  for street in state.piped_streets() {
+    age = state.now() - state.network.water(street)[0].pumped_at
+    if habits.flushes and age > 3 * day.minutes_per_day {
+      _ = say(edit state, "flush {street.name}")
+    }
+  }
+
+  schedule_pump(edit state, habits)
+  say(edit state, "next")
+}
+
+fn play_term(seed: Int, habits: Habits) -> Game {
+  var state = Game.new(seed)
+  while not council.is_over(state) { _ = play_day(edit state, habits) }
+  state
+}
+
+test "a careful player serves the whole term, and is well thought of" {
+  set_time_limit(120s)
+  state = play_term(each(1..=4), Habits {})
+  expect state.day == 43 and state.trust >= 70 and state.town.size() > 350
+}
+
+test "every part of the job matters to the score" {
+  set_time_limit(120s)
+  careless = each(
+    Habits { fill_to: 100 },
+    Habits { fill_to: 40 },
+    Habits { minds_prices: false },
+    Habits { widens_mains: false },
+    Habits { mends_leaks: false },
+    Habits { flushes: false },
+  )
+  expect council.score(play_term(5, careless)) < council.score(play_term(5, Habits {}))
+}
+
+test "a player who does nothing is dismissed" {
+  var state = Game.new(each(1..=3))
+  while not council.is_over(state) { _ = say(edit state, "next") }
+  expect state.trust == 0
+}
