@@ -38,9 +38,7 @@ pub fn flush(edit state: Game, street: Street, frequency: Frequency) {
 // Returns the gallons an hour that leak from this main and those beyond it.
 pub fn listen(edit state: Game, street: Street) -> Int {
   claim if fails { identical(state, old state) }
-  claim if succeeds {
-    state.cents == old state.cents - listen_price and state.cents >= 0
-  }
+  claim if succeeds { state.cents == old state.cents - listen_price }
 
   pay_for_visit(edit state, street, listen_price)
   state.leaks.beyond(street)
@@ -49,9 +47,7 @@ pub fn listen(edit state: Game, street: Street) -> Int {
 // Returns the gallons an hour that this main was losing. Digging costs the same if that's none.
 pub fn repair(edit state: Game, street: Street) -> Int {
   claim if fails { identical(state, old state) }
-  claim if succeeds {
-    state.cents == old state.cents - repair_price and state.cents >= 0
-  }
+  claim if succeeds { state.cents == old state.cents - repair_price }
 
   pay_for_visit(edit state, street, repair_price)
   rate = state.leaks.rate(street)
@@ -59,8 +55,9 @@ pub fn repair(edit state: Game, street: Street) -> Int {
   rate
 }
 
+// A visit may be had on credit. Otherwise a leak could run up a debt that kept it from being
+// mended.
 fn pay_for_visit(edit state: Game, street: Street, price: Int) {
   if state.network.bore(street) is none { fail Refusal.no_main }
-  if price > state.cents { fail Refusal.too_costly(price) }
   state.cents -= price
 }

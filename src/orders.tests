@@ -29,3 +29,11 @@ test "a leak is found by listening, and mended by a repair or a new main" {
   expect listen(edit state, :broad) == 0
   expect state.cents == Game.new(1).cents - (2 * 40 + 2 * 200 + 990) * 100
 }
+
+test "a leak can be mended while in debt" {
+  var state = Game { ..Game.new(1), cents: -100 }
+  state.leaks.spring(:hill, 300)
+  expect listen(edit state, :hill) == 300
+  expect repair(edit state, :hill) == 300
+  expect state.cents == -100 - 240 * 100
+}
