@@ -20,10 +20,12 @@ pub type Roster { pub readonly bookings: List<Booking> }
 
 pub fn Roster.new() -> Roster { Roster { bookings: [] } }
 
-// Replaces any earlier order for the street. The first flush is on `today`.
+// The first flush is on `today`. A single flush is extra to a standing order, and the other kinds
+// replace all of the street's orders.
 pub fn Roster.book(edit self, street: Street, frequency: Frequency, today: Int) {
-  @bookings.retain(booking => booking.street != street)
+  if frequency is not :once { @bookings.retain(booking => booking.street != street) }
   match frequency {
+    :once if @due(today).has(street) => {}
     :once => @bookings.push(Booking { street, day: today, interval: none })
     :repeating(days) => @bookings.push(Booking { street, day: today, interval: days })
     :stop => {}
@@ -66,4 +68,11 @@ test "a flush is done once, or at its interval until it's stopped" {
 
   roster.book(:ferry, :stop, 7)
   expect roster.due(8) == []
+}
+
+test "a single flush leaves a standing order alone, and no main is flushed twice in a night" {
+  var roster = Roster.new()
+  roster.book(:ferry, :repeating(2), 4)
+  for today in [4, 5, 5] { roster.book(:ferry, :once, today) }
+  expect [4, 5, 6, 7].map(today => roster.due(today).size) == [1, 1, 1, 0]
 }
