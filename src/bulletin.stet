@@ -96,8 +96,8 @@ fn fire_story(burned: Fire) -> List<Text> {
 
   [
     "{blaze.title} on {burned.street.title} at {clock(burned.start)}!",
-    "Its {blaze.hoses} hoses needed {burned.needed().with_commas()} gal, "
-      + "and got {burned.drawn.with_commas()}.{cause}",
+    "Its {blaze.hoses} hoses got {burned.drawn.with_commas()} "
+      + "of {burned.needed().with_commas()} gal.{cause}",
     ending,
   ]
 }
@@ -114,7 +114,7 @@ fn complaints(report: Report) -> List<Text> {
     if not service.stale.is_empty() {
       who = "{street.title}: {service.stale.size.with_noun("home")}"
       remark = stale_remarks[(report.day + index) % stale_remarks.size]
-      all.push("{who} drew stale water, {days(service.oldest)} old. \"{remark}\"")
+      all.push("{who} had water {days(service.oldest)} old. \"{remark}\"")
     }
   }
 
@@ -133,7 +133,7 @@ fn why_dry(service: Service) -> Str {
 const stale_remarks: List<Text> = [
   "My tea tastes of pond.",
   "The cat won't touch it.",
-  "It smells of old pennies.",
-  "My whites came out beige.",
-  "Should it be this color?",
+  "It smells of pennies.",
+  "My whites are beige.",
+  "Should it be brown?",
 ]

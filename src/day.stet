@@ -57,7 +57,10 @@ pub fn Report.wages(self) -> Int { daily_wages + @flushes.size * flushing.price 
 
 // Whether something happened that the player shouldn't skip past.
 pub fn Report.is_eventful(self) -> Bool {
-  @fire is not none or @opened is not none or @service.any(service => not service.dry.is_empty())
+  @marks.sum(mark => mark.points) < -2
+    or @fire is not none
+    or @opened is not none
+    or @service.any(service => not service.dry.is_empty())
 }
 
 pub fn run(edit state: Game) -> Report {

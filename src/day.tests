@@ -1,3 +1,4 @@
+import random
 import ./pressure { Tap }
 import ./pump { Span }
 
@@ -114,4 +115,14 @@ test "a fire on the hill needs wider mains" {
 
   lost = burn(edit narrow, :house, :hill)
   expect lost.outcome() == :lost and not lost.was_tower_dry
+}
+
+test "once the hill is built up, morning showers dry its top houses" {
+  var state = Game.new(1), rng = random.new(1)
+  _ = state.town.grow(100, [:church, :hill], edit rng)
+  report = run(edit state)
+  hill = on(report, :hill)
+  expect hill.first_dry_hour == 7 and hill.dry_hours == hill.dry.size and not hill.was_tower_dry
+  expect hill.dry.has(45) and not hill.dry.has(1)
+  expect on(report, :church).dry.is_empty()
 }

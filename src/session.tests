@@ -1,7 +1,7 @@
 // These tests play whole games, through the commands that a player types.
-import ./streets { Street }
+import ./streets { Bore, Street }
 import ./tower
-import ./weather
+import ./weather { Hour }
 
 // The ways that a simulated player looks after the waterworks.
 data Habits {
@@ -98,4 +98,99 @@ test "a player who does nothing is dismissed" {
   var state = Game.new(each(1..=3))
   while not council.is_over(state) { _ = say(edit state, "next") }
   expect state.trust == 0
+}
+
+test "a run of days stops when trust falls sharply" {
+  var state = Game { ..Game.new(1), cents: -1000 * 100 }
+  for street in [Street.hill, Street.pond] { state.leaks.spring(street, 1000) }
+  _ = say(edit state, "next 5")
+  expect state.day == 2
+}
+
+type Few = Int where 1 <= it <= 4
+
+type Move =
+  | next(Few)
+  | pump(Hour, Hour)
+  | fill(pump.Percent)
+  | lay(Street, Bore)
+  | flush(Street, Few?)
+  | listen(Street)
+  | repair(Street)
+  | look(Street)
+  | map
+  | help
+
+fn Move.line(self) -> Text {
+  match self {
+    :next(days) => "next {days}"
+    :pump(from, to) => "pump {from}-{to}"
+    :fill(percent) => "fill {percent}"
+    :lay(street, bore) => "lay {street.name} {bore.inches}"
+    :flush(street, none) => "flush {street.name}"
+    :flush(street, some(days)) => "flush {street.name} every {days}"
+    :listen(street) => "listen {street.name}"
+    :repair(street) => "repair {street.name}"
+    :look(street) => "look {street.name}"
+    :map => "map"
+    :help => "help"
+  }
+}
+
+fn figures(line: Str) -> List<Int> {
+  line.replace(",", "").words().filter_map(word => word.to_int())
+}
+
+// Checks that each day's printed readings balance, and returns what they say went into storage.
+fn printed_storage(lines: [Text]) -> Int {
+  var total = 0
+  for index, line in lines {
+    if not line.starts_with("Meters") { continue }
+    [pumped, change] = figures(line) else panic("the first line has two figures")
+    stored = if line.contains("from storage") { -change } else { change }
+    expect pumped == stored + figures(lines[index + 1]).sum()
+    total += stored
+  }
+
+  total
+}
+
+fn expect_sound_mains(state: Game) {
+  for street in Street.all {
+    water = state.network.water(street)
+    held = water.sum(slug => slug.gallons)
+    expect held == (state.network.bore(street).map(bore => streets.capacity(street, bore)) else 0)
+
+    // A delivery's age is read from its first slug, so the oldest water has to come first.
+    expect water.map(slug => slug.pumped_at).is_sorted()
+    expect water.all(slug => slug.pumped_at <= state.now())
+  }
+}
+
+test "whatever is played, the readings balance, the mains stay full and the lines fit" (
+  seed: u32,
+  moves: [Move; 12],
+) {
+  set_time_limit(120s)
+  var state = Game { ..Game.new(seed), day: 5 }
+  var stored = state.network.stored()
+  for move in moves {
+    reply = answer(edit state, move.line())
+    stored += printed_storage(reply.lines)
+    if move is :next(_) { expect stored == state.network.stored() }
+    expect_sound_mains(state)
+    expect reply.lines.filter(line => line.size > 80) == []
+    if reply.is_last { break }
+  }
+}
+
+test "no line of input makes the game panic" (line: Text) {
+  var state = Game.new(1)
+  _ = answer(edit state, line)
+}
+
+test "a fire that's short of water says why" {
+  var state = Game { ..Game.new(938_239_236), day: 5 }
+  expect answer(edit state, "next").lines
+    .has("          Its 4 hoses got 12,000 of 48,000 gal. The pressure fell short.")
 }

@@ -33,7 +33,7 @@ pub fn map(state: Game) -> List<Text> {
 
   text = unicode.format_table(rows, [:left, :right, :right, :right, :left, :right, :right])
   text.lines().map(line => "{line.trim_end()}") + [
-    "Water flows left to right along each main, and is stale from 4 days old.",
+    "Water flows left to right along each main, and is stale once past 4 days old.",
     "At the tower's present level, 07:00 is the top house's pressure at shower time",
     "(it needs 20 psi), and Hoses is what the hydrant can feed (fires need 2 to 6).",
   ]
