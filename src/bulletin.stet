@@ -1,7 +1,6 @@
 // Words a day's report.
 import ./day { Report, Service }
 import ./fire { Fire }
-import ./pressure
 import ./streets { Street }
 import ./view { clock, days, dollars, labeled, percent_full }
 
@@ -62,12 +61,16 @@ fn night_flow(report: Report) -> Text {
 }
 
 fn gauges(report: Report) -> Text {
+  if report.service.any(service => service.was_tower_dry) {
+    return labeled("Gauges", "tower empty, and no pressure")
+  }
+
   var text = "tower down to {percent_full(report.lowest_tower)}%"
   pressures = Street.all.filter_map(
     street => report.service[Int(street)].lowest_pressure.map(lowest => (lowest, street))
   )
   if pressures.min_by(((lowest, _)) => lowest) is some((lowest, street)) {
-    text.add(", lowest pressure {lowest.floor_div(pressure.psi)} psi on {street.title}")
+    text.add(", lowest pressure {view.psi(lowest)} on {street.title}")
   }
 
   labeled("Gauges", text)

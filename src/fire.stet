@@ -8,10 +8,10 @@ import ./weather { Hour }
 // Each hose draws this much an hour, or nothing if the hydrant hasn't the pressure for it.
 pub const hose_gallons = 3000
 
-pub table Blaze | title: Str                | hoses: Int | hours: Int {
-  kitchen       | "A kitchen fire"          | 2          | 2
-  house         | "A house fire"            | 4          | 4
-  row           | "A row of houses on fire" | 6          | 5
+pub table Blaze | title: Str          | hoses: Int | hours: Int {
+  kitchen       | "A kitchen fire"    | 2          | 2
+  house         | "A house fire"      | 4          | 4
+  row           | "A five-alarm fire" | 6          | 5
 }
 
 pub data Fire {

@@ -194,3 +194,10 @@ test "a fire that's short of water says why" {
   expect answer(edit state, "next").lines
     .has("          Its 4 hoses got 12,000 of 48,000 gal. The pressure fell short.")
 }
+
+test "an empty tower shows no pressure" {
+  var state = Game.new(1)
+  _ = say(edit state, "pump off")
+  expect say(edit state, "next 3").contains("Gauges    tower empty, and no pressure")
+  expect say(edit state, "map").count(" 0 psi") == 8
+}

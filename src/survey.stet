@@ -17,6 +17,7 @@ pub fn map(state: Game) -> List<Text> {
     ["Tower", "Homes", "Height", "Main", "Age in days", "07:00", "Hoses"],
   ]
   grades = shower_grades(state)
+  is_empty = view.percent_full(state.network.tower.gallons) == 0
   for index, street in Street.all {
     homes = state.town.homes_on(street)
     top = town.house_height(street, max(homes, 1))
@@ -26,7 +27,7 @@ pub fn map(state: Game) -> List<Text> {
       "{top / pressure.foot} ft",
       state.network.bore(street).map(bore => "{bore.inches} in") else "none",
       age_strip(state.network.water(street), state.now()),
-      grades[index].map(grade => "{max(grade - top, 0) / pressure.psi} psi") else "",
+      grades[index].map(grade => view.psi(if is_empty { 0 } else { grade - top })) else "",
       "{fire.rating(state.network.supply(), street)}",
     ])
   }

@@ -5,6 +5,7 @@ import ./day
 import ./flushing { Booking }
 import ./game { Game }
 import ./pipe { Minute }
+import ./pressure
 import ./pump { Schedule }
 import ./streets { Street }
 import ./tower
@@ -22,6 +23,9 @@ pub fn days(age: Minute) -> Text {
 }
 
 pub fn percent_full(gallons: Int) -> Int { gallons * 100 / tower.capacity }
+
+// A gauge that's above the water's reach reads 0.
+pub fn psi(amount: Int) -> Text { "{max(amount, 0) / pressure.psi} psi" }
 
 pub fn clock(hour: Int) -> Text { "{hour.zero_pad(2)}:00" }
 
