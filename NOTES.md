@@ -13,3 +13,19 @@
 5. The pump runs only in the hours that I chose, and never overfills the tower.
 6. An order that's refused costs me nothing, and changes nothing.
 7. The same seed and the same commands give the same game.
+
+## Other rules
+- Orders are given at midnight. Laying, listening and repairs are done at once. A game isn't saved, and the end of input leaves it.
+- The map is the same in every game. The seed sets the weather, fires, leaks, growth and the order of the new streets.
+- The tower holds 200,000 gallons, and the pump lifts 8,000 an hour. Power is paid for only while the pump runs. A storm cuts it from 00:00 to 10:00.
+- Each hour, the pump runs first. Then each tap gets all that it wants for the hour, or nothing.
+- A street's houses, hydrant and leaks all draw from the far end of its main. Later houses are built higher up.
+- A home uses 250 gallons on a mild day. Water sells for $7.50 a thousand gallons, a hookup brings $25, and wages are $120 a day.
+- A main needs cash in hand, a main on the street that feeds it, and water in the tower to fill it. It mends any leak in the old one. All other costs can run into debt.
+- A flush draws one main's volume between 00:00 and 03:00. A single flush is extra to a standing order, and `off` cancels both.
+- A leak starts about every fifth day, grows by a tenth a day, and surfaces at 1,000 gallons an hour. Digging where there's none costs the same.
+- From day 5 there's a fire about every sixth day, and the largest kind only from day 15. A building is saved with all the water that its hoses need, damaged with at least half, and otherwise lost. Its home stays on the map.
+- A new street gets 8 families on days 7, 14, 21 and 28, with a main or without. Other homes are built only on settled streets with a main, and faster when trust is high.
+- Trust starts at 50, and stays between 0 and 100. A day with no complaints earns 1. Dry taps cost up to 15, stale water up to 8, each surfaced leak 1 and debt 3. A fire earns 5, or costs 4 or 12.
+- `next DAYS` stops after a fire, a dry tap, a new street or a loss of 3 or more trust, and before a storm or a heat wave.
+- The score is homes times trust, plus dollars, over ten.

@@ -18,3 +18,7 @@ expect_text first '=== Day 2'
 printf '\377\033[2J\r\nnext\r\n' | "$PROGRAM" > out
 expect_text out "That isn't a command."
 expect_text out '=== Day 1'
+
+# The longest run of days that can be asked for ends with the game.
+yes 'next 9223372036854775807' | head -n 42 | "$PROGRAM" --seed 1 > out
+expect_text out 'Your score is'
