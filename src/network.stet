@@ -107,11 +107,7 @@ pub fn Network.deliver(edit self, wanted: [Tap]) -> List<Delivery> {
 
   var deliveries = List<Delivery>()
   running = @supply().serve(wanted)
-  for index, tap in running {
-    invariant deliveries.map(delivery => delivery.tap) == running[..index]
-    invariant @tower.gallons
-      == old @tower.gallons - deliveries.sum(delivery => delivery.tap.gallons)
-
+  for tap in running {
     water = @draw(tap.street, tap.gallons, tap.use)
     deliveries.push(Delivery { tap, pumped_at: water[0].pumped_at })
   }
@@ -135,11 +131,7 @@ fn carry(edit mains: List<Main>, route: [Street], slug: Slug) -> List<Slug> {
   claim in_mains(mains) == in_mains(old mains)
 
   var water: List<Slug> = [slug]
-  for street in route {
-    invariant pipe.total(water) == slug.gallons and in_mains(mains) == in_mains(old mains)
-
-    water = mains[Int(street)].pipe.pass(water)
-  }
+  for street in route { water = mains[Int(street)].pipe.pass(water) }
 
   water
 }

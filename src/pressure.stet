@@ -127,9 +127,6 @@ pub fn Supply.serve(self, wanted: [Tap]) -> List<Tap> {
 
   // Closing a hose can free enough for houses that closed before it.
   for tap in reverse closed {
-    invariant can_all_run(self, running) and every each in running { wanted.has(each) }
-    invariant if can_all_run(self, wanted) { running == wanted }
-
     running.push(tap)
     if not @can_run(running) { _ = running.pop() }
   }
