@@ -5,13 +5,13 @@ A game for the terminal, played a line at a time. You run a growing town's water
     tmp/main              # a new game
     tmp/main --seed 7     # the same weather and luck each time
 
-A fair first week on seed 7:
+A fair opening on seed 7:
 
     pump 22-6
     fill 65
     flush ferry every 1
-    lay orchard 4
-    next 7
+    flush pond every 1
+    next 5
     map
 
 | Command | What it does |
