@@ -38,6 +38,7 @@ spec fn in_mains(mains: [Main]) -> Int { mains.sum(main => pipe.total(main.pipe.
 pub type Network { pub readonly tower: Tower, mains: List<Main>, pub readonly meters: Meters }
   // Every gallon pumped is stored, used, flushed or leaked.
   claim @meters.pumped == @tower.gallons + in_mains(@mains) + gone(@meters)
+  claim @mains.size == Street.all.size
 
 pub fn Network.empty() -> Network {
   unlaid = Main { bore: none, pipe: Pipe.holding([]) }
@@ -86,6 +87,10 @@ pub fn Network.lay(edit self, street: Street, bore: Bore) {
 }
 
 pub fn Network.supply(self) -> Supply {
+  claim result.gallons == @tower.gallons and result.surface == @tower.surface()
+  claim every street: Street { result.bores[Int(street)] == @bore(street) }
+  claim never panics
+
   Supply {
     gallons: @tower.gallons,
     surface: @tower.surface(),

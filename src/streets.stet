@@ -29,14 +29,37 @@ pub table feeder(street: Street) -> Street? {
   :pond                         => :school
 }
 
+// Whether `main` is this street, or its feeder, or that one's feeder, and so on up to the tower.
+pub spec fn is_on_route(main: Street, street: Street) -> Bool {
+  decreases Int(street)
+
+  main == street or (feeder(street) is some(upstream) and is_on_route(main, upstream))
+}
+
 // The streets whose mains water passes through, from the tower to the end of this one.
 pub fn Street.route(self) -> List<Street> {
+  claim every main: Street { result.has(main) == is_on_route(main, self) }
+  claim result.size > 0 and feeder(result[0]) is none and result.last() == self
+  claim every at in 1..result.size { feeder(result[at]) == result[at - 1] }
+
   if feeder(self) is some(upstream) { upstream.route() + [self] } else { [self] }
 }
 
 // Whether water for `street` passes through this street's main.
 pub fn Street.carries(self, street: Street) -> Bool {
-  street == self or (feeder(street) is some(upstream) and @carries(upstream))
+  claim result == is_on_route(self, street)
+  claim terminates
+  claim never panics
+
+  var main = street
+  while main != self {
+    invariant is_on_route(self, main) == is_on_route(self, street)
+    decreases Int(main)
+
+    main = feeder(main) else return false
+  }
+
+  true
 }
 
 // The widths that a main comes in.
