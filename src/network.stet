@@ -20,6 +20,15 @@ pub spec fn gone(meters: Meters) -> Int {
   meters.homes + meters.fires + meters.flushed + meters.leaked
 }
 
+spec fn Meters.shows(self, use: Use) -> Int {
+  match use {
+    :home => @homes
+    :fire => @fires
+    :flush => @flushed
+    :leak => @leaked
+  }
+}
+
 fn Meters.record(edit self, use: Use, gallons: Int) {
   match use {
     :home => @homes += gallons
@@ -34,11 +43,19 @@ pub data Main { bore: Bore?, pipe: Pipe }
 
 spec fn in_mains(mains: [Main]) -> Int { mains.sum(main => pipe.total(main.pipe.slugs)) }
 
+spec fn are_full(mains: [Main]) -> Bool {
+  mains.size == Street.all.size and every street: Street {
+    main = mains[Int(street)]
+    pipe.total(main.pipe.slugs)
+      == if main.bore is some(bore) { streets.capacity(street, bore) } else { 0 }
+  }
+}
+
 // `mains` has one entry for each street, in the order of `Street.all`.
 pub type Network { pub readonly tower: Tower, mains: List<Main>, pub readonly meters: Meters }
   // Every gallon pumped is stored, used, flushed or leaked.
   claim @meters.pumped == @tower.gallons + in_mains(@mains) + gone(@meters)
-  claim @mains.size == Street.all.size
+  claim are_full(@mains)
 
 pub fn Network.empty() -> Network {
   unlaid = Main { bore: none, pipe: Pipe.holding([]) }
@@ -62,6 +79,8 @@ pub fn Network.pump(edit self, offered: Int, limit: Int, now: Minute) -> Int {
   require offered >= 0, limit <= tower.capacity
   claim @tower.gallons == old @tower.gallons + result
   claim result == max(min(offered, limit - old @tower.gallons), 0)
+  claim @meters == Meters { ..old @meters, pumped: @meters.pumped }
+  claim @meters.pumped == old @meters.pumped + result
 
   added = @tower.fill(offered, limit, now)
   @meters.pumped += added
@@ -71,9 +90,25 @@ pub fn Network.pump(edit self, offered: Int, limit: Int, now: Minute) -> Int {
 // Why a main can't be laid.
 pub type Obstacle = no_feeder(Street) | too_little_water(Int)
 
+pub spec fn Network.can_lay(self, street: Street, bore: Bore) -> Bool {
+  streets.capacity(street, bore) <= @tower.gallons
+    and if streets.feeder(street) is some(upstream) { @bore(upstream) is not none }
+}
+
 // Lays a main, and fills it from the tower. The water in any main that it replaces is flushed.
 pub fn Network.lay(edit self, street: Street, bore: Bore) {
   claim if fails { identical(self, old self) }
+  claim succeeds == (old self).can_lay(street, bore)
+  claim if succeeds {
+    every each: Street {
+      @bore(each) == if each == street { bore } else { (old self).bore(each) }
+    }
+  }
+
+  claim @meters == Meters { ..old @meters, flushed: @meters.flushed }
+  claim if succeeds {
+    @meters.flushed == old @meters.flushed + pipe.total((old self).water(street))
+  }
 
   gallons = streets.capacity(street, bore)
   feeder = streets.feeder(street)
@@ -101,6 +136,10 @@ pub fn Network.supply(self) -> Supply {
 // A tap that got its water, and when the oldest of that water was pumped.
 pub data Delivery { tap: Tap, pumped_at: Minute }
 
+spec fn drawn_for(use: Use, deliveries: [Delivery]) -> Int {
+  deliveries.sum(delivery => if delivery.tap.use == use { delivery.tap.gallons } else { 0 })
+}
+
 // Gives an hour's water to each tap that the pressure reaches. No tap gets water in any other way.
 pub fn Network.deliver(edit self, wanted: [Tap]) -> List<Delivery> {
   claim pressure.can_all_run((old self).supply(), result.map(delivery => delivery.tap))
@@ -109,6 +148,13 @@ pub fn Network.deliver(edit self, wanted: [Tap]) -> List<Delivery> {
   }
 
   claim @tower.gallons == old @tower.gallons - result.sum(delivery => delivery.tap.gallons)
+
+  // Each gallon goes on the meter for its use, and on no other.
+  claim every use: Use {
+    @meters.shows(use) == (old @meters).shows(use) + drawn_for(use, result)
+  }
+
+  claim @meters.pumped == old @meters.pumped
 
   var deliveries = List<Delivery>()
   running = @supply().serve(wanted)
@@ -124,6 +170,11 @@ pub fn Network.deliver(edit self, wanted: [Tap]) -> List<Delivery> {
 fn Network.draw(edit self, street: Street, gallons: Int, use: Use) -> List<Slug> {
   require 0 < gallons <= @tower.gallons
   claim pipe.total(result) == gallons and @tower.gallons == old @tower.gallons - gallons
+  claim every each: Use {
+    @meters.shows(each) == (old @meters).shows(each) + if each == use { gallons } else { 0 }
+  }
+
+  claim @meters.pumped == old @meters.pumped
 
   water = carry(edit @mains, street.route(), @tower.release(gallons))
   @meters.record(use, gallons)
@@ -134,6 +185,7 @@ fn Network.draw(edit self, street: Street, gallons: Int, use: Use) -> List<Slug>
 fn carry(edit mains: List<Main>, route: [Street], slug: Slug) -> List<Slug> {
   claim pipe.total(result) == slug.gallons
   claim in_mains(mains) == in_mains(old mains)
+  claim if are_full(old mains) { are_full(mains) }
 
   var water: List<Slug> = [slug]
   for street in route { water = mains[Int(street)].pipe.pass(water) }
