@@ -176,19 +176,55 @@ fn Network.draw(edit self, street: Street, gallons: Int, use: Use) -> List<Slug>
 
   claim @meters.pumped == old @meters.pumped
 
+  // The mains from the tower to the street act as one long pipe, and no other water moves.
+  claim pipe.by_gallon(result) + queued(@mains, streets.mains_to(street))
+    == queued(old @mains, streets.mains_to(street)) + pipe.repeated(old @tower.pumped_at, gallons)
+  claim every main: Street {
+    streets.is_on_route(main, street) or @water(main) == (old self).water(main)
+  }
+
   water = carry(edit @mains, street.route(), @tower.release(gallons))
   @meters.record(use, gallons)
   water
 }
 
+// The gallons in a route's mains, from its far end back to the tower.
+spec fn queued(mains: [Main], route: [Street]) -> [Int] {
+  last = route.last() else return []
+  main = mains.get(Int(last)) else return []
+  pipe.by_gallon(main.pipe.slugs) + queued(mains, route[..route.size - 1])
+}
+
+proof fn queued_ignores_other_mains(a: [Main], b: [Main], route: [Street]) {
+  require every street in route { a.get(Int(street)) == b.get(Int(street)) }
+  claim queued(a, route) == queued(b, route)
+}
+
 // Pushes water through each main on a route in turn, and returns what comes out of the last.
 fn carry(edit mains: List<Main>, route: [Street], slug: Slug) -> List<Slug> {
+  proved require are_full(mains) and streets.has_no_repeats(route)
   claim pipe.total(result) == slug.gallons
   claim in_mains(mains) == in_mains(old mains)
-  claim if are_full(old mains) { are_full(mains) }
+  claim are_full(mains)
+  claim pipe.by_gallon(result) + queued(mains, route)
+    == queued(old mains, route) + pipe.by_gallon([slug])
+  claim every main: Street {
+    route.has(main) or mains[Int(main)] == (old mains)[Int(main)]
+  }
 
   var water: List<Slug> = [slug]
-  for street in route { water = mains[Int(street)].pipe.pass(water) }
+  for at, street in route {
+    invariant pipe.by_gallon(water) + queued(mains, route[..at])
+      == queued(old mains, route[..at]) + pipe.by_gallon([slug])
+    invariant are_full(mains)
+    invariant every main: Street {
+      route[..at].has(main) or mains[Int(main)] == (old mains)[Int(main)]
+    }
+
+    spec before = mains
+    water = mains[Int(street)].pipe.pass(water)
+    proof queued_ignores_other_mains(before, mains, route[..at])
+  }
 
   water
 }

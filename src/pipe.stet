@@ -14,7 +14,7 @@ pub spec fn by_gallon(water: [Slug]) -> [Int] {
   by_gallon(water[..water.size - 1]) + repeated(last.pumped_at, last.gallons)
 }
 
-spec fn repeated(minute: Int, count: Int) -> [Int] {
+pub spec fn repeated(minute: Int, count: Int) -> [Int] {
   if count <= 0 { [] } else { repeated(minute, count - 1) + [minute] }
 }
 

@@ -36,11 +36,23 @@ pub spec fn is_on_route(main: Street, street: Street) -> Bool {
   main == street or (feeder(street) is some(upstream) and is_on_route(main, upstream))
 }
 
+pub spec fn mains_to(street: Street) -> [Street] {
+  decreases Int(street)
+  claim every main: Street { result.has(main) == is_on_route(main, street) }
+  claim result.size > 0 and feeder(result[0]) is none and result.last() == street
+  claim every at in 1..result.size { feeder(result[at]) == result[at - 1] }
+  claim has_no_repeats(result)
+
+  if feeder(street) is some(upstream) { mains_to(upstream) + [street] } else { [street] }
+}
+
+pub spec fn has_no_repeats(route: [Street]) -> Bool {
+  every at, street in route { not route[..at].has(street) }
+}
+
 // The streets whose mains water passes through, from the tower to the end of this one.
 pub fn Street.route(self) -> List<Street> {
-  claim every main: Street { result.has(main) == is_on_route(main, self) }
-  claim result.size > 0 and feeder(result[0]) is none and result.last() == self
-  claim every at in 1..result.size { feeder(result[at]) == result[at - 1] }
+  claim result == mains_to(self)
 
   if feeder(self) is some(upstream) { upstream.route() + [self] } else { [self] }
 }

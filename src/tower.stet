@@ -21,6 +21,9 @@ pub fn Tower.fill(edit self, offered: Int, limit: Int, now: Minute) -> Int {
   claim @gallons == old @gallons + result
   claim result == max(min(offered, limit - old @gallons), 0)
 
+  // The mix is no older than the older water, and no fresher than the fresher.
+  claim min(old @pumped_at, now) <= @pumped_at <= max(old @pumped_at, now)
+
   added = min(offered, limit - @gallons)
   if added <= 0 { return 0 }
   @pumped_at = (@pumped_at * @gallons + now * added).floor_div(@gallons + added)
@@ -31,6 +34,7 @@ pub fn Tower.fill(edit self, offered: Int, limit: Int, now: Minute) -> Int {
 pub fn Tower.release(edit self, gallons: Int) -> Slug {
   require 0 < gallons <= @gallons
   claim result.gallons == gallons and @gallons == old @gallons - gallons
+  claim result.pumped_at == old @pumped_at and @pumped_at == old @pumped_at
 
   @gallons -= gallons
   Slug { gallons, pumped_at: @pumped_at }
