@@ -136,17 +136,18 @@ pub fn Network.supply(self) -> Supply {
 // A tap that got its water, and when the oldest of that water was pumped.
 pub data Delivery { tap: Tap, pumped_at: Minute }
 
+spec fn taps_of(deliveries: [Delivery]) -> [Tap] { deliveries.map(delivery => delivery.tap) }
+
 spec fn drawn_for(use: Use, deliveries: [Delivery]) -> Int {
   deliveries.sum(delivery => if delivery.tap.use == use { delivery.tap.gallons } else { 0 })
 }
 
 // Gives an hour's water to each tap that the pressure reaches. No tap gets water in any other way.
 pub fn Network.deliver(edit self, wanted: [Tap]) -> List<Delivery> {
-  claim pressure.can_all_run((old self).supply(), result.map(delivery => delivery.tap))
-  claim if pressure.can_all_run((old self).supply(), wanted) {
-    result.map(delivery => delivery.tap) == wanted
-  }
-
+  claim pressure.can_all_run((old self).supply(), taps_of(result))
+  claim if pressure.can_all_run((old self).supply(), wanted) { taps_of(result) == wanted }
+  claim every tap: Tap { taps_of(result).count_of(tap) <= wanted.count_of(tap) }
+  claim pressure.leaves_none_needlessly_dry((old self).supply(), wanted, taps_of(result))
   claim @tower.gallons == old @tower.gallons - result.sum(delivery => delivery.tap.gallons)
 
   // Each gallon goes on the meter for its use, and on no other.

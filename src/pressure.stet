@@ -29,19 +29,22 @@ spec fn friction(street: Street, bore: Bore, hourly_flow: Int) -> Int {
   (street.feet * hourly_flow * hourly_flow).ceil_div(29_000 * d * d * d * d * d)
 }
 
+spec fn flow_in(main: Street, running: [Tap]) -> Int {
+  running.sum(tap => if streets.is_on_route(main, tap.street) { tap.gallons } else { 0 })
+}
+
 // All that's lost between the tower and the end of a street, or none if a main is missing.
 spec fn pipe_losses(supply: Supply, street: Street, running: [Tap]) -> Int? {
   decreases Int(street)
 
   bore = try supply.bores[Int(street)]
-  flow = running.sum(tap => if street.carries(tap.street) { tap.gallons } else { 0 })
   before = if streets.feeder(street) is some(upstream) {
     try pipe_losses(supply, upstream, running)
   } else {
     0
   }
 
-  before + friction(street, bore, flow)
+  before + friction(street, bore, flow_in(street, running))
 }
 
 // Whether the pressure left after height and pipe losses is enough for a tap.
@@ -53,6 +56,50 @@ pub spec fn is_reached(supply: Supply, tap: Tap, running: [Tap]) -> Bool {
 pub spec fn can_all_run(supply: Supply, taps: [Tap]) -> Bool {
   taps.sum(tap => tap.gallons) <= supply.gallons
     and every tap in taps { is_reached(supply, tap, taps) }
+}
+
+// Every tap that's left out would fail, or make another fail, if it were opened too.
+pub spec fn leaves_none_needlessly_dry(supply: Supply, wanted: [Tap], running: [Tap]) -> Bool {
+  every tap in wanted { running.has(tap) or not can_all_run(supply, running + [tap]) }
+}
+
+proof fn friction_grows(street: Street, bore: Bore, less: Int, more: Int) {
+  require 0 <= less <= more
+  claim friction(street, bore, less) <= friction(street, bore, more)
+
+  prove less * less <= more * more
+}
+
+proof fn losses_grow(supply: Supply, street: Street, running: [Tap], opened: Tap, tap: Tap) {
+  decreases Int(street)
+  claim if pipe_losses(supply, street, running + [opened] + [tap]) is some(more) {
+    pipe_losses(supply, street, running + [tap]) is some(less) and less <= more
+  }
+
+  if streets.feeder(street) is some(upstream) {
+    losses_grow(supply, upstream, running, opened, tap)
+  }
+
+  if supply.bores[Int(street)] is some(bore) {
+    friction_grows(
+      street,
+      bore,
+      flow_in(street, running + [tap]),
+      flow_in(street, running + [opened] + [tap]),
+    )
+  }
+}
+
+// A tap that can't be opened still can't after another has been, so one try at each is enough.
+proof fn opening_never_helps(supply: Supply, running: [Tap], opened: Tap, tap: Tap) {
+  claim if can_all_run(supply, running + [opened] + [tap]) { can_all_run(supply, running + [tap]) }
+
+  if can_all_run(supply, running + [opened] + [tap]) {
+    prove every each in running + [tap] { is_reached(supply, each, running + [tap]) } by {
+      losses_grow(supply, each.street, running, opened, tap)
+      prove (running + [opened] + [tap]).has(each)
+    }
+  }
 }
 
 // For each street, the height that water would rise to at the end of its main while these taps run.
@@ -113,11 +160,14 @@ pub fn Supply.serve(self, wanted: [Tap]) -> List<Tap> {
   claim can_all_run(self, result)
   claim if can_all_run(self, wanted) { result == wanted }
   claim every tap in result { wanted.has(tap) }
+  claim every tap: Tap { result.count_of(tap) <= wanted.count_of(tap) }
+  claim leaves_none_needlessly_dry(self, wanted, result)
 
   // The weakest tap fails first, which leaves more pressure for the rest.
   var running = copy wanted, closed = List<Tap>()
   while not @can_run(running) {
     invariant every tap in running + closed { wanted.has(tap) }
+    invariant is_permutation(running + closed, wanted)
 
     grades = @grades(running)
     weakest = running.find_min_by(tap => tap.margin(grades) else Int.min_value())
@@ -126,7 +176,19 @@ pub fn Supply.serve(self, wanted: [Tap]) -> List<Tap> {
   }
 
   // Closing a hose can free enough for houses that closed before it.
-  for tap in reverse closed {
+  for at, tap in reverse closed {
+    invariant leaves_none_needlessly_dry(self, closed[at..], running)
+    invariant every each in wanted { running.has(each) or closed.has(each) }
+    invariant every each: Tap {
+      running.count_of(each) + closed[..at].count_of(each) <= wanted.count_of(each)
+    }
+
+    prove every each in closed {
+      if can_all_run(self, running + [tap] + [each]) { can_all_run(self, running + [each]) }
+    } by {
+      opening_never_helps(self, running, tap, each)
+    }
+
     running.push(tap)
     if not @can_run(running) { _ = running.pop() }
   }
