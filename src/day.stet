@@ -3,7 +3,7 @@ import ./council { Mark }
 import ./fire { Fire }
 import ./flushing { Flush }
 import ./game { Game, Reading }
-import ./network { Delivery, Use }
+import ./network { Delivery, Network, Use }
 import ./pipe { Minute }
 import ./pressure { Supply }
 import ./pump
@@ -108,6 +108,14 @@ fn grow(edit state: Game, edit report: Report) {
 }
 
 fn run_hour(edit state: Game, edit report: Report, hour: Hour) {
+  // Every house asks for water at its own height, at the same time as all the other taps.
+  claim Network.deliver.calls.size == 1
+  claim before Network.deliver(_, taps) {
+    every street: Street {
+      town.has_taps_for(taps, street, (old state.town).homes_on(street))
+    } and every tap in taps { tap.use is not :home or (old state.town).has_house_at(tap) }
+  }
+
   report.power += state.schedule.run(edit state.network, report.sky, state.day, hour)
 
   wanted = state.town.taps(report.sky, hour)

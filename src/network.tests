@@ -46,3 +46,13 @@ test "only the taps that the pressure reaches draw water, each on its own meter"
     == [Delivery { tap: low, pumped_at: 0 }, Delivery { tap: leak, pumped_at: 0 }]
   expect network.meters == Meters { pumped: 52_381, homes: 30, leaked: 7 }
 }
+
+test "a full tower lifts water to 190 feet, and no higher" {
+  var network = two_mains()
+  _ = network.pump(200_000, tower.capacity, 60)
+
+  // A trickle loses a hundredth of a foot, and 20 psi is 46.2 feet.
+  highest = Tap { use: :home, street: :broad, number: 1, height: 19_000 - 1 - 4620, gallons: 1 }
+  expect network.deliver([Tap { ..highest, height: highest.height + 1 }]) == []
+  expect network.deliver([highest]).size == 1
+}

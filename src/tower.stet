@@ -13,7 +13,13 @@ pub type Tower { pub readonly gallons: Int, pub readonly pumped_at: Minute }
 pub fn Tower.empty() -> Tower { Tower { gallons: 0, pumped_at: 0 } }
 
 // The height of the water's surface, in hundredths of a foot.
-pub fn Tower.surface(self) -> Int { floor_height + depth * @gallons / capacity }
+pub fn Tower.surface(self) -> Int {
+  // It rises evenly from 160 feet when empty to 190 when full, and is never rounded up.
+  claim 160 * 100 <= result <= 190 * 100
+  claim 0 <= 30 * 100 * @gallons - (result - 160 * 100) * 200_000 < 200_000
+
+  floor_height + depth * @gallons / capacity
+}
 
 // Mixes in as much of the offered water as fits below `limit`, and returns how much that was.
 pub fn Tower.fill(edit self, offered: Int, limit: Int, now: Minute) -> Int {

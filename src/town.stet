@@ -26,6 +26,7 @@ pub const first_families = 8
 
 // `homes` has a count for each street.
 pub type Town { homes: List<Int>, openings: List<Opening> }
+  claim @homes.size == Street.all.size
 
 pub fn Town.new(edit rng: Rng) -> Town {
   var homes = List.filled(Street.all.size, 0)
@@ -70,8 +71,19 @@ pub fn Town.homes_on(self, street: Street) -> Int { @homes[Int(street)] }
 
 pub fn Town.size(self) -> Int { @homes.sum() }
 
+// A street's lots rise in even steps from its foot to its crest, to within a hundredth of a foot.
+spec fn is_height_of(street: Street, number: Int, height: Int) -> Bool {
+  steps = street.lots - 1
+  exact = 100 * (street.foot * (street.lots - number) + street.crest * (number - 1))
+  height * steps <= exact < (height + 1) * steps
+}
+
 // Houses are numbered from 1, and the higher numbers are further up the street.
 pub fn house_height(street: Street, number: Int) -> Int {
+  claim if number == 1 { result == street.foot * 100 }
+  claim if number == street.lots { result == street.crest * 100 }
+  claim if number >= 1 { is_height_of(street, number, result) }
+
   climb = (street.crest - street.foot) * pressure.foot
   street.foot * pressure.foot + climb * (number - 1) / (street.lots - 1)
 }
@@ -82,12 +94,33 @@ pub fn Town.daily_need(self, sky: Weather) -> Int {
   @size() * List.filled_by(24, hour => gallons_per_home(sky, hour)).sum()
 }
 
+pub spec fn Town.has_house_at(self, tap: Tap) -> Bool {
+  1 <= tap.number <= @homes_on(tap.street) and is_height_of(tap.street, tap.number, tap.height)
+}
+
+pub spec fn has_taps_for(taps: [Tap], street: Street, houses: Int) -> Bool {
+  every number in 1..=houses {
+    any tap in taps {
+      tap.use is :home and tap.street == street and tap.number == number
+    }
+  }
+}
+
 // One tap for each house.
 pub fn Town.taps(self, sky: Weather, hour: Hour) -> List<Tap> {
+  claim every tap in result { tap.use is :home and @has_house_at(tap) }
+  claim every street: Street { has_taps_for(result, street, @homes_on(street)) }
+
   gallons = gallons_per_home(sky, hour)
   var taps = List<Tap>()
-  for street in Street.all {
+  for index, street in Street.all {
+    invariant every done: Street {
+      if Int(done) < index { has_taps_for(taps, done, @homes_on(done)) }
+    }
+
     for number in 1..=@homes_on(street) {
+      invariant has_taps_for(taps, street, number - 1)
+
       taps.push(Tap { use: :home, street, number, height: house_height(street, number), gallons })
     }
   }
