@@ -64,6 +64,18 @@ pub fn Report.is_eventful(self) -> Bool {
 }
 
 pub fn run(edit state: Game) -> Report {
+  // Each hour is run once and in order, with my schedule and the weather that was forecast.
+  claim run_hour.calls.size == 24
+  claim before run_hour(now, so_far, hour) {
+    hour == run_hour.calls.size
+      and now.schedule == old state.schedule
+      and last Game.sky returned sky
+      and so_far.sky == sky
+  }
+
+  claim never uses Network.pump except [run_hour]
+  claim state.schedule == old state.schedule
+
   var rng = game.dice(state.seed, state.day, :fire)
   run_with(edit state, fire.on_day(state.day, state.town, edit rng))
 }
@@ -108,6 +120,12 @@ fn grow(edit state: Game, edit report: Report) {
 }
 
 fn run_hour(edit state: Game, edit report: Report, hour: Hour) {
+  // The pump does just what my schedule says for this hour.
+  claim state.network.meters.pumped
+    == old state.network.meters.pumped
+      + (old state.schedule).lift(old report.sky, hour, old state.network.tower.gallons)
+  claim state.schedule == old state.schedule and report.sky == old report.sky
+
   // Every house asks for water at its own height, at the same time as all the other taps.
   claim Network.deliver.calls.size == 1
   claim before Network.deliver(_, taps) {

@@ -126,3 +126,13 @@ test "once the hill is built up, morning showers dry its top houses" {
   expect hill.dry.has(45) and not hill.dry.has(1)
   expect on(report, :church).dry.is_empty()
 }
+
+test "a day pumps in just the hour that was chosen, and pays that hour's price" {
+  hour = each(0..24)
+  var state = Game.new(1)
+  pump_between(edit state, hour, (hour + 1) % 24)
+  report = run(edit state)
+  dollars = [14; 6][..] + [36; 4] + [28; 6] + [60; 6] + [14; 2]
+  expect report.closing.meters.pumped - report.opening.meters.pumped == 8000
+  expect report.power == dollars[hour] * 100
+}

@@ -159,7 +159,10 @@ pub fn Network.deliver(edit self, wanted: [Tap]) -> List<Delivery> {
 
   var deliveries = List<Delivery>()
   running = @supply().serve(wanted)
-  for tap in running {
+  for at, tap in running {
+    // Without this, the proof takes a long search.
+    invariant taps_of(deliveries) == running[..at]
+
     water = @draw(tap.street, tap.gallons, tap.use)
     deliveries.push(Delivery { tap, pumped_at: water[0].pumped_at })
   }

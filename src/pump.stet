@@ -38,6 +38,13 @@ pub fn spans_of(hours: [Bool; 24]) -> List<Span> {
   spans
 }
 
+// The gallons that an hour should add to a tower that holds `level`. The figures are the rules'
+// own, and aren't taken from the code.
+pub spec fn Schedule.lift(self, sky: Weather, hour: Hour, level: Int) -> Int {
+  is_cut = sky is :stormy and hour < 10
+  if @hours[hour] and not is_cut { max(min(8000, 2000 * @fill_to - level), 0) } else { 0 }
+}
+
 // Pumps for one hour if the schedule says to. Returns the cost in cents, which is only for the time
 // that the pump ran.
 pub fn Schedule.run(self, edit network: Network, sky: Weather, day: Int, hour: Hour) -> Int {
@@ -50,6 +57,12 @@ pub fn Schedule.run(self, edit network: Network, sky: Weather, day: Int, hour: H
     network.tower.gallons
       >= min(old network.tower.gallons + gallons_per_hour, tower.capacity * @fill_to / 100)
   }
+
+  claim network.meters.pumped
+    == old network.meters.pumped + @lift(sky, hour, old network.tower.gallons)
+
+  // Power is paid for only while it runs.
+  claim result == @lift(sky, hour, old network.tower.gallons) * sky.price(weather.band(hour)) / 80
 
   if not @hours[hour] or not sky.has_power(hour) { return 0 }
   pumped = network.pump(gallons_per_hour, tower.capacity * @fill_to / 100, minute(day, hour))
