@@ -8,6 +8,7 @@ const visible = 1000
 
 // `rates` has the gallons an hour that each street's main loses.
 pub type Leaks { rates: List<Int> }
+  claim @rates.size == Street.all.size
 
 pub fn Leaks.none_yet() -> Leaks { Leaks { rates: List.filled(Street.all.size, 0) } }
 

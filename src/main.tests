@@ -65,3 +65,12 @@ test "a superintendent who lets the town go dry is dismissed" with scenarios {
     expect not text.contains("=== Day 10")
   })
 }
+
+test "refusals, mistakes and questions leave the rest of the game as it was" with scenarios {
+  with_game(() => {
+    idle = "listen vista\nrepair vista\nflush vista\nlay union 4\ndance\n\nmap\nlook hill\nstatus\nhelp\n"
+    (_, plain) = transcript("next 2\n").cut_text("=== Day 1")
+    (_, delayed) = transcript(idle + "next 2\n").cut_text("=== Day 1")
+    expect plain is not none and delayed == plain
+  })
+}

@@ -12,11 +12,24 @@ pub const repair_price = 200 * 100
 
 pub fn main_price(street: Street, bore: Bore) -> Int { street.feet * bore.cents_per_foot }
 
+pub spec fn can_lay(state: Game, street: Street, bore: Bore) -> Bool {
+  state.network.bore(street) != bore
+    and street.feet * bore.cents_per_foot <= state.cents
+    and state.network.can_lay(street, bore)
+}
+
+pub spec fn has_main(state: Game, street: Street) -> Bool { state.network.bore(street) is not none }
+
 // Lays a street's first main, or replaces the one that it has.
 pub fn lay(edit state: Game, street: Street, bore: Bore) {
+  claim succeeds == can_lay(old state, street, bore)
   claim if fails { identical(state, old state) }
   claim if succeeds {
     state.cents == old state.cents - main_price(street, bore) and state.cents >= 0
+  }
+
+  claim if succeeds {
+    state.network.bore(street) == bore and state.leaks.rate(street) == 0
   }
 
   if state.network.bore(street) == bore { fail Refusal.already_laid }
@@ -29,6 +42,7 @@ pub fn lay(edit state: Game, street: Street, bore: Bore) {
 
 // A flush is paid for with the bills of the day that it's done.
 pub fn flush(edit state: Game, street: Street, frequency: Frequency) {
+  claim succeeds == has_main(old state, street)
   claim if fails { identical(state, old state) }
 
   if state.network.bore(street) is none { fail Refusal.no_main }
@@ -37,6 +51,7 @@ pub fn flush(edit state: Game, street: Street, frequency: Frequency) {
 
 // Returns the gallons an hour that leak from this main and those beyond it.
 pub fn listen(edit state: Game, street: Street) -> Int {
+  claim succeeds == has_main(old state, street)
   claim if fails { identical(state, old state) }
   claim if succeeds { state.cents == old state.cents - listen_price }
 
@@ -46,8 +61,10 @@ pub fn listen(edit state: Game, street: Street) -> Int {
 
 // Returns the gallons an hour that this main was losing. Digging costs the same if that's none.
 pub fn repair(edit state: Game, street: Street) -> Int {
+  claim succeeds == has_main(old state, street)
   claim if fails { identical(state, old state) }
   claim if succeeds { state.cents == old state.cents - repair_price }
+  claim if succeeds { state.leaks.rate(street) == 0 }
 
   pay_for_visit(edit state, street, repair_price)
   rate = state.leaks.rate(street)

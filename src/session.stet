@@ -14,7 +14,21 @@ pub data Reply { lines: List<Text>, is_last: Bool = false }
 
 pub fn greeting(state: Game) -> List<Text> { view.welcome(state.seed) + [""] + view.status(state) }
 
+// False for a question, and for an order that's refused.
+spec fn takes_effect(state: Game, command: Command) -> Bool {
+  match command {
+    :next(_) | :pump(_) | :fill(_) => true
+    :lay(street, bore) => orders.can_lay(state, street, bore)
+    :flush(street, _) | :listen(street) | :repair(street) => orders.has_main(state, street)
+    :map | :look(_) | :status | :help | :quit => false
+  }
+}
+
 pub fn answer(edit state: Game, line: Str) -> Reply {
+  // A refused order, a mistake, a blank line or a question costs nothing, and changes nothing.
+  claim identical(state, old state)
+    or (last commands.parse returned some(order) and takes_effect(old state, order))
+
   parsed = commands.parse(line) catch mistake { return Reply { lines: [explain(mistake)] } }
   command = parsed else return Reply { lines: [] }
   lines = obey(edit state, command) catch refusal { [refuse(refusal, state)] }

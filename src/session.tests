@@ -201,3 +201,22 @@ test "an empty tower shows no pressure" {
   expect say(edit state, "next 3").contains("Gauges    tower empty, and no pressure")
   expect say(edit state, "map").count(" 0 psi") == 8
 }
+
+test "each refusal says why, and changes nothing" {
+  (line, reason) = each(
+    ("flush vista", "That street has no main."),
+    ("flush vista every 2", "That street has no main."),
+    ("listen vista", "That street has no main."),
+    ("repair vista", "That street has no main."),
+    ("lay hill 3", "That street has a main of that width already."),
+    ("lay union 3", "Depot needs a main first."),
+    ("lay ferry 8", "That costs $3,960. You have $1,000."),
+    ("lay depot 4", "It takes 718 gal to fill that main, and the tower has less."),
+  )
+  var state = Game.new(1)
+  for order in ["pump off", "next 3"] { _ = say(edit state, order) }
+  state.cents = 1000 * 100
+  before = copy state
+  expect say(edit state, line) == reason
+  expect state == before
+}
