@@ -45,3 +45,28 @@ test "the help gives the prices that are charged" {
   expect Verb.listen.purpose.ends_with("(${orders.listen_price / 100})")
   expect Verb.repair.purpose.ends_with("(${orders.repair_price / 100})")
 }
+
+test "every level is read as it's written" {
+  percent = each(0..=100)
+  expect parse("fill {percent}") == :fill(percent) and parse("fill {percent}%") == :fill(percent)
+}
+
+test "every span is read as it's written" {
+  for from in 0..24 {
+    for to in 0..=24 {
+      if from != to {
+        expect parse("pump {from}-{to}") == :pump([Span { from, to }])
+      }
+    }
+  }
+}
+
+test "every order is read with its own street and width" {
+  street = each(Street.all)
+  for (inches, bore) in [(3, Bore.three), (4, Bore.four), (6, Bore.six), (8, Bore.eight)] {
+    expect parse("lay {street.name} {inches}") == :lay(street, bore)
+  }
+
+  expect parse("listen {street.name}") == :listen(street)
+  expect parse("repair {street.name}") == :repair(street)
+}

@@ -13,11 +13,26 @@ pub data Schedule { hours: [Bool; 24], fill_to: Percent }
 // From the start of one hour to the start of another, which may be past midnight.
 pub data Span { from: Hour, to: Int } where 0 <= to <= 24 and from != to
 
+pub spec fn Span.covers(self, hour: Int) -> Bool {
+  if @from < @to { @from <= hour < @to } else { hour >= @from or hour < @to }
+}
+
 pub fn hours_in(spans: [Span]) -> [Bool; 24] {
+  claim every hour in 0..24 { result[hour] == spans.any(span => span.covers(hour)) }
+
   var hours = [false; 24]
-  for span in spans {
+  for at, span in spans {
+    invariant every each in 0..24 { hours[each] == spans[..at].any(done => done.covers(each)) }
+
+    spec before = hours
     end = if span.to > span.from { span.to } else { span.to + 24 }
-    for hour in span.from..end { hours[hour % 24] = true }
+    for hour in span.from..end {
+      invariant every each in 0..24 {
+        hours[each] == (before[each] or span.from <= each < hour or each + 24 < hour)
+      }
+
+      hours[hour % 24] = true
+    }
   }
 
   hours

@@ -5,6 +5,7 @@ import ./council
 import ./day
 import ./flushing
 import ./game { Game }
+import ./network { Network }
 import ./orders { Refusal }
 import ./pump
 import ./survey
@@ -28,6 +29,24 @@ pub fn answer(edit state: Game, line: Str) -> Reply {
   // A refused order, a mistake, a blank line or a question costs nothing, and changes nothing.
   claim identical(state, old state)
     or (last commands.parse returned some(order) and takes_effect(old state, order))
+
+  // The schedule is what I last asked for, and nothing else changes it or runs the pump.
+  claim if last commands.parse returned some(:pump(spans)) {
+    every hour in 0..24 {
+      state.schedule.hours[hour] == spans.any(span => span.covers(hour))
+    }
+  } else {
+    state.schedule.hours == old state.schedule.hours
+  }
+
+  claim if last commands.parse returned some(:fill(percent)) {
+    state.schedule.fill_to == percent
+  } else {
+    state.schedule.fill_to == old state.schedule.fill_to
+  }
+
+  claim before day.run(now) { now.schedule == old state.schedule }
+  claim never uses Network.pump except [day.run]
 
   parsed = commands.parse(line) catch mistake { return Reply { lines: [explain(mistake)] } }
   command = parsed else return Reply { lines: [] }

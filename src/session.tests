@@ -1,6 +1,7 @@
 // These tests play whole games, through the commands that a player types.
 import ./streets { Bore, Street }
 import ./tower
+import ./town
 import ./weather { Hour }
 
 // The ways that a simulated player looks after the waterworks.
@@ -219,4 +220,19 @@ test "each refusal says why, and changes nothing" {
   before = copy state
   expect say(edit state, line) == reason
   expect state == before
+}
+
+test "the pump stops at the level that was typed, however low" {
+  percent = each(0, 1, 5, 10)
+  var state = Game.new(1)
+  for order in ["pump off", "next 3", "pump 0-3", "fill {percent}"] { _ = say(edit state, order) }
+  before = state.network.meters.pumped
+  dregs = state.network.tower.gallons
+
+  // By its third hour, the pump has also made up for what homes and leaks drew in the first two.
+  per_home = [0, 1].sum(hour => town.gallons_per_home(state.sky(), hour))
+  drawn_meanwhile = state.town.size() * per_home + 2 * state.leaks.beyond(:broad)
+  _ = say(edit state, "next")
+  expect state.network.meters.pumped - before
+    == if percent == 0 { 0 } else { 2000 * percent - dregs + drawn_meanwhile }
 }
