@@ -8,6 +8,8 @@ expect parse("p 22-6, 10-24") == :pump([Span { from: 22, to: 6 }, Span { from: 1
 expect parse("fill 80%") == :fill(80)
 expect parse("lay hill 6") == :lay(:hill, :six)
 expect parse("flush pond every 2") == :flush(:pond, :repeating(2))
+expect parse("flush pond") == :flush(:pond, :once)
+expect parse("flush pond off") == :flush(:pond, :stop)
 expect parse("dance") fails :unknown_verb
 
 test "operands that make no sense are refused" {

@@ -11,18 +11,51 @@ pub const price = 20 * 100
 const gallons_per_hour = 2000
 const hours = 3
 
-pub type Frequency = once | repeating(days: Int) | stop
+pub type Days = Int where it > 0
+pub type Frequency = once | repeating(days: Days) | stop
 
 // The first day that a street is flushed, and the days between flushes if they repeat.
-pub data Booking { street: Street, day: Int, interval: Int? }
+pub data Booking { street: Street, day: Int, interval: Days? }
 
 pub type Roster { pub readonly bookings: List<Booking> }
 
 pub fn Roster.new() -> Roster { Roster { bookings: [] } }
 
+spec fn Roster.flushes_on(self, street: Street, day: Int) -> Bool {
+  any booking in @bookings {
+    booking.street == street and match booking.interval {
+      some(days) => (day - booking.day) % days == 0
+      none => day == booking.day
+    }
+  }
+}
+
+// What an order does to each night from `today` on. Other streets keep their nights.
+pub spec fn is_booked(
+  was: Roster,
+  now: Roster,
+  street: Street,
+  frequency: Frequency,
+  today: Int,
+) -> Bool {
+  every each: Street {
+    every day: Int {
+      day < today
+        or now.flushes_on(each, day) == match frequency {
+          _ if each != street => was.flushes_on(each, day)
+          :once => day == today or was.flushes_on(each, day)
+          :repeating(days) => (day - today) % days == 0
+          :stop => false
+        }
+    }
+  }
+}
+
 // The first flush is on `today`. A single flush is extra to a standing order, and the other kinds
 // replace all of the street's orders.
 pub fn Roster.book(edit self, street: Street, frequency: Frequency, today: Int) {
+  claim is_booked(old self, self, street, frequency, today)
+
   if frequency is not :once { @bookings.retain(booking => booking.street != street) }
   match frequency {
     :once if @due(today).has(street) => {}
@@ -33,6 +66,8 @@ pub fn Roster.book(edit self, street: Street, frequency: Frequency, today: Int) 
 }
 
 pub fn Roster.due(self, today: Int) -> List<Street> {
+  claim every street: Street { result.has(street) == @flushes_on(street, today) }
+
   @bookings.filter(booking => booking.is_due(today)).map(booking => booking.street)
 }
 

@@ -48,6 +48,12 @@ pub fn answer(edit state: Game, line: Str) -> Reply {
   claim before day.run(now) { now.schedule == old state.schedule }
   claim never uses Network.pump except [day.run]
 
+  // A flush is booked, or canceled, as I asked.
+  claim if last commands.parse returned some(:flush(street, frequency))
+      and orders.has_main(old state, street) {
+    flushing.is_booked(old state.flushes, state.flushes, street, frequency, state.day)
+  }
+
   parsed = commands.parse(line) catch mistake { return Reply { lines: [explain(mistake)] } }
   command = parsed else return Reply { lines: [] }
   lines = obey(edit state, command) catch refusal { [refuse(refusal, state)] }

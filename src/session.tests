@@ -116,6 +116,7 @@ type Move =
   | fill(pump.Percent)
   | lay(Street, Bore)
   | flush(Street, Few?)
+  | stop_flushing(Street)
   | listen(Street)
   | repair(Street)
   | look(Street)
@@ -130,6 +131,7 @@ fn Move.line(self) -> Text {
     :lay(street, bore) => "lay {street.name} {bore.inches}"
     :flush(street, none) => "flush {street.name}"
     :flush(street, some(days)) => "flush {street.name} every {days}"
+    :stop_flushing(street) => "flush {street.name} off"
     :listen(street) => "listen {street.name}"
     :repair(street) => "repair {street.name}"
     :look(street) => "look {street.name}"
@@ -235,4 +237,37 @@ test "the pump stops at the level that was typed, however low" {
   _ = say(edit state, "next")
   expect state.network.meters.pumped - before
     == if percent == 0 { 0 } else { 2000 * percent - dregs + drawn_meanwhile }
+}
+
+// The gallons flushed on each of the first four nights, after these orders.
+fn flushed_after(lines: [Str]) -> List<Int> {
+  var state = Game.new(1), nights = List<Int>()
+  for line in lines { _ = say(edit state, line) }
+  for _ in 0..4 {
+    _ = say(edit state, "next")
+    nights.push(state.network.meters.flushed - nights.sum())
+  }
+
+  nights
+}
+
+// Pond's main holds 2,643 gallons, and Ferry's 3,231.
+test flushed_after {
+  ["flush pond", "flush pond"]                            => [2643, 0, 0, 0]
+  ["flush pond", "flush pond off"]                        => [0, 0, 0, 0]
+  ["flush pond every 2", "flush pond"]                    => [2643, 0, 2643, 0]
+  ["flush pond every 1", "flush pond every 3"]            => [2643, 0, 0, 2643]
+  ["flush pond every 1", "flush ferry", "flush pond off"] => [3231, 0, 0, 0]
+}
+
+test "the replies and the status say what the crew will flush" {
+  var state = Game.new(1)
+  expect say(edit state, "flush hill") == "The crew will flush Hill tonight, for $20."
+  expect say(edit state, "flush pond every 2")
+    == "The crew will start flushing Pond tonight, for $20 each time."
+  expect say(edit state, "status")
+    .contains("Flushing  Hill, tonight\n          Pond, every 2 days, including tonight\n")
+  expect say(edit state, "next").contains("Flushing  Pond, every 2 days\n")
+  expect say(edit state, "flush pond off") == "The crew won't flush Pond."
+  expect not say(edit state, "status").contains("Flushing")
 }
