@@ -1,5 +1,5 @@
 // Words a day's report.
-import ./day { Report, Service }
+import ./day { Cause, Report }
 import ./fire { Fire }
 import ./streets { Street }
 import ./view { clock, days, dollars, labeled, percent_full }
@@ -61,7 +61,7 @@ fn night_flow(report: Report) -> Text {
 }
 
 fn gauges(report: Report) -> Text {
-  if report.service.any(service => service.was_tower_dry) {
+  if report.service.any(service => service.was_tower_dry()) {
     return labeled("Gauges", "tower empty, and no pressure")
   }
 
@@ -109,9 +109,9 @@ fn complaints(report: Report) -> List<Text> {
   var all = List<Text>()
   for index, service in report.service {
     street = Street.all[index]
-    if service.first_dry_hour is some(hour) {
-      who = "{street.title}: {service.dry.size.with_noun("home")}"
-      all.push("{who} ran dry at {clock(hour)}. {why_dry(service)}")
+    for outage in service.outages {
+      who = "{street.title}: {outage.homes.size.with_noun("home")}"
+      all.push("{who} ran dry at {clock(outage.start)}. {why_dry(outage.cause)}")
     }
 
     if not service.stale.is_empty() {
@@ -128,9 +128,10 @@ fn complaints(report: Report) -> List<Text> {
   view.section("Calls", if all.is_empty() { ["no complaints"] } else { all })
 }
 
-fn why_dry(service: Service) -> Str {
-  if service.lowest_pressure is none { return "There's no main." }
-  if service.was_tower_dry { "The tower was empty." } else { "The pressure was too low." }
+table why_dry(cause: Cause) -> Str {
+  :no_main      => "There's no main."
+  :empty_tower  => "The tower was empty."
+  :low_pressure => "The pressure was too low."
 }
 
 const stale_remarks: List<Text> = [

@@ -22,12 +22,16 @@ pub const cents_per_thousand_gallons = 750
 pub const hookup_fee = 25 * 100
 const daily_wages = 120 * 100
 
+pub type Cause = no_main | empty_tower | low_pressure
+
+// The houses on one street that went dry for one reason, and when the first of them did.
+pub data Outage { cause: Cause, start: Hour, homes: Set<Int> }
+
 // How the houses on one street fared. The sets hold house numbers.
 pub data Service {
   dry: Set<Int> = Set(),
   dry_hours: Int = 0,  // Added up over the houses.
-  first_dry_hour: Int? = none,
-  was_tower_dry: Bool = false,
+  outages: List<Outage> = [],
   stale: Set<Int> = Set(),
   oldest: Minute = 0,            // The age of the oldest water that a house drew.
   lowest_pressure: Int? = none,  // At the highest house, if a main reaches it.
@@ -171,12 +175,21 @@ fn note_service(
     edit service = report.service[index]
     served = deliveries.filter(each => each.tap.use is :home and each.tap.street == street)
     service.note_ages(served, pump.minute(state.day, hour))
-    if served.size < homes { service.note_dry(homes, served, hour, is_tower_dry) }
+    if served.size < homes {
+      service.note_dry(homes, served, hour, cause_of(grades[index] is not none, is_tower_dry))
+    }
+
     if homes > 0 and grades[index] is some(grade) {
       left = grade - town.house_height(street, homes)
       service.lowest_pressure = min(service.lowest_pressure else left, left)
     }
   }
+}
+
+table cause_of(has_main: Bool, is_tower_dry: Bool) -> Cause {
+  false | _     => :no_main
+  true  | true  => :empty_tower
+  true  | false => :low_pressure
 }
 
 fn gallons_for(use: Use, deliveries: [Delivery]) -> Int {
@@ -191,12 +204,19 @@ fn Service.note_ages(edit self, served: [Delivery], now: Minute) {
   }
 }
 
-fn Service.note_dry(edit self, homes: Int, served: [Delivery], hour: Hour, is_tower_dry: Bool) {
+fn Service.note_dry(edit self, homes: Int, served: [Delivery], hour: Hour, cause: Cause) {
+  var dry = Set<Int>()
   for number in 1..=homes {
-    if not served.any(delivery => delivery.tap.number == number) { @dry.add(number) }
+    if not served.any(delivery => delivery.tap.number == number) { dry.add(number) }
   }
 
-  @dry_hours += homes - served.size
-  @first_dry_hour = @first_dry_hour else hour
-  @was_tower_dry = @was_tower_dry or is_tower_dry
+  @dry.add_all(dry)
+  @dry_hours += dry.size
+  if edit @outages.first_where(outage => outage.cause == cause) is some(earlier) {
+    earlier.homes.add_all(dry)
+  } else {
+    @outages.push(Outage { cause, start: hour, homes: dry })
+  }
 }
+
+pub fn Service.was_tower_dry(self) -> Bool { @outages.any(outage => outage.cause is :empty_tower) }

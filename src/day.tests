@@ -54,7 +54,7 @@ test "with the pump off, the town runs dry" {
   _ = run_days(edit state, 3)
   homes = state.town.homes_on(:hill)
   report = run(edit state)
-  expect on(report, :hill).was_tower_dry
+  expect on(report, :hill).was_tower_dry()
   expect on(report, :hill).dry_hours == 24 * homes
   expect state.network.tower.gallons == 0
 }
@@ -122,7 +122,8 @@ test "once the hill is built up, morning showers dry its top houses" {
   _ = state.town.grow(100, [:church, :hill], edit rng)
   report = run(edit state)
   hill = on(report, :hill)
-  expect hill.first_dry_hour == 7 and hill.dry_hours == hill.dry.size and not hill.was_tower_dry
+  expect hill.outages == [Outage { cause: :low_pressure, start: 7, homes: hill.dry }]
+  expect hill.dry_hours == hill.dry.size
   expect hill.dry.has(45) and not hill.dry.has(1)
   expect on(report, :church).dry.is_empty()
 }
