@@ -197,6 +197,13 @@ fn gallons_for(use: Use, deliveries: [Delivery]) -> Int {
 }
 
 fn Service.note_ages(edit self, served: [Delivery], now: Minute) {
+  // A house complains just when it has drawn water that's over four days old.
+  claim every number: Int {
+    @stale.has(number)
+      == ((old @stale).has(number)
+        or served.any(each => each.tap.number == number and now - each.pumped_at > 4 * 24 * 60))
+  }
+
   for delivery in served {
     age = now - delivery.pumped_at
     @oldest = max(@oldest, age)

@@ -137,3 +137,21 @@ test "a day pumps in just the hour that was chosen, and pays that hour's price" 
   expect report.closing.meters.pumped - report.opening.meters.pumped == 8000
   expect report.power == dollars[hour] * 100
 }
+
+// A town whose water is all this old at 23:00 on the first day, and whose pump is off.
+fn with_water_aged(minutes: Int) -> Game {
+  var state = Game { ..Game.new(1), network: Network.empty() }
+  _ = state.network.pump(150_000, 150_000, 23 * 60 - minutes)
+  for (street, _, bore) in town.founded { state.network.lay(street, bore) }
+  state.last_reading = game.take_reading(state.network)
+  state.schedule.hours = [false; 24]
+  state
+}
+
+test "water is fresh at four days old, and stale a minute later" {
+  (minutes, stale_homes) = each((5760, 0), (5761, 179))
+  var state = with_water_aged(minutes)
+  report = run(edit state)
+  expect report.service.sum(service => service.stale.size) == stale_homes
+  expect on(report, :pond).oldest == minutes
+}

@@ -56,3 +56,9 @@ test "a full tower lifts water to 190 feet, and no higher" {
   expect network.deliver([Tap { ..highest, height: highest.height + 1 }]) == []
   expect network.deliver([highest]).size == 1
 }
+
+test "a delivery is as old as its oldest gallon" {
+  var network = two_mains()
+  tap = Tap { use: :home, street: :broad, number: 1, height: 0, gallons: 1467 }
+  expect network.deliver([tap, tap, tap]).map(delivery => delivery.pumped_at) == [0, 0, 60]
+}
