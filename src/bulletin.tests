@@ -1,5 +1,6 @@
 import random
 import ./game { Game }
+import ./leaks { Leaks }
 import ./pressure { Tap }
 
 fn printed_day(edit state: Game) -> Text { lines(day.run(edit state)).join("\n") }
@@ -36,4 +37,61 @@ test "homes with no main say so, even when the tower is empty" {
   text = printed_day(edit state)
   expect text.contains("{street.title}: 8 homes ran dry at 00:00. There's no main.")
   expect text.count("{street.title}:") == 1
+}
+
+test "each meter's reading is printed under its own name, for that day alone" {
+  var state = Game.new(1)
+  for _ in 0..2 {
+    homes = (state.town.size() * 250).with_commas()
+    state.leaks = Leaks.none_yet()
+    state.leaks.spring(:tannery, 300)
+    state.flushes.book(:pond, :once, state.day)
+    _ = state.network.deliver([
+      Tap { use: :fire, street: :broad, number: 0, height: 0, gallons: 3000 },
+    ])
+    expect printed_day(edit state)
+      .contains("homes {homes}, fires 3,000, flushed 2,643, unaccounted for 7,200\n")
+  }
+}
+
+test "a surfaced leak and a flush show in the night flow, the wages and the calls" {
+  var state = Game.new(1)
+  state.leaks.spring(:tannery, 1000)
+  state.flushes.book(:pond, :once, 1)
+  report = lines(day.run(edit state))
+  expect report.has("Meters    pumped 40,000 gal, from storage 31,393")
+  expect report.has("          flow at 03:00 1,179 gal/h, though the homes drew only 179")
+  expect report.has("Money     sales $335, power $164, wages $140")
+  expect report.has("Calls     Tannery: water is bubbling up through the road.")
+  expect report.has("Trust     -1 leaks")
+  expect not report.any(line => line.contains("flushing"))
+}
+
+test "a flush that can't be finished is reported" {
+  var state = crowded_town(in_tower: 1000)
+  state.flushes.book(:pond, :once, 1)
+  expect printed_day(edit state)
+    .contains("There wasn't the water or the pressure to finish flushing Pond.")
+}
+
+test "the gauges give the tower's lowest level and the weakest street" {
+  var state = Game.new(1)
+
+  // The tower is lowest just before the pump starts at 07:00, with 105,666 - 179 * 38 gallons.
+  expect printed_day(edit state).contains("tower down to 49%, lowest pressure 29 psi on Hill\n")
+}
+
+test "a fire's story says how it ended, and why" {
+  story = Fire { blaze: :kitchen, street: :pond, start: 9 }
+  expect fire_story(Fire { ..story, drawn: 12_000 }) == [
+    "A kitchen fire on Pond at 09:00!",
+    "Its 2 hoses got 12,000 of 12,000 gal.",
+    "It was put out with little harm, and the town cheers the waterworks.",
+  ]
+  expect fire_story(Fire { ..story, drawn: 6000 })[1..] == [
+    "Its 2 hoses got 6,000 of 12,000 gal. The pressure fell short.",
+    "It was put out, but only after the roof fell in.",
+  ]
+  expect fire_story(Fire { ..story, drawn: 3000, was_tower_dry: true })[1..]
+    == ["Its 2 hoses got 3,000 of 12,000 gal. The tower ran dry.", "It burned to the ground."]
 }

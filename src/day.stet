@@ -80,6 +80,11 @@ pub fn run(edit state: Game) -> Report {
   claim never uses Network.pump except [run_hour]
   claim state.schedule == old state.schedule
 
+  // A report starts where the last one ended, so no gallon is left out or reported twice.
+  claim identical(result.opening, old state.last_reading)
+    and identical(result.closing, state.last_reading)
+  claim result.closing.meters == state.network.meters
+
   var rng = game.dice(state.seed, state.day, :fire)
   run_with(edit state, fire.on_day(state.day, state.town, edit rng))
 }

@@ -24,9 +24,13 @@ pub data Game {
 }
 
 // What the meters and gauges showed at one time.
-pub data Reading { meters: Meters, stored: Int }
+pub type Reading { pub readonly meters: Meters, pub readonly stored: Int }
+  // Every reading balances, so the difference between any two does.
+  claim @meters.pumped == @stored + network.gone(@meters)
 
 pub fn take_reading(network: Network) -> Reading {
+  claim result.meters == network.meters
+
   Reading { meters: network.meters, stored: network.stored() }
 }
 

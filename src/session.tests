@@ -271,3 +271,24 @@ test "the replies and the status say what the crew will flush" {
   expect say(edit state, "flush pond off") == "The crew won't flush Pond."
   expect not say(edit state, "status").contains("Flushing")
 }
+
+test "a term's daily reports add up to its closing account" {
+  set_time_limit(120s)
+  var state = Game.new(1), text = ""
+  while not council.is_over(state) {
+    // A leak that's mended at once never reaches the meters.
+    text.add(play_day(edit state, Habits { mends_leaks: state.day % 3 == 0 }) + "\n")
+  }
+
+  lines = text.lines()
+  daily = lines.filter(line => line.contains("unaccounted for")).map(line => figures(line))
+  [homes, fires, flushed, leaked] =
+    List.filled_by(4, at => daily.sum(each => each[at])) else panic("there are four meters")
+  expect daily.size == 42 and fires > 0 and flushed > 0 and leaked > 0
+
+  // The player starts with 120,000 gallons that were pumped before the term.
+  pumped = 120_000 + lines.filter(line => line.starts_with("Meters")).sum(line => figures(line)[0])
+  stored = pumped - homes - fires - flushed - leaked
+  expect lines.last_items(8)[..5].flat_map(line => figures(line))
+    == [pumped, stored, homes + fires, flushed, leaked]
+}
