@@ -29,4 +29,4 @@
 - A new street gets 8 families on days 7, 14, 21 and 28, with a main or without. Other homes are built only on settled streets with a main, and faster when trust is high.
 - Trust starts at 50, and stays between 0 and 100. A day with no complaints earns 1. Dry taps cost up to 15, stale water up to 8, each surfaced leak 1 and debt 3. A fire earns 5, or costs 4 or 12.
 - `next DAYS` stops after a fire, a dry tap, a new street or a loss of 3 or more trust, and before a storm or a heat wave.
-- The score is homes times trust, plus dollars, over ten.
+- The score is homes times trust, plus whole dollars, over ten. Any fraction is dropped once, at the end.

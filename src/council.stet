@@ -42,7 +42,7 @@ pub fn trust_after(trust: Percent, given: [Mark]) -> Percent {
 
 pub fn is_over(state: Game) -> Bool { state.trust == 0 or state.day > term_days }
 
-pub fn score(state: Game) -> Int { state.town.size() * state.trust / 10 + state.cents / 1000 }
+pub fn score(state: Game) -> Int { (state.town.size() * state.trust + state.cents / 100) / 10 }
 
 pub table verdict(trust: Int) -> Str {
   0       => "The council has lost all faith in you, and asks for the valve key back."

@@ -20,3 +20,16 @@ test "each kind of trouble costs trust, and one bad day can't cost it all" {
 
 expect trust_after(99, [Mark { reason: "", points: 2 }]) == 100
 expect trust_after(3, [Mark { reason: "", points: -12 }]) == 0
+
+// The town has 179 homes.
+fn score_with(trust: Percent, cents: Int) -> Int { score(Game { ..Game.new(1), trust, cents }) }
+
+test score_with {
+  100, 0      => 1790
+  0, 100_099  => 100
+  50, 400_000 => 1295
+  55, 400_499 => 1384
+  55, 400_500 => 1385
+  50, -500    => 894
+  0, -100_900 => -100
+}
