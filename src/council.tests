@@ -33,3 +33,30 @@ test score_with {
   50, -500    => 894
   0, -100_900 => -100
 }
+
+fn points_for(dry_homes: Int, dry_hours: Int, stale_homes: Int) -> List<Int> {
+  var report = first_report()
+  report.service[1].dry = Set.of(List.filled_by(dry_homes, number => number))
+  report.service[1].dry_hours = dry_hours
+  report.service[2].stale = Set.of(List.filled_by(stale_homes, number => number))
+  marks(report, 0).map(mark => mark.points)
+}
+
+test points_for {
+  1, 1, 0        => [-1]
+  8, 39, 0       => [-1]
+  9, 39, 0       => [-2]
+  8, 40, 0       => [-2]
+  0, 0, 10       => [-1]
+  0, 0, 11       => [-2]
+  200, 4800, 200 => [-15, -8]
+}
+
+expect Outcome.all.map(outcome => for_fire(outcome)) == [5, -4, -12]
+expect trust_after(50, [Mark { reason: "", points: 5 }, Mark { reason: "", points: -3 }]) == 52
+
+test "the game ends after day 42, or with the last of the town's trust" {
+  state = Game { ..Game.new(1), day: 42, trust: 1 }
+  expect not is_over(state)
+  expect is_over(Game { ..state, day: 43 }) and is_over(Game { ..state, trust: 0 })
+}
