@@ -43,7 +43,7 @@ pub fn dice(seed: Int, day: Int, matter: Chance) -> Rng {
   random.stream(seed, day * Chance.all.size + Int(matter))
 }
 
-pub fn Game.new(seed: Int) -> Game {
+pub fn Game.new(seed: Int) -> Game uses nothing {
   var network = Network.empty(), rng = dice(seed, 0, :founding)
   _ = network.pump(tower.capacity * 6 / 10, tower.capacity, pump.minute(0, 0))
   for (street, _, bore) in town.founded {

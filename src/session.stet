@@ -1,4 +1,5 @@
-// Answers each line of input with lines of output. It uses no ports.
+// Answers each line of input with lines of output. It uses no ports, so the same seed and the same
+// lines give the same game.
 import ./bulletin
 import ./commands { Command, Mistake }
 import ./council
@@ -13,7 +14,9 @@ import ./view
 
 pub data Reply { lines: List<Text>, is_last: Bool = false }
 
-pub fn greeting(state: Game) -> List<Text> { view.welcome(state.seed) + [""] + view.status(state) }
+pub fn greeting(state: Game) -> List<Text> uses nothing {
+  view.welcome(state.seed) + [""] + view.status(state)
+}
 
 // False for a question, and for an order that's refused.
 spec fn takes_effect(state: Game, command: Command) -> Bool {
@@ -25,7 +28,7 @@ spec fn takes_effect(state: Game, command: Command) -> Bool {
   }
 }
 
-pub fn answer(edit state: Game, line: Str) -> Reply {
+pub fn answer(edit state: Game, line: Str) -> Reply uses nothing {
   // A refused order, a mistake, a blank line or a question costs nothing, and changes nothing.
   claim identical(state, old state)
     or (last commands.parse returned some(order) and takes_effect(old state, order))
