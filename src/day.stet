@@ -85,6 +85,16 @@ pub fn run(edit state: Game) -> Report {
     and identical(result.closing, state.last_reading)
   claim result.closing.meters == state.network.meters
 
+  // Only the day's water to homes is sold, and my balance moves by just what the report has.
+  claim result.sales == (result.closing.meters.homes - result.opening.meters.homes) * 3 / 4
+  claim state.cents
+    == old state.cents
+      + result.sales
+      + 2500 * result.new_homes
+      - result.power
+      - 12_000
+      - 2000 * result.flushes.size
+
   var rng = game.dice(state.seed, state.day, :fire)
   run_with(edit state, fire.on_day(state.day, state.town, edit rng))
 }

@@ -292,3 +292,14 @@ test "a term's daily reports add up to its closing account" {
   expect lines.last_items(8)[..5].flat_map(line => figures(line))
     == [pumped, stored, homes + fires, flushed, leaked]
 }
+
+test "listening and digging say what was found, and what's left to spend" {
+  var state = Game.new(1)
+  state.leaks.spring(:hill, 300)
+  expect say(edit state, "listen church")
+    == "The crew hears 300 gal/h leaking from Church or beyond it. You have $3,960."
+  expect say(edit state, "repair church")
+    == "The crew digs up Church and finds no leak. You have $3,760."
+  expect say(edit state, "repair hill")
+    == "The crew digs up Hill and stops 300 gal/h. You have $3,560."
+}
