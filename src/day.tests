@@ -155,3 +155,13 @@ test "water is fresh at four days old, and stale a minute later" {
   expect report.service.sum(service => service.stale.size) == stale_homes
   expect on(report, :pond).oldest == minutes
 }
+
+test "each kind of news is enough to stop a run of days" {
+  var state = Game.new(1)
+  quiet = run(edit state)
+  expect not Report { ..quiet, marks: [Mark { reason: "", points: -2 }] }.is_eventful()
+  expect Report { ..quiet, marks: [Mark { reason: "", points: -3 }] }.is_eventful()
+  expect Report { ..quiet, opened: :vista }.is_eventful()
+  expect Report { ..quiet, fire: Fire { blaze: :kitchen, street: :pond, start: 0 } }.is_eventful()
+  expect Report { ..quiet, service: [Service { dry: Set.of([1]) }] }.is_eventful()
+}

@@ -44,7 +44,7 @@ fn hunt_leak(edit state: Game, street: Street) {
   _ = say(edit state, "repair {street.name}")
 }
 
-fn play_day(edit state: Game, habits: Habits) -> Text {
+fn prepare_day(edit state: Game, habits: Habits) {
   for street in Street.all {
     if state.town.homes_on(street) > 0 and state.network.bore(street) is none {
       if habits.widens_mains { _ = say(edit state, "lay {street.name} 6") }
@@ -67,6 +67,10 @@ fn play_day(edit state: Game, habits: Habits) -> Text {
   }
 
   schedule_pump(edit state, habits)
+}
+
+fn play_day(edit state: Game, habits: Habits) -> Text {
+  prepare_day(edit state, habits)
   say(edit state, "next")
 }
 
@@ -302,4 +306,31 @@ test "listening and digging say what was found, and what's left to spend" {
     == "The crew digs up Church and finds no leak. You have $3,760."
   expect say(edit state, "repair hill")
     == "The crew digs up Hill and stops 300 gal/h. You have $3,560."
+}
+
+test "a run of days stops just when the rules say, and plays them as single days do" {
+  set_time_limit(120s)
+  var state = Game.new(each(1, 2)), quiet_days = 0
+  while state.day < 41 {
+    prepare_day(edit state, Habits {})
+    var hurried = copy state
+    _ = say(edit hurried, "next 2")
+
+    sky = state.sky()
+    text = say(edit state, "next")
+    trust =
+      text.lines().first_where(line => line.starts_with("Trust")) else panic("a report has one")
+    must_stop = ["FIRE", "ran dry at", "first families"].any(news => text.contains(news))
+      or figures(trust).sum() <= -3
+      or (state.sky() is :hot | :stormy and state.sky() != sky)
+    var expected = copy state
+    if not must_stop {
+      _ = say(edit expected, "next")
+      quiet_days += 1
+    }
+
+    expect hurried == expected
+  }
+
+  expect 0 < quiet_days < 40
 }
