@@ -25,6 +25,12 @@ pub data Fire {
 // There's a fire about every sixth day, at a house chosen at random, and it's out by midnight. The
 // first days have none, and the largest fires wait for the third week.
 pub fn on_day(day: Int, homes: Town, edit rng: Rng) -> Fire? {
+  claim if result is some(fire) {
+    day >= if fire.blaze is :row { 15 } else { 5 }
+  }
+
+  claim if result is some(fire) { 0 <= fire.start and fire.start + fire.blaze.hours <= 24 }
+
   if day < 5 or rng.below(6) != 0 { return none }
   blaze = Blaze.all[rng.below(if day > 14 { 3 } else { 2 })]
   start = rng.between(0, 24 - blaze.hours)
@@ -76,4 +82,24 @@ test "a fire is where people live, and has all its hours before midnight" (seed:
     expect homes.homes_on(fire.street) > 0
     expect List.filled_by(24, hour => fire.taps(hour).size * hose_gallons).sum() == fire.needed()
   }
+}
+
+test "about one day in six has a fire, and day 15 can have the largest" {
+  var rng = random.new(1), blazes = List<Blaze>()
+  homes = Town.new(edit rng)
+  for _ in 0..6000 {
+    if on_day(15, homes, edit rng) is some(fire) { blazes.push(fire.blaze) }
+  }
+
+  expect 910 < blazes.size < 1090 and blazes.has(:row)
+}
+
+test "a fire blames the tower only if a hose went without, and the tower couldn't feed it" {
+  var fire = Fire { blaze: :kitchen, street: :hill, start: 3 }
+  fire.note(3, 6000, left_in_tower: 0)
+  fire.note(4, 3000, left_in_tower: 3000)
+  fire.note(5, 0, left_in_tower: 0)
+  expect not fire.was_tower_dry
+  fire.note(4, 3000, left_in_tower: 2999)
+  expect fire.was_tower_dry
 }

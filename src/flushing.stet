@@ -111,3 +111,8 @@ test "a single flush leaves a standing order alone, and no main is flushed twice
   for today in [4, 5, 5] { roster.book(:ferry, :once, today) }
   expect [4, 5, 6, 7].map(today => roster.due(today).size) == [1, 1, 1, 0]
 }
+
+test "a flush that's short of water gives up at 03:00" {
+  hour = each(0..24)
+  expect (Flush { street: :pond, wanted: 2643, drawn: 2642 }.tap(hour) is none) == (hour >= 3)
+}

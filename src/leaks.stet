@@ -64,3 +64,15 @@ test "a leak that's left alone comes to the surface" {
   leaks.pass_day([], edit rng)
   expect leaks.surfaced() == [:hill]
 }
+
+test "about one day in five starts a leak, and only where there's a main" {
+  var rng = random.new(1), started = 0
+  for _ in 0..5000 {
+    var leaks = Leaks.none_yet()
+    leaks.pass_day([:hill, :pond], edit rng)
+    expect leaks.taps().all(tap => tap.street is :hill | :pond)
+    started += leaks.taps().size
+  }
+
+  expect 910 < started < 1090
+}
