@@ -38,3 +38,8 @@ test "a street can be looked at, with a main or without" {
   ]
   expect look(Game.new(1), :vista).has("Main      none")
 }
+
+test "the map gives the top house's height, and its pressure at shower time" {
+  // The water stands at 175.8 feet, the house at 98.1, and showers lose 9.8 in the mains.
+  expect map(Game.new(1)).has("  | |-Hill     26/45   98 ft  3 in  111111111111  29 psi      1")
+}

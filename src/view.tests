@@ -19,3 +19,29 @@ test "the closing account puts each gallon under its own heading" {
     "Your score is 1,295. To try this town again, use --seed 1.",
   ]
 }
+
+test "the status gives the tower, two days' weather, the plan and the next street" {
+  var state = Game { ..Game.new(7), day: 6 }
+  state.schedule.hours = [true; 24]
+  expect status(state) == [
+    "--- Before day 6 of 42: 179 homes, $4,000, trust 50 ---",
+    "Tower     [##########..........] 52%, 105,666 gal, 6.0 days old",
+    "Forecast  stormy, with no power from 00:00 to 10:00",
+    "Then      mild",
+    "Power     22-6 $12, 6-10 $40, 10-16 $40, 16-22 $60 for each hour pumped",
+    "Pump      0-24, filling to 100%",
+    "          That's up to 112,000 gal, and homes will want 38,485.",
+    "To do     Orchard will need a main by day 7.",
+  ]
+
+  day_before = status(Game { ..state, day: 5 })
+  expect day_before[3] == "Then      stormy, with no power from 00:00 to 10:00"
+  expect day_before[6].contains("up to 192,000 gal")
+}
+
+test "a street that has opened without a main is listed, and so is the next" {
+  var state = Game { ..Game.new(7), day: 7 }
+  _ = state.town.open_street(7)
+  expect reminders(state)
+    == ["Orchard has families, and no main.", "Depot will need a main by day 14."]
+}
