@@ -97,7 +97,6 @@ proof fn opening_never_helps(supply: Supply, running: [Tap], opened: Tap, tap: T
   if can_all_run(supply, running + [opened] + [tap]) {
     prove every each in running + [tap] { is_reached(supply, each, running + [tap]) } by {
       losses_grow(supply, each.street, running, opened, tap)
-      prove (running + [opened] + [tap]).has(each)
     }
   }
 }
@@ -166,7 +165,6 @@ pub fn Supply.serve(self, wanted: [Tap]) -> List<Tap> {
   // The weakest tap fails first, which leaves more pressure for the rest.
   var running = copy wanted, closed = List<Tap>()
   while not @can_run(running) {
-    invariant every tap in running + closed { wanted.has(tap) }
     invariant is_permutation(running + closed, wanted)
 
     grades = @grades(running)

@@ -21,9 +21,7 @@ pub fn hours_in(spans: [Span]) -> [Bool; 24] {
   claim every hour in 0..24 { result[hour] == spans.any(span => span.covers(hour)) }
 
   var hours = [false; 24]
-  for at, span in spans {
-    invariant every each in 0..24 { hours[each] == spans[..at].any(done => done.covers(each)) }
-
+  for span in spans {
     spec before = hours
     end = if span.to > span.from { span.to } else { span.to + 24 }
     for hour in span.from..end {

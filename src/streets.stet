@@ -65,7 +65,6 @@ pub fn Street.carries(self, street: Street) -> Bool {
 
   var main = street
   while main != self {
-    invariant is_on_route(self, main) == is_on_route(self, street)
     decreases Int(main)
 
     main = feeder(main) else return false

@@ -113,11 +113,7 @@ pub fn Town.taps(self, sky: Weather, hour: Hour) -> List<Tap> {
 
   gallons = gallons_per_home(sky, hour)
   var taps = List<Tap>()
-  for index, street in Street.all {
-    invariant every done: Street {
-      if Int(done) < index { has_taps_for(taps, done, @homes_on(done)) }
-    }
-
+  for street in Street.all {
     for number in 1..=@homes_on(street) {
       invariant has_taps_for(taps, street, number - 1)
 
