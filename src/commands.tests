@@ -3,10 +3,12 @@ import ./orders
 expect parse(" \t") is none
 expect parse("N") == :next(1)
 expect parse("next 7") == :next(7)
+expect parse("next 1") == :next(1)
 expect parse("pump off") == :pump([])
 expect parse("p 22-6, 10-24") == :pump([Span { from: 22, to: 6 }, Span { from: 10, to: 24 }])
 expect parse("fill 80%") == :fill(80)
 expect parse("lay hill 6") == :lay(:hill, :six)
+expect parse("flush pond every 1") == :flush(:pond, :repeating(1))
 expect parse("flush pond every 2") == :flush(:pond, :repeating(2))
 expect parse("flush pond") == :flush(:pond, :once)
 expect parse("flush pond off") == :flush(:pond, :stop)
