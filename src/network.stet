@@ -157,6 +157,11 @@ pub fn Network.deliver(edit self, wanted: [Tap]) -> List<Delivery> {
 
   claim @meters.pumped == old @meters.pumped
 
+  // Water is drawn at the street of the tap that wants it.
+  claim before Network.draw(_, street, gallons, use) {
+    wanted.any(tap => tap.street == street and tap.gallons == gallons and tap.use == use)
+  }
+
   var deliveries = List<Delivery>()
   running = @supply().serve(wanted)
   for at, tap in running {
