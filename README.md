@@ -29,16 +29,38 @@ A fair opening on seed 7:
 Commands and streets can be cut short, as in `n 3` or `lay h 6`.
 
 ## What's proved
-- Every gallon pumped is in the tower or a main, or on the meters as used, flushed or leaked. That each gallon goes on the right meter, and that reports print the right figures, is only tested.
-- Water leaves a pipe in the order it entered, gallon by gallon and with its age, and as much leaves as entered. That it passes through the right mains is only tested.
-- A tap gets water only if the tower has it, and the pressure left after height and pipe losses is at least 20 psi (0 for a leak) while all the other served taps run. If every tap can be served, every tap is. The heights of the houses and of the tower's water, and which mains lead to a street, are only tested.
-- An hour of the pump's schedule pumps nothing unless it's a chosen hour, and never fills past the chosen level. In a chosen hour with power, it pumps all that it can.
-- A refused order to lay, flush, listen or repair changes nothing, and a main is never bought on credit.
+The proofs run from a command, once it's been read, to the figures in a report. Reading a line and printing those figures are only tested.
+
+**Water**
+- Every gallon pumped is in the tower or a main, or on the meters as used, flushed or leaked. A tap's water goes on the meter for its use, and a replaced main's counts as flushed. That hoses, flushes and leaks are given the right use is only tested.
+- Every day's readings balance, and each report starts where the last one ended.
+- Water leaves a pipe in the order it entered, gallon by gallon and with its age, and every main stays full. When a tap draws, the mains from the tower to its street act as one long pipe, and no other main's water moves. The route that fills a new main is only tested.
+- A delivery counts as stale just when it's over four days old. That it's dated by its oldest gallon is only tested. The tower's age lies between those of the waters that were mixed, and that it's their average is only tested.
+
+**Pressure**
+- A tap gets water only if the tower has it, and the pressure left after height and pipe losses is at least 20 psi (0 for a leak) while all the other served taps run.
+- No tap is left dry that could have run with those that were served, and if every tap can be served, every tap is. Which one closes first is only tested.
+- The tower's water rises evenly from 160 feet to 190. Every house asks for water in every hour, at its own height. How much it asks for, the heights of the other taps, and the complaints of dry homes are only tested.
+
+**The pump**
+- In each of a day's 24 hours, it lifts nothing unless the hour was chosen and has power. Then it lifts 8,000 gallons, or just enough to reach the chosen level, and an hour's charge is for what it lifted. Adding up those charges is only tested.
+- `pump` and `fill` set just the hours and the level that were asked for, and no other command changes them. Only a day's run starts the pump.
+
+**Orders and money**
+- A refused order, a mistake, a blank line or a question such as `map` changes nothing in the game, money included.
+- An order to flush, listen or repair is refused just when the street has no main. One to lay is refused just when that main is there already, or there isn't the cash, the feeder or the water for it.
+- A flush is booked for the nights that were asked for, `off` cancels all of a street's flushes, and other streets keep theirs. That the crew then does them is only tested.
+- A day's sales are for the homes' water alone, and the day changes the balance by just its sales, hookups, power and wages.
+- No fire comes before day 5, or of the largest kind before day 15, and each is over by midnight.
+
+The proofs take the map and the pipe widths in src/streets.stet, and the power prices in src/weather.stet, as given. They rely on the standard library's claims, and assume nothing about this program's functions. They're about calls that return, so they don't rule out a crash: overflow, indexes and preconditions are checked at run time.
+
+The compiler checks that a game uses no clock, file or fresh luck, so its replies depend only on the seed and the lines typed. Replaying the built program is tested.
 
 ## What's only tested
-- When not every tap can be served, no tap is left dry that could have run with the others.
-- Weather, bills, growth, leaks, fires, trust, and all that's read and printed.
-- The same seed and commands replay the same game.
+- Reading commands, including every level, span of hours, street and width.
+- What's printed. Each meter appears under its own name, and a term's daily reports add up to its closing account.
+- Trust, the score, when `next` stops, growth, leaks, the weather, and the rest of a fire.
 - Simulated players play whole terms. A careful one does well, and neglecting any one part of the job lowers the score on the seed that's tried.
 
-Overflow and indexes are checked at run time.
+Figures that only tune the game have no exact test. Those include the weather's odds, most of its prices and thirst, the pace of growth, and the trust that each closing verdict needs.
