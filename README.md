@@ -35,7 +35,7 @@ The proofs run from a command, once it's been read, to the figures in a report. 
 - Every gallon pumped is in the tower or a main, or on the meters as used, flushed or leaked. A tap's water goes on the meter for its use, and a replaced main's counts as flushed. That hoses, flushes and leaks are given the right use is only tested.
 - Every day's readings balance, and each report starts where the last one ended.
 - Water leaves a pipe in the order it entered, gallon by gallon and with its age, and every main stays full. When a tap draws, the mains from the tower to its street act as one long pipe, and no other main's water moves. The route that fills a new main is only tested.
-- A delivery counts as stale just when it's over four days old. That it's dated by its oldest gallon is only tested. The tower's age lies between those of the waters that were mixed, and that it's their average is only tested.
+- A delivery counts as stale just when it's over four days old. Working out that age, from the hour and its oldest gallon, is only tested. The tower's age lies between those of the waters that were mixed, and that it's their average is only tested.
 
 **Pressure**
 - A tap gets water only if the tower has it, and the pressure left after height and pipe losses is at least 20 psi (0 for a leak) while all the other served taps run.
@@ -44,7 +44,7 @@ The proofs run from a command, once it's been read, to the figures in a report. 
 
 **The pump**
 - In each of a day's 24 hours, it lifts nothing unless the hour was chosen and has power. Then it lifts 8,000 gallons, or just enough to reach the chosen level, and an hour's charge is for what it lifted. Adding up those charges is only tested.
-- `pump` and `fill` set just the hours and the level that were asked for, and no other command changes them. Only a day's run starts the pump.
+- `pump` and `fill` set just the hours and the level that were asked for, and no other command changes them. No command starts the pump except by running a day.
 
 **Orders and money**
 - A refused order, a mistake, a blank line or a question such as `map` changes nothing in the game, money included.
@@ -53,7 +53,7 @@ The proofs run from a command, once it's been read, to the figures in a report. 
 - A day's sales are for the homes' water alone, and the day changes the balance by just its sales, hookups, power and wages.
 - No fire comes before day 5, or of the largest kind before day 15, and each is over by midnight.
 
-The proofs take the map and the pipe widths in src/streets.stet, and the power prices in src/weather.stet, as given. They rely on the standard library's claims, and assume nothing about this program's functions. They're about calls that return, so they don't rule out a crash: overflow, indexes and preconditions are checked at run time.
+The proofs take the map and the pipe widths in src/streets.stet, and the power prices in src/weather.stet, as given, along with one-line lookups such as a street's number of homes. They rely on the claims of Stet's libraries. `Street.carries` and `Network.supply` are proved not to panic, and no claim rests on an assumption that a helper returns. The other claims are about calls that return, so they don't rule out a crash: overflow, indexes and preconditions are checked at run time.
 
 The compiler checks that a game uses no clock, file or fresh luck, so its replies depend only on the seed and the lines typed. Replaying the built program is tested.
 

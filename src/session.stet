@@ -29,6 +29,10 @@ spec fn takes_effect(state: Game, command: Command) -> Bool {
 }
 
 pub fn answer(edit state: Game, line: Str) -> Reply uses nothing {
+  // The claims below are about this line, and wouldn't notice if it were never read.
+  claim commands.parse.calls.size == 1
+  claim before commands.parse(text) { text == line }
+
   // A refused order, a mistake, a blank line or a question costs nothing, and changes nothing.
   claim identical(state, old state)
     or (last commands.parse returned some(order) and takes_effect(old state, order))
