@@ -334,3 +334,25 @@ test "a run of days stops just when the rules say, and plays them as single days
 
   expect 0 < quiet_days < 40
 }
+
+// What's said of the fire on a game's last day, after one order at the start.
+fn fire_on_day(last: Int, seed: Int, order: Str) -> Text {
+  var state = Game.new(seed)
+  _ = say(edit state, order)
+  while state.day < last { _ = say(edit state, "next") }
+  (_, some(rest)) = say(edit state, "next").cut_text("FIRE") else panic("the day has a fire")
+  rest.cut_text("Calls").0
+}
+
+test "a fire on a street with no main says so" {
+  story = fire_on_day(7, seed: 69, order: "pump 22-6")
+  expect story.contains("A house fire on Orchard at 05:00!")
+  expect story.contains("There's no main.") and not story.contains("pressure")
+}
+
+test "a fire that's short of pressure says so, even if the tower runs dry later" {
+  // Church's main feeds one hose of the four, for three hours, and then the tower is empty.
+  story = fire_on_day(5, seed: 1090, order: "pump 0-3")
+  expect story.contains("Its 4 hoses got 9,000 of 48,000 gal.")
+  expect story.contains("The pressure fell short. The tower ran dry.")
+}
