@@ -1,6 +1,8 @@
 import random
+import ./bulletin
 import ./pressure { Tap }
 import ./pump { Span }
+import ./streets { Bore }
 
 fn on(report: Report, street: Street) -> Service { report.service[Int(street)] }
 
@@ -115,6 +117,59 @@ test "a fire on the hill needs wider mains" {
 
   lost = burn(edit narrow, :house, :hill)
   expect lost.outcome() == :lost and not lost.was_tower_dry
+}
+
+type Thousands = Int where 0 <= it <= 60
+type Start = Int where 0 <= it <= 19
+
+// Watches the fire meter and the tower through a day, and words each way that hoses went without.
+fn troubles_seen(take state: Game, take report: Report, outbreak: Fire) -> Set<Text> {
+  var seen = Set<Text>()
+  report.fire = outbreak
+  for hour in 0..outbreak.start + outbreak.blaze.hours {
+    before = state.network.meters.fires
+    run_hour(edit state, edit report, hour)
+    drawn = state.network.meters.fires - before
+    if hour < outbreak.start or drawn == outbreak.blaze.hoses * 3000 { continue }
+    seen.add(
+      if state.network.bore(outbreak.street) is none {
+        "There's no main."
+      } else if state.network.tower.gallons < 3000 {
+        "The tower ran dry."
+      } else {
+        "The pressure fell short."
+      }
+    )
+  }
+
+  seen
+}
+
+test "a fire's story gives every reason that its hoses went without, and no other" (
+  blaze: fire.Blaze,
+  start: Start,
+  bore: Bore,
+  in_tower: Thousands,
+) {
+  set_time_limit(120s)
+  var state = Game.new(1)
+  state.schedule.hours = [false; 24]
+  state.network.lay(:church, bore)
+  gallons = state.network.tower.gallons - in_tower * 1000
+  _ = state.network.deliver([Tap { use: :flush, street: :broad, number: 0, height: 0, gallons }])
+
+  // These have a wide main, one of any width, a narrow one and none. Orchard has no homes yet, so
+  // only a fire can say that it has no main.
+  for street in [Street.broad, Street.church, Street.hill, Street.orchard] {
+    outbreak = Fire { blaze, street, start }
+    var burning = copy state
+    report = run_with(edit burning, outbreak)
+    lines = bulletin.lines(report).join("\n")
+    told = ["There's no main.", "The tower ran dry.", "The pressure fell short."]
+      .filter(reason => lines.contains(reason))
+      .map(reason => "{reason}")
+    expect Set.of(told) == troubles_seen(state, report, outbreak)
+  }
 }
 
 test "once the hill is built up, morning showers dry its top houses" {
