@@ -26,6 +26,7 @@
 - A flush draws one main's volume between 00:00 and 03:00. A single flush is extra to a standing order, and `off` cancels both.
 - A leak starts about every fifth day, grows by a tenth a day, and surfaces at 1,000 gallons an hour. Digging where there's none costs the same.
 - From day 5 there's a fire about every sixth day, and the largest kind only from day 15. A building is saved with all the water that its hoses need, damaged with at least half, and otherwise lost. Its home stays on the map.
+- A fire's story gives each reason that its hoses went without, in the order they came: no main, a tower that ends the hour with less than a hose wanted, or else low pressure.
 - A new street gets 8 families on days 7, 14, 21 and 28, with a main or without. Other homes are built only on settled streets with a main, and faster when trust is high.
 - Trust starts at 50, and stays between 0 and 100. A day with no complaints earns 1. Dry taps cost up to 15, stale water up to 8, each surfaced leak 1 and debt 3. A fire earns 5, or costs 4 or 12.
 - `next DAYS` stops after a fire, a dry tap, a new street or a loss of 3 or more trust, and before a storm or a heat wave.

@@ -1,6 +1,7 @@
 // Words a day's report.
-import ./day { Cause, Report }
+import ./day { Report }
 import ./fire { Fire }
+import ./network { Cause }
 import ./streets { Street }
 import ./view { clock, days, dollars, labeled, percent_full }
 
@@ -89,20 +90,22 @@ fn fire_story(burned: Fire) -> List<Text> {
     :lost => "It burned to the ground."
   }
 
-  cause = if burned.outcome() is :saved {
-    ""
-  } else if burned.was_tower_dry {
-    " The tower ran dry."
-  } else {
-    " The pressure fell short."
-  }
-
-  [
+  var story: List<Text> = [
     "{blaze.title} on {burned.street.title} at {clock(burned.start)}!",
     "Its {blaze.hoses} hoses got {burned.drawn.with_commas()} "
-      + "of {burned.needed().with_commas()} gal.{cause}",
-    ending,
+      + "of {burned.needed().with_commas()} gal.",
   ]
+  if not burned.causes.is_empty() {
+    story.push(burned.causes.map(cause => why_short(cause)).join(" "))
+  }
+
+  story + [ending]
+}
+
+table why_short(cause: Cause) -> Str {
+  :no_main      => "There's no main."
+  :empty_tower  => "The tower ran dry."
+  :low_pressure => "The pressure fell short."
 }
 
 fn complaints(report: Report) -> List<Text> {

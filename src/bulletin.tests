@@ -88,10 +88,11 @@ test "a fire's story says how it ended, and why" {
     "Its 2 hoses got 12,000 of 12,000 gal.",
     "It was put out with little harm, and the town cheers the waterworks.",
   ]
-  expect fire_story(Fire { ..story, drawn: 6000 })[1..] == [
-    "Its 2 hoses got 6,000 of 12,000 gal. The pressure fell short.",
+  expect fire_story(Fire { ..story, drawn: 6000, causes: [:low_pressure] })[1..] == [
+    "Its 2 hoses got 6,000 of 12,000 gal.",
+    "The pressure fell short.",
     "It was put out, but only after the roof fell in.",
   ]
-  expect fire_story(Fire { ..story, drawn: 3000, was_tower_dry: true })[1..]
-    == ["Its 2 hoses got 3,000 of 12,000 gal. The tower ran dry.", "It burned to the ground."]
+  expect fire_story(Fire { ..story, drawn: 3000, causes: [:empty_tower] })[1..]
+    == ["Its 2 hoses got 3,000 of 12,000 gal.", "The tower ran dry.", "It burned to the ground."]
 }

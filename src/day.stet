@@ -3,7 +3,7 @@ import ./council { Mark }
 import ./fire { Fire }
 import ./flushing { Flush }
 import ./game { Game, Reading }
-import ./network { Delivery, Network, Use }
+import ./network { Cause, Delivery, Network, Use }
 import ./pipe { Minute }
 import ./pressure { Supply }
 import ./pump
@@ -21,8 +21,6 @@ pub const quiet_hour = 3
 pub const cents_per_thousand_gallons = 750
 pub const hookup_fee = 25 * 100
 const daily_wages = 120 * 100
-
-pub type Cause = no_main | empty_tower | low_pressure
 
 // The houses on one street that went dry for one reason, and when the first of them did.
 pub data Outage { cause: Cause, start: Hour, homes: Set<Int> }
@@ -164,7 +162,7 @@ fn run_hour(edit state: Game, edit report: Report, hour: Hour) {
   report.lowest_tower = min(report.lowest_tower, state.network.tower.gallons)
   for edit flush in report.flushes { flush.note(deliveries) }
   if edit report.fire is some(burning) {
-    burning.note(hour, gallons_for(:fire, deliveries), state.network.tower.gallons)
+    burning.note(hour, gallons_for(:fire, deliveries), state.network)
   }
 
   if hour == quiet_hour {
@@ -184,14 +182,14 @@ fn note_service(
   deliveries: [Delivery],
 ) {
   grades = supply.grades(deliveries.map(delivery => delivery.tap))
-  is_tower_dry = state.network.tower.gallons < town.gallons_per_home(report.sky, hour)
+  per_home = town.gallons_per_home(report.sky, hour)
   for index, street in Street.all {
     homes = state.town.homes_on(street)
     edit service = report.service[index]
     served = deliveries.filter(each => each.tap.use is :home and each.tap.street == street)
     service.note_ages(served, pump.minute(state.day, hour))
     if served.size < homes {
-      service.note_dry(homes, served, hour, cause_of(grades[index] is not none, is_tower_dry))
+      service.note_dry(homes, served, hour, state.network.cause_of_dry(street, per_home))
     }
 
     if homes > 0 and grades[index] is some(grade) {
@@ -199,12 +197,6 @@ fn note_service(
       service.lowest_pressure = min(service.lowest_pressure else left, left)
     }
   }
-}
-
-table cause_of(has_main: Bool, is_tower_dry: Bool) -> Cause {
-  false | _     => :no_main
-  true  | true  => :empty_tower
-  true  | false => :low_pressure
 }
 
 fn gallons_for(use: Use, deliveries: [Delivery]) -> Int {

@@ -106,7 +106,7 @@ test "a large fire is put out from the reserve, and lost without one" {
   expect full.network.meters.fires == 90_000
 
   lost = burn(edit low, :row, :market)
-  expect lost.outcome() == :lost and lost.was_tower_dry
+  expect lost.outcome() == :lost and lost.causes == [:empty_tower]
 }
 
 test "a fire on the hill needs wider mains" {
@@ -116,7 +116,7 @@ test "a fire on the hill needs wider mains" {
   expect burn(edit wide, :house, :hill).outcome() == :saved
 
   lost = burn(edit narrow, :house, :hill)
-  expect lost.outcome() == :lost and not lost.was_tower_dry
+  expect lost.outcome() == :lost and lost.causes == [:low_pressure]
 }
 
 type Thousands = Int where 0 <= it <= 60

@@ -1,5 +1,6 @@
 // Fires, which need a great deal of water at short notice.
 import random { Rng }
+import ./network { Cause, Network }
 import ./pressure { Supply, Tap }
 import ./streets { Street }
 import ./town { Town }
@@ -19,7 +20,7 @@ pub data Fire {
   street: Street,
   start: Int,
   drawn: Int = 0,
-  was_tower_dry: Bool = false,
+  causes: List<Cause> = [],  // Each reason that hoses went without, in the order they came.
 }
 
 // There's a fire about every sixth day, at a house chosen at random, and it's out by midnight. The
@@ -47,11 +48,11 @@ pub fn Fire.taps(self, hour: Hour) -> List<Tap> {
   if @start <= hour < @start + @blaze.hours { hoses(@street, @blaze.hoses) } else { [] }
 }
 
-// Records what the hoses drew in an hour, and what that left in the tower.
-pub fn Fire.note(edit self, hour: Hour, gallons: Int, left_in_tower: Int) {
+// Records what the hoses drew in an hour, given the network as that hour left it.
+pub fn Fire.note(edit self, hour: Hour, gallons: Int, network: Network) {
   @drawn += gallons
-  if gallons < @taps(hour).size * hose_gallons and left_in_tower < hose_gallons {
-    @was_tower_dry = true
+  if gallons < @taps(hour).size * hose_gallons {
+    @causes.push_unique(network.cause_of_dry(@street, hose_gallons))
   }
 }
 
@@ -69,9 +70,10 @@ pub fn rating(supply: Supply, street: Street) -> Int {
 }
 
 test "a fire is judged by how much of its water it got" {
-  fire = Fire { blaze: :house, street: :hill, start: 3 }
-  expect [48_000, 45_000, 24_000, 21_000].map(drawn => Fire { ..fire, drawn }.outcome())
-    == [:saved, :damaged, :damaged, :lost]
+  outcomes = [48_000, 45_000, 24_000, 21_000].map(
+    drawn => Fire { blaze: :house, street: :hill, start: 3, drawn }.outcome()
+  )
+  expect outcomes == [:saved, :damaged, :damaged, :lost]
 }
 
 test "a fire is where people live, and has all its hours before midnight" (seed: u32) {
@@ -95,11 +97,18 @@ test "about one day in six has a fire, and day 15 can have the largest" {
 }
 
 test "a fire blames the tower only if a hose went without, and the tower couldn't feed it" {
-  var fire = Fire { blaze: :kitchen, street: :hill, start: 3 }
-  fire.note(3, 6000, left_in_tower: 0)
-  fire.note(4, 3000, left_in_tower: 3000)
-  fire.note(5, 0, left_in_tower: 0)
-  expect not fire.was_tower_dry
-  fire.note(4, 3000, left_in_tower: 2999)
-  expect fire.was_tower_dry
+  var fire = Fire { blaze: :kitchen, street: :broad, start: 3 }, network = Network.empty()
+  _ = network.pump(streets.capacity(:broad, :six), 10_000, 0)
+  network.lay(:broad, :six)
+  fire.note(3, 6000, network)
+  fire.note(5, 0, network)
+  expect fire.causes == []
+
+  _ = network.pump(2999, 10_000, 0)
+  fire.note(4, 3000, network)
+  expect fire.causes == [:empty_tower]
+
+  _ = network.pump(1, 10_000, 0)
+  fire.note(4, 3000, network)
+  expect fire.causes == [:empty_tower, :low_pressure]
 }

@@ -175,6 +175,15 @@ pub fn Network.deliver(edit self, wanted: [Tap]) -> List<Delivery> {
   deliveries
 }
 
+// Why a tap got no water.
+pub type Cause = no_main | empty_tower | low_pressure
+
+// Explains a tap that `deliver` has just left out, which wanted this many gallons on this street.
+pub fn Network.cause_of_dry(self, street: Street, gallons: Int) -> Cause {
+  if @bore(street) is none { return :no_main }
+  if @tower.gallons < gallons { :empty_tower } else { :low_pressure }
+}
+
 // Takes water from the end of a street's main.
 fn Network.draw(edit self, street: Street, gallons: Int, use: Use) -> List<Slug> {
   require 0 < gallons <= @tower.gallons

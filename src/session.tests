@@ -198,8 +198,8 @@ test "no line of input makes the game panic" (line: Text) {
 
 test "a fire that's short of water says why" {
   var state = Game { ..Game.new(938_239_236), day: 5 }
-  expect answer(edit state, "next").lines
-    .has("          Its 4 hoses got 12,000 of 48,000 gal. The pressure fell short.")
+  expect say(edit state, "next")
+    .contains("Its 4 hoses got 12,000 of 48,000 gal.\n          The pressure fell short.\n")
 }
 
 test "an empty tower shows no pressure" {
