@@ -209,6 +209,13 @@ test "an empty tower shows no pressure" {
   expect say(edit state, "map").count(" 0 psi") == 8
 }
 
+test "a tower that's under 1% full still shows its pressure" {
+  var state = Game.new(1)
+  for order in ["pump 22-24", "fill 1", "next 3"] { _ = say(edit state, order) }
+  expect say(edit state, "status").contains("] 0%, 1,216 gal")
+  expect not say(edit state, "map").contains(" 0 psi")
+}
+
 test "each refusal says why, and changes nothing" {
   (line, reason) = each(
     ("flush vista", "That street has no main."),
