@@ -1,3 +1,5 @@
+import ./pressure { Tap }
+
 fn aged(gallons: Int, whole_days: Int) -> Slug {
   Slug { gallons, pumped_at: -whole_days * day.minutes_per_day }
 }
@@ -42,4 +44,25 @@ test "a street can be looked at, with a main or without" {
 test "the map gives the top house's height, and its pressure at shower time" {
   // The water stands at 175.8 feet, the house at 98.1, and showers lose 9.8 in the mains.
   expect map(Game.new(1)).has("  | |-Hill     26/45   98 ft  3 in  111111111111  29 psi      1")
+}
+
+type Dregs = Int where 0 <= it <= 2500
+
+// Leaves this much in the tower, and tries a shower in each street's top house.
+fn expect_map_matches_showers(take state: Game, in_tower: Int) {
+  gallons = state.network.tower.gallons - in_tower
+  _ = state.network.deliver([Tap { use: :flush, street: :broad, number: 0, height: 0, gallons }])
+  rows = map(state)
+  showers = state.town.taps(state.sky(), 7)
+  for street in state.piped_streets() {
+    top = showers.last_where(tap => tap.street == street) else panic("a founded street has homes")
+    is_served = state.network.supply().serve([top]) == [top]
+    expect rows[Int(street) + 1].contains(" 0 psi") == not is_served
+  }
+}
+
+test "the map shows no pressure just when a house couldn't shower" (seed: u32, in_tower: Dregs) {
+  state = Game { ..Game.new(seed), day: 8 }
+  shower = town.gallons_per_home(state.sky(), 7)
+  for level in [in_tower, shower - 1, shower] { expect_map_matches_showers(state, level) }
 }
