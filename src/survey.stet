@@ -11,13 +11,14 @@ import ./town
 import ./view { days, labeled }
 
 const strip_width = 12
+const shower_hour = 7
 
 pub fn map(state: Game) -> List<Text> {
   var rows: List<List<Text>> = [
     ["Tower", "Homes", "Height", "Main", "Age in days", "07:00", "Hoses"],
   ]
   grades = shower_grades(state)
-  is_empty = view.percent_full(state.network.tower.gallons) == 0
+  is_empty = state.network.tower.gallons < town.gallons_per_home(state.sky(), shower_hour)
   for index, street in Street.all {
     homes = state.town.homes_on(street)
     top = town.house_height(street, max(homes, 1))
@@ -42,7 +43,8 @@ pub fn map(state: Game) -> List<Text> {
 
 // The pressures if every house on a main showered at once.
 fn shower_grades(state: Game) -> List<Int?> {
-  taps = state.town.taps(state.sky(), 7).filter(tap => state.network.bore(tap.street) is not none)
+  taps = state.town.taps(state.sky(), shower_hour)
+    .filter(tap => state.network.bore(tap.street) is not none)
   state.network.supply().grades(taps)
 }
 
