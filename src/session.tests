@@ -216,6 +216,14 @@ test "a tower that's under 1% full still shows its pressure" {
   expect not say(edit state, "map").contains(" 0 psi")
 }
 
+test "a debt of under a dollar is shown, since it costs trust" {
+  var state = Game.new(1)
+  for order in ["pump 7-8", "lay depot 4", "lay church 8"] { _ = say(edit state, order) }
+  for _ in 0..3 { _ = say(edit state, "repair hill") }
+  text = say(edit state, "next")
+  expect text.contains("-3 debt") and text.contains("184 homes, -$0.38, trust 48")
+}
+
 test "each refusal says why, and changes nothing" {
   (line, reason) = each(
     ("flush vista", "That street has no main."),
