@@ -1,3 +1,5 @@
+import ./view
+
 fn first_report() -> Report {
   var state = Game.new(1)
   day.run(edit state)
@@ -7,6 +9,17 @@ test "a quiet day earns trust, and debt costs it" {
   quiet = Mark { reason: "no complaints", points: 1 }
   expect marks(first_report(), 0) == [quiet]
   expect marks(first_report(), -1) == [quiet, Mark { reason: "debt", points: -3 }]
+}
+
+test "a balance reads as a debt just when the town counts it as one" (drawn: i32) {
+  report = first_report()
+  for cents in [Int(drawn), Int(drawn) % 100] {
+    is_marked = marks(report, cents).any(mark => mark.reason == "debt")
+    shown = view.dollars(cents).replace("$", "").replace(",", "").to_float()
+      else panic("a balance is a number")
+    expect (shown < 0.0) == is_marked
+    expect (shown * 100.0 - F64(cents)).abs() < 100.0
+  }
 }
 
 test "each kind of trouble costs trust, and one bad day can't cost it all" {
