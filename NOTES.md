@@ -23,6 +23,7 @@
 - A street complains once a day for each reason that its homes ran dry: no main, a tower that ends the hour with less than a home wanted, or else low pressure. A home counts once against trust.
 - The map's pressures are for every house showering at once, with no leak, hose or flush. They read 0 if the tower hasn't one shower's worth.
 - A home uses 250 gallons on a mild day. Water sells for $7.50 a thousand gallons, a hookup brings $25, and wages are $120 a day.
+- Money is kept in cents and shown in whole dollars, but a debt of under a dollar shows its cents.
 - A main needs cash in hand, a main on the street that feeds it, and water in the tower to fill it. It mends any leak in the old one. All other costs can run into debt.
 - A flush draws one main's volume between 00:00 and 03:00. A single flush is extra to a standing order, and `off` cancels both.
 - A leak starts about every fifth day, grows by a tenth a day, and surfaces at 1,000 gallons an hour. Digging where there's none costs the same.

@@ -11,8 +11,10 @@ import ./streets { Street }
 import ./tower
 import ./weather { Band, Weather }
 
+// Drops the cents, unless they're all that there is of a debt.
 pub fn dollars(cents: Int) -> Text {
-  sign = if cents <= -100 { "-" } else { "" }
+  if -100 < cents < 0 { return "-$0.{cents.abs().zero_pad(2)}" }
+  sign = if cents < 0 { "-" } else { "" }
   "{sign}${(cents.abs() / 100).with_commas()}"
 }
 
@@ -146,5 +148,5 @@ fn schedule(chosen: Schedule) -> Text {
   if spans.is_empty() { "off" } else { "{spans.join(" ")}, filling to {chosen.fill_to}%" }
 }
 
-expect dollars(123_456) == "$1,234" and dollars(-250) == "-$2" and dollars(-50) == "$0"
+expect dollars(123_456) == "$1,234" and dollars(-250) == "-$2" and dollars(-5) == "-$0.05"
 expect days(day.fresh_minutes) == "4.0 days" and days(day.fresh_minutes + 1) == "4.1 days"
