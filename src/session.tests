@@ -371,3 +371,13 @@ test "a fire that's short of pressure says so, even if the tower runs dry later"
   expect story.contains("Its 4 hoses got 9,000 of 48,000 gal.")
   expect story.contains("The pressure fell short. The tower ran dry.")
 }
+
+test "topping up the tower every hour doesn't make its water stale early" {
+  var state = Game.new(19)
+  for order in ["pump 0-24", "fill 95"] { _ = say(edit state, order) }
+  for _ in 0..7 { _ = say(edit state, "next") }
+
+  // School's oldest water on day 8 is just short of four days old.
+  text = say(edit state, "next")
+  expect text.contains("=== Day 8") and not text.contains("School:")
+}
