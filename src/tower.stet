@@ -53,3 +53,19 @@ test "fresh water lowers the average age, and stops at the limit" {
   expect tower.fill(5000, 2000, 900) == 0
   expect tower.release(10) == Slug { gallons: 10, pumped_at: 200 }
 }
+
+type Level = Int where 20_000 <= it <= capacity
+type Draw = Int where 1 <= it <= 8000
+
+test "the age stays the true average through a whole term" (limit: Level, draws: [Draw; 24]) {
+  var tower = Tower.empty(), exact = 0.0
+  for hour in 0..42 * 24 {
+    held = F64(tower.gallons)
+    added = F64(tower.fill(8000, limit, hour * 60))
+    exact = (exact * held + F64(hour * 60) * added) / (held + added)
+
+    // Water is dated by the minute.
+    water = tower.release(draws[hour % 24])
+    expect -0.001 < exact - F64(water.pumped_at) < 1.02
+  }
+}
