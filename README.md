@@ -35,7 +35,7 @@ The proofs run from a command, once it's been read, to the figures in a report. 
 - Every gallon pumped is in the tower or a main, or on the meters as used, flushed or leaked. A tap's water goes on the meter for its use, and a replaced main's counts as flushed. That hoses, flushes and leaks are given the right use is only tested.
 - Every day's readings balance, and each report starts where the last one ended.
 - Water leaves a pipe in the order it entered, gallon by gallon and with its age, and every main stays full. When a tap draws, the mains from the tower to its street act as one long pipe, and no other main's water moves. The route that fills a new main is only tested.
-- A delivery counts as stale just when it's over four days old. Working out that age, from the hour and its oldest gallon, is only tested. The tower's age lies between those of the waters that were mixed, and that it's their average is only tested.
+- A delivery counts as stale just when it's over four days old. Working out that age, from the hour and its oldest gallon, is only tested. Pumping gives the tower the average age of the waters that were mixed, to within a millisecond, and water leaves it dated by the minute.
 
 **Pressure**
 - A tap gets water only if the tower has it, and the pressure left after height and pipe losses is at least 20 psi (0 for a leak) while all the other served taps run.

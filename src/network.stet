@@ -196,7 +196,8 @@ fn Network.draw(edit self, street: Street, gallons: Int, use: Use) -> List<Slug>
 
   // The mains from the tower to the street act as one long pipe, and no other water moves.
   claim pipe.by_gallon(result) + queued(@mains, streets.mains_to(street))
-    == queued(old @mains, streets.mains_to(street)) + pipe.repeated(old @tower.pumped_at, gallons)
+    == queued(old @mains, streets.mains_to(street))
+      + pipe.repeated((old @tower).pumped_at(), gallons)
   claim every main: Street {
     streets.is_on_route(main, street) or @water(main) == (old self).water(main)
   }

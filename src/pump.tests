@@ -33,5 +33,5 @@ test "nothing is pumped in a power cut" {
 test "water is dated from the start of the hour when it's pumped" {
   var network = Network.empty()
   _ = nights(100).run(edit network, :mild, 3, 23)
-  expect network.tower.pumped_at == (2 * 24 + 23) * 60
+  expect network.tower.pumped_at() == (2 * 24 + 23) * 60
 }

@@ -7,10 +7,20 @@ pub const capacity = 200_000
 const floor_height = 16_000
 const depth = 3000
 
-pub type Tower { pub readonly gallons: Int, pub readonly pumped_at: Minute }
+const ms_per_minute = 60_000
+
+// `pumped_at_ms` is the average time at which the water was pumped. Each mix rounds it down, so
+// it's kept finely enough that a whole term's mixes don't add up to a minute.
+pub type Tower { pub readonly gallons: Int, pumped_at_ms: Int }
   claim 0 <= @gallons <= capacity
 
-pub fn Tower.empty() -> Tower { Tower { gallons: 0, pumped_at: 0 } }
+pub fn Tower.empty() -> Tower { Tower { gallons: 0, pumped_at_ms: 0 } }
+
+pub fn Tower.pumped_at(self) -> Minute {
+  claim 0 <= @pumped_at_ms - 60_000 * result < 60_000
+
+  @pumped_at_ms.floor_div(ms_per_minute)
+}
 
 // The height of the water's surface, in hundredths of a foot.
 pub fn Tower.surface(self) -> Int {
@@ -28,11 +38,22 @@ pub fn Tower.fill(edit self, offered: Int, limit: Int, now: Minute) -> Int {
   claim result == max(min(offered, limit - old @gallons), 0)
 
   // The mix is no older than the older water, and no fresher than the fresher.
-  claim min(old @pumped_at, now) <= @pumped_at <= max(old @pumped_at, now)
+  claim min(old @pumped_at_ms, 60_000 * now)
+    <= @pumped_at_ms
+    <= max(old @pumped_at_ms, 60_000 * now)
+
+  // Mixing makes the water no fresher on average, and less than a millisecond older.
+  claim if result > 0 {
+    exact = old @pumped_at_ms * old @gallons + 60_000 * now * result
+    @pumped_at_ms * @gallons <= exact < (@pumped_at_ms + 1) * @gallons
+  } else {
+    @pumped_at_ms == old @pumped_at_ms
+  }
 
   added = min(offered, limit - @gallons)
   if added <= 0 { return 0 }
-  @pumped_at = (@pumped_at * @gallons + now * added).floor_div(@gallons + added)
+  total_ms = @pumped_at_ms * @gallons + now * ms_per_minute * added
+  @pumped_at_ms = total_ms.floor_div(@gallons + added)
   @gallons += added
   added
 }
@@ -40,10 +61,10 @@ pub fn Tower.fill(edit self, offered: Int, limit: Int, now: Minute) -> Int {
 pub fn Tower.release(edit self, gallons: Int) -> Slug {
   require 0 < gallons <= @gallons
   claim result.gallons == gallons and @gallons == old @gallons - gallons
-  claim result.pumped_at == old @pumped_at and @pumped_at == old @pumped_at
+  claim result.pumped_at == (old self).pumped_at() and @pumped_at_ms == old @pumped_at_ms
 
   @gallons -= gallons
-  Slug { gallons, pumped_at: @pumped_at }
+  Slug { gallons, pumped_at: @pumped_at() }
 }
 
 test "fresh water lowers the average age, and stops at the limit" {

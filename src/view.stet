@@ -87,7 +87,7 @@ pub fn status(state: Game) -> List<Text> {
   tank = state.network.tower
   filled = percent_full(tank.gallons) / 5
   bar = "#".repeat(filled) + ".".repeat(20 - filled)
-  age = if tank.gallons > 0 { ", {days(state.now() - tank.pumped_at)} old" } else { "" }
+  age = if tank.gallons > 0 { ", {days(state.now() - tank.pumped_at())} old" } else { "" }
   [
     "--- Before day {state.day} of {council.term_days}: {standing(state)} ---",
     labeled(
