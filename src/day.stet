@@ -76,7 +76,8 @@ pub fn run(edit state: Game) -> Report {
   }
 
   claim never uses Network.pump except [run_hour]
-  claim state.schedule == old state.schedule
+  claim state.schedule == old state.schedule and state.flushes == old state.flushes
+  claim result.day == old state.day and state.day == old state.day + 1
 
   // A report starts where the last one ended, so no gallon is left out or reported twice.
   claim identical(result.opening, old state.last_reading)

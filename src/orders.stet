@@ -1,6 +1,7 @@
 // The work that the player can order. The crew starts at once, at midnight.
 import ./flushing { Frequency }
 import ./game { Game }
+import ./leaks { Leaks }
 import ./network { Obstacle }
 import ./streets { Bore, Street }
 
@@ -20,17 +21,32 @@ pub spec fn can_lay(state: Game, street: Street, bore: Bore) -> Bool {
 
 pub spec fn has_main(state: Game, street: Street) -> Bool { state.network.bore(street) is not none }
 
+spec fn is_mended(was: Leaks, now: Leaks, street: Street) -> Bool {
+  every each: Street {
+    now.rate(each) == if each == street { 0 } else { was.rate(each) }
+  }
+}
+
+pub spec fn is_laid(was: Game, now: Game, street: Street, bore: Bore) -> Bool {
+  identical(now, Game { ..was, cents: now.cents, leaks: now.leaks, network: now.network })
+    and now.cents == was.cents - street.feet * bore.cents_per_foot
+    and is_mended(was.leaks, now.leaks, street)
+    and every each: Street {
+      now.network.bore(each) == if each == street { bore } else { was.network.bore(each) }
+    }
+}
+
+pub spec fn is_repaired(was: Game, now: Game, street: Street) -> Bool {
+  identical(now, Game { ..was, cents: now.cents, leaks: now.leaks })
+    and now.cents == was.cents - 20_000
+    and is_mended(was.leaks, now.leaks, street)
+}
+
 // Lays a street's first main, or replaces the one that it has.
 pub fn lay(edit state: Game, street: Street, bore: Bore) {
   claim succeeds == can_lay(old state, street, bore)
   claim if fails { identical(state, old state) }
-  claim if succeeds {
-    state.cents == old state.cents - main_price(street, bore) and state.cents >= 0
-  }
-
-  claim if succeeds {
-    state.network.bore(street) == bore and state.leaks.rate(street) == 0
-  }
+  claim if succeeds { is_laid(old state, state, street, bore) and state.cents >= 0 }
 
   if state.network.bore(street) == bore { fail Refusal.already_laid }
   price = main_price(street, bore)
@@ -63,8 +79,7 @@ pub fn listen(edit state: Game, street: Street) -> Int {
 pub fn repair(edit state: Game, street: Street) -> Int {
   claim succeeds == has_main(old state, street)
   claim if fails { identical(state, old state) }
-  claim if succeeds { state.cents == old state.cents - repair_price }
-  claim if succeeds { state.leaks.rate(street) == 0 }
+  claim if succeeds { is_repaired(old state, state, street) }
 
   pay_for_visit(edit state, street, repair_price)
   rate = state.leaks.rate(street)

@@ -28,6 +28,19 @@ spec fn takes_effect(state: Game, command: Command) -> Bool {
   }
 }
 
+// What an order does to the game, and that it leaves the rest alone.
+spec fn is_carried_out(was: Game, now: Game, command: Command) -> Bool {
+  match command {
+    :next(days) => now.flushes == was.flushes and if days > 0 { 0 < now.day - was.day <= days }
+    :pump(_) | :fill(_) => identical(now, Game { ..was, schedule: now.schedule })
+    :lay(street, bore) => orders.is_laid(was, now, street, bore)
+    :flush(_, _) => identical(now, Game { ..was, flushes: now.flushes })
+    :listen(_) => now.cents == was.cents - 4000 and identical(now, Game { ..was, cents: now.cents })
+    :repair(street) => orders.is_repaired(was, now, street)
+    :map | :look(_) | :status | :help | :quit => identical(now, was)
+  }
+}
+
 pub fn answer(edit state: Game, line: Str) -> Reply uses nothing {
   // The claims below are about this line, and wouldn't notice if it were never read.
   claim commands.parse.calls.size == 1
@@ -36,6 +49,11 @@ pub fn answer(edit state: Game, line: Str) -> Reply uses nothing {
   // A refused order, a mistake, a blank line or a question costs nothing, and changes nothing.
   claim identical(state, old state)
     or (last commands.parse returned some(order) and takes_effect(old state, order))
+
+  // Any other order is carried out, once, at its price.
+  claim if last commands.parse returned some(order) and takes_effect(old state, order) {
+    is_carried_out(old state, state, order)
+  }
 
   // The schedule is what I last asked for, and nothing else changes it or runs the pump.
   claim if last commands.parse returned some(:pump(spans)) {
@@ -68,6 +86,10 @@ pub fn answer(edit state: Game, line: Str) -> Reply uses nothing {
 }
 
 fn obey(edit state: Game, command: Command) -> List<Text> {
+  claim if takes_effect(old state, command) {
+    succeeds and is_carried_out(old state, state, command)
+  }
+
   match command {
     :next(days) => run_days(edit state, days)
     :pump(spans) => {
@@ -115,6 +137,8 @@ fn obey(edit state: Game, command: Command) -> List<Text> {
 
 // Stops early after a day that the player should see, or before weather that calls for a plan.
 fn run_days(edit state: Game, days: Int) -> List<Text> {
+  claim if days > 0 { 0 < state.day - old state.day <= days }
+
   var lines = List<Text>()
   for _ in 0..days {
     report = day.run(edit state)
