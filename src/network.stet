@@ -81,6 +81,7 @@ pub fn Network.pump(edit self, offered: Int, limit: Int, now: Minute) -> Int {
   claim result == max(min(offered, limit - old @tower.gallons), 0)
   claim @meters == Meters { ..old @meters, pumped: @meters.pumped }
   claim @meters.pumped == old @meters.pumped + result
+  claim @mains == old @mains
 
   added = @tower.fill(offered, limit, now)
   @meters.pumped += added
@@ -110,6 +111,18 @@ pub fn Network.lay(edit self, street: Street, bore: Bore) {
     @meters.flushed == old @meters.flushed + pipe.total((old self).water(street))
   }
 
+  // The new main fills through those that lead to it, in order, and no other water moves.
+  claim if succeeds {
+    feeders = if streets.feeder(street) is some(upstream) { streets.mains_to(upstream) } else { [] }
+    pipe.by_gallon(@water(street)) + queued(@mains, feeders)
+      == queued(old @mains, feeders)
+        + pipe.repeated((old @tower).pumped_at(), streets.capacity(street, bore))
+  }
+
+  claim every main: Street {
+    streets.is_on_route(main, street) or @water(main) == (old self).water(main)
+  }
+
   gallons = streets.capacity(street, bore)
   feeder = streets.feeder(street)
   if feeder is some(upstream) and @bore(upstream) is none { fail Obstacle.no_feeder(upstream) }
@@ -118,7 +131,9 @@ pub fn Network.lay(edit self, street: Street, bore: Bore) {
   route = if feeder is some(upstream) { upstream.route() } else { [] }
   water = carry(edit @mains, route, @tower.release(gallons))
   @meters.record(:flush, pipe.volume(@mains[Int(street)].pipe.slugs))
+  spec before = @mains
   @mains[Int(street)] = Main { bore, pipe: Pipe.holding(water) }
+  proof queued_ignores_other_mains(before, @mains, route)
 }
 
 pub fn Network.supply(self) -> Supply {
@@ -142,6 +157,15 @@ spec fn drawn_for(use: Use, deliveries: [Delivery]) -> Int {
   deliveries.sum(delivery => if delivery.tap.use == use { delivery.tap.gallons } else { 0 })
 }
 
+// Whether the network is as the latest draw left it, or as it began if there's been none.
+spec fn is_as_last_drawn(began: Network, now: Network) -> Bool {
+  if Network.draw called {
+    last Network.draw(left) returned _ and identical(now, left)
+  } else {
+    identical(now, began)
+  }
+}
+
 // Gives an hour's water to each tap that the pressure reaches. No tap gets water in any other way.
 pub fn Network.deliver(edit self, wanted: [Tap]) -> List<Delivery> {
   claim pressure.can_all_run((old self).supply(), taps_of(result))
@@ -161,6 +185,20 @@ pub fn Network.deliver(edit self, wanted: [Tap]) -> List<Delivery> {
   claim before Network.draw(_, street, gallons, use) {
     wanted.any(tap => tap.street == street and tap.gallons == gallons and tap.use == use)
   }
+
+  // Each delivery is one draw, and is dated by the first gallon of it.
+  claim Network.draw.calls.size == result.size
+  claim every delivery in result {
+    any Network.draw(_, street, gallons) returned water {
+      street == delivery.tap.street
+        and gallons == delivery.tap.gallons
+        and water.first()?.pumped_at == delivery.pumped_at
+    }
+  }
+
+  // Nothing but those draws moves any water.
+  claim before Network.draw(now) { is_as_last_drawn(old self, now) }
+  claim is_as_last_drawn(old self, self)
 
   var deliveries = List<Delivery>()
   running = @supply().serve(wanted)
