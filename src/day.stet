@@ -94,6 +94,11 @@ pub fn run(edit state: Game) -> Report {
       - 12_000
       - 2000 * result.flushes.size
 
+  // The first fires wait for the game's own day 5, and the largest for its day 15.
+  claim if result.fire is some(burned) {
+    old state.day >= if burned.blaze is :row { 15 } else { 5 }
+  }
+
   var rng = game.dice(state.seed, state.day, :fire)
   run_with(edit state, fire.on_day(state.day, state.town, edit rng))
 }
@@ -144,12 +149,25 @@ fn run_hour(edit state: Game, edit report: Report, hour: Hour) {
       + (old state.schedule).lift(old report.sky, hour, old state.network.tower.gallons)
   claim state.schedule == old state.schedule and report.sky == old report.sky
 
+  // The bill grows by just this hour's charge.
+  claim report.power
+    == old report.power
+      + (state.network.meters.pumped - old state.network.meters.pumped)
+        * report.sky.price(weather.band(hour)) / 80
+
   // Every house asks for water at its own height, at the same time as all the other taps.
   claim Network.deliver.calls.size == 1
   claim before Network.deliver(_, taps) {
     every street: Street {
       town.has_taps_for(taps, street, (old state.town).homes_on(street))
     } and every tap in taps { tap.use is not :home or (old state.town).has_house_at(tap) }
+  }
+
+  // It asks for what a home uses at this hour, in this weather.
+  claim before Network.deliver(_, taps) {
+    every tap in taps {
+      tap.use is not :home or tap.gallons == town.gallons_per_home(old report.sky, hour)
+    }
   }
 
   report.power += state.schedule.run(edit state.network, report.sky, state.day, hour)

@@ -109,6 +109,7 @@ pub spec fn has_taps_for(taps: [Tap], street: Street, houses: Int) -> Bool {
 // One tap for each house.
 pub fn Town.taps(self, sky: Weather, hour: Hour) -> List<Tap> {
   claim every tap in result { tap.use is :home and @has_house_at(tap) }
+  claim every tap in result { tap.gallons == gallons_per_home(sky, hour) }
   claim every street: Street { has_taps_for(result, street, @homes_on(street)) }
 
   gallons = gallons_per_home(sky, hour)
