@@ -1,7 +1,7 @@
 import random
 import ./bulletin
 import ./pressure { Tap }
-import ./pump { Span }
+import ./pump { Percent, Span }
 import ./streets { Bore }
 
 fn on(report: Report, street: Street) -> Service { report.service[Int(street)] }
@@ -219,4 +219,141 @@ test "each kind of news is enough to stop a run of days" {
   expect Report { ..quiet, opened: :vista }.is_eventful()
   expect Report { ..quiet, fire: Fire { blaze: :kitchen, street: :pond, start: 0 } }.is_eventful()
   expect Report { ..quiet, service: [Service { dry: Set.of([1]) }] }.is_eventful()
+}
+
+// A model of a day, written from NOTES.md. It leaves only the proved work to the network: pumping,
+// and delivering to a list of taps.
+data Model {
+  network: Network,
+  power: Int = 0,
+  dry: Set<(Street, Int)> = Set(),
+  dry_hours: Int = 0,
+  stale: Set<(Street, Int)> = Set(),
+  unflushed: Map<Street, Int> = Map(),
+}
+
+fn at_foot(use: Use, street: Street, gallons: Int, number: Int = 0) -> Tap {
+  Tap { use, street, number, height: street.foot * 100, gallons }
+}
+
+fn Model.other_taps(self, state: Game, outbreak: Fire?, hour: Hour) -> List<Tap> {
+  var taps = List<Tap>()
+  for street in Street.all {
+    if state.leaks.rate(street) > 0 { taps.push(at_foot(:leak, street, state.leaks.rate(street))) }
+  }
+
+  if outbreak is some(burning) and 0 <= hour - burning.start < burning.blaze.hours {
+    for hose in 0..burning.blaze.hoses { taps.push(at_foot(:fire, burning.street, 3000, hose)) }
+  }
+
+  for street, left in @unflushed {
+    if hour < 3 and left > 0 { taps.push(at_foot(:flush, street, min(left, 2000))) }
+  }
+
+  taps
+}
+
+fn Model.pass_hour(edit self, state: Game, outbreak: Fire?, hour: Hour) {
+  sky = weather.on_day(state.seed, state.day)
+  now = (state.day - 1) * 1440 + hour * 60
+  if state.schedule.hours[hour] and not (sky is :stormy and hour < 10) {
+    lifted = @network.pump(8000, 2000 * state.schedule.fill_to, now)
+    @power += lifted * sky.price(weather.band(hour)) / 80
+  }
+
+  homes = state.town.taps(sky, hour)
+  var dry = Set.of(homes.map(tap => (tap.street, tap.number)))
+  for delivery in @network.deliver(homes + @other_taps(state, outbreak, hour)) {
+    tap = delivery.tap
+    if tap.use is :flush { @unflushed.get_or_insert(tap.street, 0) -= tap.gallons }
+    if tap.use is not :home { continue }
+    _ = dry.swap_remove((tap.street, tap.number))
+    if now - delivery.pumped_at > 4 * 1440 { @stale.add((tap.street, tap.number)) }
+  }
+
+  @dry.add_all(dry)
+  @dry_hours += dry.size
+}
+
+// `state` is the game at the start of the day, and `cents` is the balance at its end.
+fn Model.trust(self, state: Game, outbreak: Fire?, cents: Int) -> Int {
+  surfaced = Street.all.count(street => state.leaks.rate(street) >= 1000)
+  var trust = Int(state.trust) - surfaced
+  if @dry.is_empty() and @stale.is_empty() and surfaced == 0 { trust += 1 }
+  trust -= min((@dry.size + 7) / 8 + @dry_hours / 40, 15) + min((@stale.size + 9) / 10, 8)
+  if cents < 0 { trust -= 3 }
+  if outbreak is some(burned) {
+    got = @network.meters.fires - state.network.meters.fires
+    needed = 3000 * burned.blaze.hoses * burned.blaze.hours
+    trust += if got == needed { 5 } else if 2 * got >= needed { -4 } else { -12 }
+  }
+
+  trust.clamp(0, 100)
+}
+
+fn houses(report: Report, numbers: fn(Service) -> List<Int>) -> Set<(Street, Int)> {
+  Set.of(Street.all.flat_map(street => numbers(on(report, street)).map(each => (street, each))))
+}
+
+fn expect_day_as_modeled(edit state: Game, flushed: [Street], outbreak: Fire?) {
+  was = copy state
+  var model = Model { network: was.network }
+  for street in flushed {
+    model.unflushed[street] = pipe.volume(was.network.water(street))
+  }
+
+  for hour in 0..24 { model.pass_hour(was, outbreak, hour) }
+
+  report = run_with(edit state, outbreak)
+  expect state.network == model.network
+  expect houses(report, service => service.dry.keys()) == model.dry
+  expect houses(report, service => service.stale.keys()) == model.stale
+  expect report.service.sum(service => service.dry_hours) == model.dry_hours
+  expect report.power == model.power
+
+  sales = (model.network.meters.homes - was.network.meters.homes) * 3 / 4
+  hookups = 2500
+    * was.piped_streets().sum(street => state.town.homes_on(street) - was.town.homes_on(street))
+  expect state.cents == was.cents + sales + hookups - model.power - 12_000 - 2000 * flushed.size
+  expect state.trust == model.trust(was, outbreak, state.cents)
+}
+
+type LeakRate = Int where 200 <= it <= 1400
+
+test "two days go as the model says, whatever the weather and the trouble" (
+  seed: u32,
+  hours: [Bool; 24],
+  fill_to: Percent,
+  trust: Percent,
+  bores: [Bore; 12],
+  leaks: [(Street, LeakRate); 2],
+  flushes: [Street; 2],
+  blaze: (fire.Blaze, Street, Start)?,
+) {
+  set_time_limit(120s)
+
+  // The water turns stale on day 4, and day 9 can have any weather.
+  var state = Game { ..Game.new(seed), day: each(4, 9), trust, cents: -200 * 100 }
+  state.schedule = pump.Schedule { hours, fill_to }
+  for street in state.piped_streets() { state.network.lay(street, bores[Int(street)]) }
+  piped = state.piped_streets()
+  for (street, rate) in leaks {
+    if piped.has(street) { state.leaks.spring(street, rate) }
+  }
+
+  flushed = Set.of(flushes).keys().filter(street => piped.has(street))
+  for street in flushed { state.flushes.book(street, :once, state.day) }
+  _ = state.town.open_street(7)
+
+  outbreak = blaze.map(((kind, street, start)) => Fire { blaze: kind, street, start })
+  expect_day_as_modeled(edit state, flushed, outbreak)
+  expect_day_as_modeled(edit state, [], none)
+}
+
+test "debt is judged after the day's hookups are paid" {
+  // The first day's sales, hookups, power and wages come to $176.62.
+  (short_by, trust) = each((0, 51), (1, 48))
+  var state = Game { ..Game.new(1), cents: -17_662 - short_by }
+  _ = run(edit state)
+  expect state.cents == -short_by and state.trust == trust
 }
