@@ -22,14 +22,15 @@
 - A street's houses, hydrant and leaks all draw from the far end of its main. Later houses are built higher up.
 - A street complains once a day for each reason that its homes ran dry: no main, a tower that ends the hour with less than a home wanted, or else low pressure. A home counts once against trust.
 - The map's pressures are for every house showering at once, with no leak, hose or flush. They read 0 if the tower hasn't one shower's worth.
-- A home uses 250 gallons on a mild day. Water sells for $7.50 a thousand gallons, a hookup brings $25, and wages are $120 a day.
+- Weather comes in spells of three days: 30% mild, 20% sunny, 20% hot and 30% rainy. Two rainy spells in three end in a storm. The first spell is mild, and the second has rain in place of heat.
+- A home uses 250 gallons on a mild day, 275 on a sunny one, 215 in rain or a storm and 337 in a heat wave. Water sells for $7.50 a thousand gallons, a hookup brings $25, and wages are $120 a day.
 - Money is kept in cents and shown in whole dollars, but a debt of under a dollar shows its cents.
 - A main needs cash in hand, a main on the street that feeds it, and water in the tower to fill it. It mends any leak in the old one. All other costs can run into debt.
 - A flush draws one main's volume between 00:00 and 03:00. A single flush is extra to a standing order, and `off` cancels both.
 - A leak starts about every fifth day, grows by a tenth a day, and surfaces at 1,000 gallons an hour. Digging where there's none costs the same.
 - From day 5 there's a fire about every sixth day, and the largest kind only from day 15. A building is saved with all the water that its hoses need, damaged with at least half, and otherwise lost. Its home stays on the map.
 - A fire's story gives each reason that its hoses went without, in the order they came: no main, a tower that ends the hour with less than a hose wanted, or else low pressure.
-- A new street gets 8 families on days 7, 14, 21 and 28, with a main or without. Other homes are built only on settled streets with a main, and faster when trust is high.
+- A new street gets 8 families on days 7, 14, 21 and 28, with a main or without. Other homes are built only on settled streets with a main: each day, one for each 20 of trust, and up to three more.
 - Trust starts at 50, and stays between 0 and 100. A day with no complaints earns 1. Dry taps cost up to 15, stale water up to 8, each surfaced leak 1 and debt 3. A fire earns 5, or costs 4 or 12.
 - `next DAYS` stops after a fire, a dry tap, a new street or a loss of 3 or more trust, and before a storm or a heat wave.
-- The score is homes times trust, plus whole dollars, over ten. Any fraction is dropped once, at the end.
+- The score is homes times trust, plus whole dollars, over ten. Any fraction is dropped once, at the end. The council's verdict improves at a trust of 1, 40, 70 and 90.

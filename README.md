@@ -63,4 +63,4 @@ The compiler checks that a game uses no clock, file or fresh luck, so its replie
 - Trust, the score, when `next` stops, growth, leaks, the weather, and the rest of a fire.
 - Simulated players play whole terms. A careful one does well, and neglecting any one part of the job lowers the score on the seed that's tried.
 
-Figures that only tune the game have no exact test. Those include the weather's odds, most of its prices and thirst, the pace of growth, and the trust that each closing verdict needs.
+Tests also pin the figures that tune the game: the weather's odds, prices and thirst, the pace of growth, and the trust that each closing verdict needs.

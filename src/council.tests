@@ -73,3 +73,10 @@ test "the game ends after day 42, or with the last of the town's trust" {
   expect not is_over(state)
   expect is_over(Game { ..state, day: 43 }) and is_over(Game { ..state, trust: 0 })
 }
+
+test "the verdict changes at a trust of 1, 40, 70 and 90" {
+  expect List
+      .filled_by(100, below => below + 1)
+      .filter(trust => verdict(trust) != verdict(trust - 1))
+    == [1, 40, 70, 90]
+}

@@ -221,6 +221,17 @@ test "each kind of news is enough to stop a run of days" {
   expect Report { ..quiet, service: [Service { dry: Set.of([1]) }] }.is_eventful()
 }
 
+test "a day builds a home for each 20 of trust, and up to three more" {
+  (trust, least) = each((19, 0), (20, 1), (99, 4), (100, 5))
+  var built = Set<Int>()
+  for seed in 0..30 {
+    var state = Game { ..Game.new(seed), trust }
+    built.add(run(edit state).new_homes - least)
+  }
+
+  expect built == Set.of([0, 1, 2, 3])
+}
+
 // A model of a day, written from NOTES.md. It leaves only the proved work to the network: pumping,
 // and delivering to a list of taps.
 data Model {

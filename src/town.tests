@@ -3,7 +3,9 @@ fn new_town(seed: Int = 1) -> Town {
   Town.new(edit rng)
 }
 
-expect new_town().daily_need(:mild) == 179 * 250
+expect Weather.all.map(sky => new_town().daily_need(sky))
+  == [250, 275, 215, 337, 215].map(gallons => 179 * gallons)
+
 expect house_height(:hill, 1) == 8500 and house_height(:hill, 45) == 10_800
 
 test "every house wants some water in every hour" {

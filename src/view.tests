@@ -45,3 +45,11 @@ test "a street that has opened without a main is listed, and so is the next" {
   expect reminders(state)
     == ["Orchard has families, and no main.", "Depot will need a main by day 14."]
 }
+
+test prices {
+  :mild   => "22-6 $14, 6-10 $36, 10-16 $28, 16-22 $60 for each hour pumped"
+  :sunny  => "22-6 $18, 6-10 $36, 10-16 $6, 16-22 $60 for each hour pumped"
+  :rainy  => "22-6 $12, 6-10 $40, 10-16 $40, 16-22 $60 for each hour pumped"
+  :hot    => "22-6 $20, 6-10 $44, 10-16 $52, 16-22 $110 for each hour pumped"
+  :stormy => "22-6 $12, 6-10 $40, 10-16 $40, 16-22 $60 for each hour pumped"
+}

@@ -75,3 +75,10 @@ test "each band's label names its hours" {
   end = (to else "").to_int() else panic("a label ends with an hour")
   expect (hour - start).floor_mod(24) < (end - start).floor_mod(24)
 }
+
+test "the weather comes at its odds" {
+  // The third day of a spell is the only one that can have every kind.
+  days = List.filled_by(10_000, seed => on_day(seed, 9))
+  expect Weather.all.map(kind => (days.count(sky => sky == kind) + 250) / 500 * 5)
+    == [30, 20, 10, 20, 20]
+}
