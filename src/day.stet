@@ -170,6 +170,11 @@ fn run_hour(edit state: Game, edit report: Report, hour: Hour) {
     }
   }
 
+  // Hoses, leaks and flushes draw at the foot of their street.
+  claim before Network.deliver(_, taps) {
+    every tap in taps { tap.use is :home or tap.height == 100 * tap.street.foot }
+  }
+
   report.power += state.schedule.run(edit state.network, report.sky, state.day, hour)
 
   wanted = state.town.taps(report.sky, hour)

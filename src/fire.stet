@@ -45,6 +45,11 @@ fn hoses(street: Street, count: Int) -> List<Tap> {
 }
 
 pub fn Fire.taps(self, hour: Hour) -> List<Tap> {
+  claim result.size == if 0 <= hour - @start < @blaze.hours { @blaze.hoses } else { 0 }
+  claim every tap in result {
+    tap.use is :fire and tap.street == @street and tap.gallons == 3000
+  }
+
   if @start <= hour < @start + @blaze.hours { hoses(@street, @blaze.hoses) } else { [] }
 }
 

@@ -79,6 +79,11 @@ pub fn Booking.is_due(self, today: Int) -> Bool {
 pub data Flush { street: Street, wanted: Int, drawn: Int = 0 }
 
 pub fn Flush.tap(self, hour: Hour) -> Tap? {
+  claim (result is not none) == (hour < 3 and @drawn < @wanted)
+  claim if result is some(tap) {
+    tap.use is :flush and tap.street == @street and tap.gallons <= @wanted - @drawn
+  }
+
   gallons = min(@wanted - @drawn, gallons_per_hour)
   if hour >= hours or gallons <= 0 { return none }
   Tap { use: :flush, street: @street, number: 0, height: @street.foot * pressure.foot, gallons }

@@ -28,6 +28,10 @@ pub fn Leaks.surfaced(self) -> List<Street> {
 }
 
 pub fn Leaks.taps(self) -> List<Tap> {
+  claim every tap in result {
+    tap.use is :leak and tap.height == 100 * tap.street.foot and tap.gallons == @rate(tap.street)
+  }
+
   Street.all.filter(street => @rate(street) > 0).map(street => Tap {
     use: :leak,
     street,
