@@ -1,4 +1,5 @@
 import random
+import ./council { Mark }
 import ./game { Game }
 import ./leaks { Leaks }
 import ./pressure { Tap }
@@ -95,4 +96,17 @@ test "a fire's story says how it ended, and why" {
   ]
   expect fire_story(Fire { ..story, drawn: 3000, causes: [:empty_tower] })[1..]
     == ["Its 2 hoses got 3,000 of 12,000 gal.", "The tower ran dry.", "It burned to the ground."]
+}
+
+test "stale water, new homes, a new street and trust are each told with their own figures" {
+  var state = Game.new(1)
+  var report = Report { ..day.run(edit state), new_homes: 3, opened: :vista }
+  report.service[Int(Street.pond)] = day.Service { stale: Set.of([1, 4]), oldest: 5 * 1440 }
+  report.marks = [Mark { reason: "no complaints", points: 1 }, Mark { reason: "debt", points: -3 }]
+  expect lines(report).last_items(4) == [
+    "Calls     Pond: 2 homes had water 5.0 days old. \"It smells of pennies.\"",
+    "News      3 new homes paid $75 to be hooked up.",
+    "          The first families have moved to Vista.",
+    "Trust     +1 no complaints, -3 debt",
+  ]
 }

@@ -74,3 +74,16 @@ test "every order is read with its own street and width" {
   expect parse("listen {street.name}") == :listen(street)
   expect parse("repair {street.name}") == :repair(street)
 }
+
+type Count = Int where it > 0
+
+test "any number of days is read as it's written" (days: Count) {
+  expect parse("next {days}") == :next(days)
+  expect parse("flush pond every {days}") == :flush(:pond, :repeating(days))
+}
+
+test "a short verb means the first one in the help that starts that way" {
+  expect parse("f 50") == :fill(50) and parse("fl p") == :flush(:pond, :once)
+  expect parse("l h 6") == :lay(:hill, :six)
+  expect parse("li h") == :listen(:hill) and parse("lo h") == :look(:hill)
+}

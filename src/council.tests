@@ -45,6 +45,7 @@ test score_with {
   55, 400_500 => 1385
   50, -500    => 894
   0, -100_900 => -100
+  10, -50     => 179
 }
 
 fn points_for(dry_homes: Int, dry_hours: Int, stale_homes: Int) -> List<Int> {

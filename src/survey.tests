@@ -66,3 +66,9 @@ test "the map shows no pressure just when a house couldn't shower" (seed: u32, i
   shower = town.gallons_per_home(state.sky(), 7)
   for level in [in_tower, shower - 1, shower] { expect_map_matches_showers(state, level) }
 }
+
+test "the map gives each hydrant its own number of hoses" {
+  // Tannery's has 109.6 feet to spare, and five hoses lose 107.3. Ferry's fifth needs 129 of 124.6.
+  expect map(Game.new(1))[1..13].map(row => row.last_bytes(1)).join(" ")
+    == "6 6 5 4 0 0 1 1 0 0 6 6"
+}
