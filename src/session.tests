@@ -381,3 +381,15 @@ test "topping up the tower every hour doesn't make its water stale early" {
   text = say(edit state, "next")
   expect text.contains("=== Day 8") and not text.contains("School:")
 }
+
+test "the gauge doesn't show enough pressure at a home that ran dry for want of it" {
+  var state = Game.new(25)
+  for order in ["pump 22-7", "fill 45", "fl f every 1", "fl p every 1", "lay d 3", "lay o 4"] {
+    _ = say(edit state, order)
+  }
+
+  for _ in 0..6 { _ = say(edit state, "next") }
+  text = say(edit state, "next")
+  expect text.contains("Hill: 1 home ran dry at 07:00. The pressure was too low.")
+  expect text.contains("lowest pressure 19 psi on Hill")
+}
