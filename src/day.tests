@@ -183,6 +183,54 @@ test "once the hill is built up, morning showers dry its top houses" {
   expect on(report, :church).dry.is_empty()
 }
 
+type NewHomes = Int where 0 <= it <= 90
+
+fn after_showers(take state: Game, take report: Report, in_tower: Int) -> Report {
+  // Only a very deep drain has the pressure to take most of the tower in an hour.
+  gallons = state.network.tower.gallons - in_tower
+  _ = state.network.deliver([
+    Tap { use: :flush, street: :broad, number: 0, height: -100_000, gallons },
+  ])
+  expect state.network.tower.gallons == in_tower
+  run_hour(edit state, edit report, 7)
+  report
+}
+
+fn printed_psi(report: Report) -> Int {
+  text = bulletin.lines(report).join("\n")
+  (_, some(reading)) = text.cut_text("lowest pressure ") else panic("the tower has water")
+  reading.cut(' ').0.to_int() else panic("a pressure is a number")
+}
+
+test "the gauge is under 20 psi just when a home goes dry, at any level" (
+  seed: u32,
+  sky: Weather,
+  built: NewHomes,
+  bore: Bore,
+) {
+  set_time_limit(120s)
+  var state = Game.new(seed), rng = random.new(seed)
+  blank = Report { ..run(edit state), sky, service: List.filled(Street.all.size, Service {}) }
+  state.schedule.hours = [false; 24]
+  for day in [7, 14, 21, 28] {
+    street = state.town.open_street(day) else panic("a street opens each week")
+    state.network.lay(street, bore)
+  }
+
+  _ = state.town.grow(built, [:church, :hill, :vista, :orchard], edit rng)
+  _ = state.network.pump(200_000, 200_000, state.now())
+
+  // Closes in on the level at which the first home goes dry, to the gallon.
+  var low = 20_000, high = 200_000
+  while high - low > 1 {
+    level = (low + high) / 2
+    report = after_showers(state, blank, level)
+    is_any_dry = report.service.any(service => not service.dry.is_empty())
+    expect (printed_psi(report) < 20) == is_any_dry
+    if is_any_dry { low = level } else { high = level }
+  }
+}
+
 test "a day pumps in just the hour that was chosen, and pays that hour's price" {
   hour = each(0..24)
   var state = Game.new(1)
