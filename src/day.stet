@@ -5,7 +5,7 @@ import ./flushing { Flush }
 import ./game { Game, Reading }
 import ./network { Cause, Delivery, Network, Use }
 import ./pipe { Minute }
-import ./pressure { Supply }
+import ./pressure { Supply, Tap }
 import ./pump
 import ./streets { Street }
 import ./town
@@ -205,7 +205,8 @@ fn note_service(
   supply: Supply,
   deliveries: [Delivery],
 ) {
-  grades = supply.grades(deliveries.map(delivery => delivery.tap))
+  running = deliveries.map(delivery => delivery.tap)
+  grades = supply.grades(running)
   per_home = town.gallons_per_home(report.sky, hour)
   for index, street in Street.all {
     homes = state.town.homes_on(street)
@@ -216,8 +217,19 @@ fn note_service(
       service.note_dry(homes, served, hour, state.network.cause_of_dry(street, per_home))
     }
 
-    if homes > 0 and grades[index] is some(grade) {
-      left = grade - town.house_height(street, homes)
+    if homes == 0 { continue }
+
+    // The gauge is read with the top house's tap open, even if that went dry.
+    height = town.house_height(street, homes)
+    top = Tap { use: :home, street, number: homes, height, gallons: per_home }
+    when_open = if running.has(top) {
+      grades[index]
+    } else {
+      supply.grades(copy running + [top])[index]
+    }
+
+    if when_open is some(grade) {
+      left = grade - height
       service.lowest_pressure = min(service.lowest_pressure else left, left)
     }
   }
