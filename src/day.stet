@@ -94,6 +94,12 @@ pub fn run(edit state: Game) -> Report {
       - 12_000
       - 2000 * result.flushes.size
 
+  // The crew sets out to flush just the streets that are booked for tonight.
+  claim every street: Street {
+    result.flushes.any(flush => flush.street == street)
+      == (old state.flushes).flushes_on(street, old state.day)
+  }
+
   // The first fires wait for the game's own day 5, and the largest for its day 15.
   claim if result.fire is some(burned) {
     old state.day >= if burned.blaze is :row { 15 } else { 5 }
@@ -174,6 +180,14 @@ fn run_hour(edit state: Game, edit report: Report, hour: Hour) {
   claim before Network.deliver(_, taps) {
     every tap in taps { tap.use is :home or tap.height == 100 * tap.street.foot }
   }
+
+  // The day keeps its fire and its flushes.
+  claim report.fire?.blaze == (old report.fire)?.blaze
+  claim report.flushes.size == old report.flushes.size
+  claim every at, flush in report.flushes { flush.street == (old report.flushes)[at].street }
+
+  // Water's age is judged at this very hour.
+  claim before Service.note_ages(_, _, now) { now == 1440 * (old state.day - 1) + 60 * hour }
 
   report.power += state.schedule.run(edit state.network, report.sky, state.day, hour)
 

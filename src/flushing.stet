@@ -21,7 +21,7 @@ pub type Roster { pub readonly bookings: List<Booking> }
 
 pub fn Roster.new() -> Roster { Roster { bookings: [] } }
 
-spec fn Roster.flushes_on(self, street: Street, day: Int) -> Bool {
+pub spec fn Roster.flushes_on(self, street: Street, day: Int) -> Bool {
   any booking in @bookings {
     booking.street == street and match booking.interval {
       some(days) => (day - booking.day) % days == 0

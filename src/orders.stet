@@ -70,6 +70,13 @@ pub fn listen(edit state: Game, street: Street) -> Int {
   claim succeeds == has_main(old state, street)
   claim if fails { identical(state, old state) }
   claim if succeeds { state.cents == old state.cents - listen_price }
+  claim if succeeds {
+    result == Street.all.sum(each => if streets.is_on_route(street, each) {
+      state.leaks.rate(each)
+    } else {
+      0
+    })
+  }
 
   pay_for_visit(edit state, street, listen_price)
   state.leaks.beyond(street)
