@@ -29,6 +29,7 @@
 - A main needs cash in hand, a main on the street that feeds it, and water in the tower to fill it. It mends any leak in the old one. All other costs can run into debt.
 - A flush draws one main's volume between 00:00 and 03:00. A single flush is extra to a standing order, and `off` cancels both.
 - A leak starts about every fifth day, grows by a tenth a day, and surfaces at 1,000 gallons an hour. Digging where there's none costs the same.
+- The flow at 03:00 is what homes and leaks drew. It leaves out hoses, so that a fire doesn't look like a leak.
 - From day 5 there's a fire about every sixth day, and the largest kind only from day 15. A building is saved with all the water that its hoses need, damaged with at least half, and otherwise lost. Its home stays on the map.
 - A fire's story gives each reason that its hoses went without, in the order they came: no main, a tower that ends the hour with less than a hose wanted, or else low pressure.
 - A new street gets 8 families on days 7, 14, 21 and 28, with a main or without. Other homes are built only on settled streets with a main: each day, one for each 20 of trust, and up to three more.

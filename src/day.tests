@@ -92,6 +92,25 @@ test "a leak shows in the night flow, and isn't sold" {
   expect report.sales == 33_562
 }
 
+test "a leak can start on any main, old or new, and nowhere else" {
+  set_time_limit(120s)
+  var leaking = Set<Street>()
+  for seed in 0..200 {
+    var state = Game.new(seed)
+    state.network.lay(:depot, :four)
+    _ = run(edit state)
+    leaking.extend(state.leaks.taps().map(tap => tap.street))
+  }
+
+  expect Street.all.filter(street => not leaking.has(street)) == [:union, :vista, :orchard]
+}
+
+test "a fire at night doesn't look like a leak" {
+  var state = Game.new(1)
+  report = run_with(edit state, Fire { blaze: :kitchen, street: :broad, start: 3 })
+  expect report.closing.meters.fires == 12_000 and report.night_flow == report.night_use
+}
+
 fn burn(edit state: Game, blaze: fire.Blaze, street: Street) -> Fire {
   report = run_with(edit state, Fire { blaze, street, start: 2 })
   report.fire else panic("the report keeps its fire")

@@ -75,3 +75,18 @@ test "running taps have their pressure, and no closed tap could join them" (
     }
   }
 }
+
+test "when only one of two taps can run, it's the one with more pressure" (
+  bores: [Bore; 12],
+  draws: [(Street, Feet, Hundreds); 2],
+) {
+  wanted = draws.map(((street, feet, hundreds)) => house(street, feet, hundreds * 100))
+  gallons = max(wanted[0].gallons, wanted[1].gallons)
+  supply = Supply { gallons, surface: 170 * foot, bores: bores.map(bore => some(bore)) }
+  if wanted.any(tap => supply.serve([tap]) == []) { return }
+
+  [served] = supply.serve(wanted) else panic("there's water for just one")
+  for tap in wanted {
+    expect feet_left(supply, served, wanted) > feet_left(supply, tap, wanted) - 0.04
+  }
+}
