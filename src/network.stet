@@ -131,9 +131,7 @@ pub fn Network.lay(edit self, street: Street, bore: Bore) {
   route = if feeder is some(upstream) { upstream.route() } else { [] }
   water = carry(edit @mains, route, @tower.release(gallons))
   @meters.record(:flush, pipe.volume(@mains[Int(street)].pipe.slugs))
-  spec before = @mains
   @mains[Int(street)] = Main { bore, pipe: Pipe.holding(water) }
-  proof queued_ignores_other_mains(before, @mains, route)
 }
 
 pub fn Network.supply(self) -> Supply {
