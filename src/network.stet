@@ -184,7 +184,7 @@ pub fn Network.deliver(edit self, wanted: [Tap]) -> List<Delivery> {
     wanted.any(tap => tap.street == street and tap.gallons == gallons and tap.use == use)
   }
 
-  // Each delivery is one draw, and is dated by the first gallon of it.
+  // There's a draw for each delivery, which has the date of a draw of its size on its street.
   claim Network.draw.calls.size == result.size
   claim every delivery in result {
     any Network.draw(_, street, gallons) returned water {
