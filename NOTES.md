@@ -3,7 +3,8 @@
 - The spec names no goal. Here the player serves a term of six weeks, and is dismissed early if the town's trust runs out.
 - It doesn't say which of its four fates the fire brigade's water has. It counts as used. The water in a main that's replaced counts as flushed.
 - It says that pipes keep their order, and is silent on the tower. The tower is well mixed, so all of its water has one average age.
-- It doesn't say who goes dry when there isn't pressure for all. The tap that's furthest short of pressure closes first.
+- It doesn't say who goes dry when there isn't pressure for all. The tap that's furthest short of pressure closes first, whatever it's for, so a flush can take the tower's last water ahead of a home. Should homes and hoses come first?
+- It doesn't say what a flush costs if it can't be finished. The crew is paid in full, even if no water ran. Should that night be free?
 
 ## Rules that must always hold
 1. Every gallon pumped is stored, used, flushed or leaked.
