@@ -1,10 +1,6 @@
 # Notes
 ## Open questions about the spec
-- The spec names no goal. Here the player serves a term of six weeks, and is dismissed early if the town's trust runs out.
-- It doesn't say which of its four fates the fire brigade's water has. It counts as used. The water in a main that's replaced counts as flushed.
-- It says that pipes keep their order, and is silent on the tower. The tower is well mixed, so all of its water has one average age.
-- It doesn't say who goes dry when there isn't pressure for all. The tap that's furthest short of pressure closes first, whatever it's for, so a flush can take the tower's last water ahead of a home. Should homes and hoses come first?
-- It doesn't say what a flush costs if it can't be finished. The crew is paid in full, even if no water ran. Should that night be free?
+- Should the reason for a dry hose or home be judged before that hour's flushes? It's judged as the hour ends, which the ticket on flushes didn't change. So if a hose lacks pressure, and a flush then leaves the tower under 3,000 gallons, the story says that the tower ran dry.
 
 ## Rules that must always hold
 1. Every gallon pumped is stored, used, flushed or leaked.
@@ -14,12 +10,21 @@
 5. The pump runs only in the hours that I chose, and never overfills the tower.
 6. An order that's refused costs me nothing, and changes nothing.
 7. The same seed and the same commands give the same game.
+8. No home or hose goes without in an hour because a flush ran in that hour.
+9. No flush waits that could have run without cutting off another tap.
+10. I pay for a flush just when it drew some water.
 
 ## Other rules
+The owner has settled the first three, on which the spec is silent.
+- The player serves a term of six weeks, and is dismissed early if the town's trust runs out.
+- The fire brigade's water counts as used. The water in a main that's replaced counts as flushed.
+- The tower is well mixed, so all of its water has one average age.
 - Orders are given at midnight. Laying, listening and repairs are done at once. A game isn't saved, and the end of input leaves it.
 - The map is the same in every game. The seed sets the weather, fires, leaks, growth and the order of the new streets.
 - The tower holds 200,000 gallons, and the pump lifts 8,000 an hour. Power is paid for only while the pump runs. A storm cuts it from 00:00 to 10:00.
 - Each hour, the pump runs first. Then each tap gets all that it wants for the hour, or nothing.
+- Homes, hoses and leaks get water just as if no flush were asking. When there isn't enough for all, the one that's furthest short of pressure closes first, whatever it's for.
+- Then each unfinished flush is tried, in the order that `status` lists tonight's. It runs if the tower has the water, and it and every running tap have their pressure. Otherwise it waits for the next hour, and the next flush is still tried.
 - A street's houses, hydrant and leaks all draw from the far end of its main. Later houses are built higher up.
 - A street complains once a day for each reason that its homes ran dry: no main, a tower that ends the hour with less than a home wanted, or else low pressure. A home counts once against trust.
 - A report's lowest pressure is read at each street's top house with its tap open, even if that house went dry.
@@ -28,7 +33,8 @@
 - A home uses 250 gallons on a mild day, 275 on a sunny one, 215 in rain or a storm and 337 in a heat wave. Water sells for $7.50 a thousand gallons, a hookup brings $25, and wages are $120 a day.
 - Money is kept in cents and shown in whole dollars, but a debt of under a dollar shows its cents.
 - A main needs cash in hand, a main on the street that feeds it, and water in the tower to fill it. It mends any leak in the old one. All other costs can run into debt.
-- A flush draws one main's volume between 00:00 and 03:00. A single flush is extra to a standing order, and `off` cancels both.
+- From 00:00, a flush asks for the rest of its main's volume, at most 2,000 gallons an hour, and it gives up at 03:00. A missed flush isn't carried over, and a standing order keeps its nights. A single flush is extra to a standing order, and `off` cancels both.
+- A flush that drew any water costs the full $20, and one that drew none is free. News has a line for each that was unfinished or not flushed at all, in the order of tonight's flushes.
 - A leak starts about every fifth day, grows by a tenth a day, and surfaces at 1,000 gallons an hour. Digging where there's none costs the same.
 - The flow at 03:00 is what homes and leaks drew. It leaves out hoses, so that a fire doesn't look like a leak.
 - From day 5 there's a fire about every sixth day, and the largest kind only from day 15. A building is saved with all the water that its hoses need, damaged with at least half, and otherwise lost. Its home stays on the map.
