@@ -300,7 +300,7 @@ test "a day builds a home for each 20 of trust, and up to three more" {
 }
 
 // A model of a day, written from NOTES.md. It leaves only the proved work to the network: pumping,
-// and delivering to a list of taps.
+// choosing among homes, hoses and leaks, and delivering to a list of taps that can all run.
 data Model {
   network: Network,
   power: Int = 0,
@@ -314,7 +314,7 @@ fn at_foot(use: Use, street: Street, gallons: Int, number: Int = 0) -> Tap {
   Tap { use, street, number, height: street.foot * 100, gallons }
 }
 
-fn Model.other_taps(self, state: Game, outbreak: Fire?, hour: Hour) -> List<Tap> {
+fn leaks_and_hoses(state: Game, outbreak: Fire?, hour: Hour) -> List<Tap> {
   var taps = List<Tap>()
   for street in Street.all {
     if state.leaks.rate(street) > 0 { taps.push(at_foot(:leak, street, state.leaks.rate(street))) }
@@ -324,11 +324,27 @@ fn Model.other_taps(self, state: Game, outbreak: Fire?, hour: Hour) -> List<Tap>
     for hose in 0..burning.blaze.hoses { taps.push(at_foot(:fire, burning.street, 3000, hose)) }
   }
 
+  taps
+}
+
+fn has_room_for(supply: Supply, taps: [Tap]) -> Bool {
+  grades = supply.grades(taps)
+  taps.sum(tap => tap.gallons) <= supply.gallons and taps.all(tap => {
+    needed = if tap.use is :leak { 0 } else { 20 * 231 }
+    grades[Int(tap.street)] is some(grade) and grade - tap.height >= needed
+  })
+}
+
+fn Model.running_taps(self, others: [Tap], hour: Hour) -> List<Tap> {
+  supply = @network.supply()
+  var running = supply.serve(others)
   for street, left in @unflushed {
-    if hour < 3 and left > 0 { taps.push(at_foot(:flush, street, min(left, 2000))) }
+    if hour >= 3 or left == 0 { continue }
+    flush = at_foot(:flush, street, min(left, 2000))
+    if has_room_for(supply, running + [flush]) { running.push(flush) }
   }
 
-  taps
+  running
 }
 
 fn Model.pass_hour(edit self, state: Game, outbreak: Fire?, hour: Hour) {
@@ -341,7 +357,8 @@ fn Model.pass_hour(edit self, state: Game, outbreak: Fire?, hour: Hour) {
 
   homes = state.town.taps(sky, hour)
   var dry = Set.of(homes.map(tap => (tap.street, tap.number)))
-  for delivery in @network.deliver(homes + @other_taps(state, outbreak, hour)) {
+  running = @running_taps(homes + leaks_and_hoses(state, outbreak, hour), hour)
+  for delivery in @network.deliver(running) {
     tap = delivery.tap
     if tap.use is :flush { @unflushed.get_or_insert(tap.street, 0) -= tap.gallons }
     if tap.use is not :home { continue }
@@ -426,6 +443,30 @@ test "two days go as the model says, whatever the weather and the trouble" (
   outbreak = blaze.map(((kind, street, start)) => Fire { blaze: kind, street, start })
   expect_day_as_modeled(edit state, flushed, outbreak)
   expect_day_as_modeled(edit state, [], none)
+}
+
+type Dregs = Int where 0 <= it <= 12_000
+type Night = Int where 0 <= it <= 2
+
+test "flushes go as the model says, on a night with a fire or little water" (
+  dregs: Dregs?,
+  flushes: [Street; 4],
+  blaze: (fire.Blaze, Street, Night)?,
+) {
+  set_time_limit(120s)
+  var state = Game.new(1)
+  if dregs is some(left) {
+    drain = at_foot(:leak, :broad, state.network.tower.gallons - left)
+    _ = state.network.deliver([Tap { ..drain, height: -100_000 }])
+    expect state.network.tower.gallons == left
+  }
+
+  state.leaks.spring(:tannery, 300)
+  flushed = Set.of(flushes).keys().filter(street => state.piped_streets().has(street))
+  for street in flushed { state.flushes.book(street, :once, state.day) }
+
+  outbreak = blaze.map(((kind, street, start)) => Fire { blaze: kind, street, start })
+  expect_day_as_modeled(edit state, flushed, outbreak)
 }
 
 test "debt is judged after the day's hookups are paid" {

@@ -6,7 +6,7 @@ import ./weather { Hour }
 
 pub const price = 20 * 100
 
-// A gentle flow that ends by 03:00, so that it seldom robs a house of pressure. That's time enough
+// A gentle flow that ends by 03:00, so that it seldom has to wait for pressure. That's time enough
 // for the largest main.
 const gallons_per_hour = 2000
 const hours = 3

@@ -9,8 +9,8 @@ pub const psi = 231
 // What a house or a hydrant needs.
 pub const service_pressure = 20 * psi
 
-// Something that wants water for an hour: a house, a hose or a leak. `number` tells apart the
-// houses on one street.
+// Something that wants water for an hour: a house, a hose, a leak or a flush. `number` tells apart
+// the houses on one street.
 pub data Tap { use: Use, street: Street, number: Int, height: Int, gallons: Int } where gallons > 0
 
 // A leak runs under any pressure at all.
@@ -162,6 +162,14 @@ pub fn Supply.serve(self, wanted: [Tap]) -> List<Tap> {
   claim every tap: Tap { result.count_of(tap) <= wanted.count_of(tap) }
   claim leaves_none_needlessly_dry(self, wanted, result)
 
+  if @can_run(wanted) { return wanted }
+
+  // A flush can wait, so it gets only what the other taps leave.
+  running = @serve_by_pressure(wanted.filter(tap => tap.use is not :flush))
+  @open_in_turn(running, wanted.filter(tap => tap.use is :flush))
+}
+
+fn Supply.serve_by_pressure(self, wanted: [Tap]) -> List<Tap> {
   // The weakest tap fails first, which leaves more pressure for the rest.
   var running = copy wanted, closed = List<Tap>()
   while not @can_run(running) {
@@ -174,14 +182,15 @@ pub fn Supply.serve(self, wanted: [Tap]) -> List<Tap> {
   }
 
   // Closing a hose can free enough for houses that closed before it.
-  for at, tap in reverse closed {
-    invariant leaves_none_needlessly_dry(self, closed[at..], running)
-    invariant every each in wanted { running.has(each) or closed.has(each) }
-    invariant every each: Tap {
-      running.count_of(each) + closed[..at].count_of(each) <= wanted.count_of(each)
-    }
+  @open_in_turn(running, closed.reversed())
+}
 
-    prove every each in closed {
+// Adds each waiting tap that can run without cutting off any that's running by then.
+fn Supply.open_in_turn(self, take running: List<Tap>, waiting: [Tap]) -> List<Tap> {
+  for at, tap in waiting {
+    invariant leaves_none_needlessly_dry(self, waiting[..at], running)
+
+    prove every each in waiting {
       if can_all_run(self, running + [tap] + [each]) { can_all_run(self, running + [each]) }
     } by {
       opening_never_helps(self, running, tap, each)

@@ -80,7 +80,10 @@ test "when only one of two taps can run, it's the one with more pressure" (
   bores: [Bore; 12],
   draws: [(Street, Feet, Hundreds); 2],
 ) {
-  wanted = draws.map(((street, feet, hundreds)) => house(street, feet, hundreds * 100))
+  var wanted = draws.map(((street, feet, hundreds)) => house(street, feet, hundreds * 100))
+
+  // A hose doesn't outrank a home, nor a home a hose.
+  wanted[0].use = each(Use.home, Use.fire)
   gallons = max(wanted[0].gallons, wanted[1].gallons)
   supply = Supply { gallons, surface: 170 * foot, bores: bores.map(bore => some(bore)) }
   if wanted.any(tap => supply.serve([tap]) == []) { return }
@@ -88,5 +91,51 @@ test "when only one of two taps can run, it's the one with more pressure" (
   [served] = supply.serve(wanted) else panic("there's water for just one")
   for tap in wanted {
     expect feet_left(supply, served, wanted) > feet_left(supply, tap, wanted) - 0.04
+  }
+}
+
+fn hydrant(use: Use, street: Street, gallons: Int) -> Tap {
+  Tap { use, street, number: 0, height: street.foot * foot, gallons }
+}
+
+test "a flush doesn't take the tower's last water from a weaker tap" {
+  other = hydrant(each(Use.home, Use.fire, Use.leak), :hill, 30)
+  flush = hydrant(:flush, :ferry, 2000)
+  expect uniform(:six, gallons: 2029).serve([flush, other]) == [other]
+  expect uniform(:six, gallons: 2030).serve([flush, other]) == [flush, other]
+}
+
+test "a flush waits if it would take the pressure from any tap, even an earlier flush" {
+  hill = Tap { ..house(:hill, 122), use: each(Use.home, Use.fire, Use.flush) }
+  flush = hydrant(:flush, :market, 2000)
+  expect uniform(:three).serve([hill, flush]) == [hill]
+  expect uniform(:six).serve([hill, flush]) == [hill, flush]
+}
+
+test "flushes are tried in order, and one that waits doesn't hold up the next" {
+  hill = hydrant(:flush, :hill, 2000)
+  ferry = hydrant(:flush, :ferry, 2000)
+  pond = hydrant(:flush, :pond, 643)
+  expect uniform(:six, gallons: 3000).serve([hill, ferry, pond]) == [hill, pond]
+  expect uniform(:six, gallons: 3000).serve([ferry, hill, pond]) == [ferry, pond]
+}
+
+test "flushes change nothing for other taps, and each runs just when there's room at its turn" (
+  bores: [Bore; 12],
+  stored: u16,
+  draws: List<(Use, Street, Hundreds)>,
+) {
+  supply = Supply { gallons: stored, surface: 170 * foot, bores: bores.map(bore => some(bore)) }
+  var wanted = List<Tap>()
+  for number, (use, street, hundreds) in draws {
+    wanted.push(Tap { ..hydrant(use, street, hundreds * 100), number })
+  }
+
+  served = supply.serve(wanted)
+  var running = supply.serve(wanted.filter(tap => tap.use is not :flush))
+  expect served.filter(tap => tap.use is not :flush) == running
+  for flush in wanted.filter(tap => tap.use is :flush) {
+    expect served.has(flush) == supply.can_run(running + [flush])
+    if served.has(flush) { running.push(flush) }
   }
 }

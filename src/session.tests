@@ -393,3 +393,40 @@ test "the gauge doesn't show enough pressure at a home that ran dry for want of 
   expect text.contains("Hill: 1 home ran dry at 07:00. The pressure was too low.")
   expect text.contains("lowest pressure 19 psi on Hill")
 }
+
+// The reply to the last of these lines.
+fn say_all(edit state: Game, lines: [Str]) -> Text {
+  var reply = ""
+  for line in lines { reply = say(edit state, line) }
+  reply
+}
+
+fn left_alone_until(day_number: Int, seed: Int) -> Game {
+  var state = Game.new(seed)
+  while state.day < day_number { _ = say(edit state, "next") }
+  state
+}
+
+test "flushes take turns, and leave the hill its pressure" {
+  var state = Game.new(1)
+  text = say_all(edit state, ["lay hill 6", "lay orchard 6", "flush hill", "flush orchard", "next"])
+  expect text.contains("homes 44,750, fires 0, flushed 4,773,") and text.contains("wages $160")
+  expect text.contains("Calls     no complaints") and state.trust == 51
+  expect not text.contains("finish flushing") and not text.contains("wasn't flushed")
+}
+
+test "a flush waits for a hose, and finishes after the fire" {
+  var state = left_alone_until(5, seed: 617)
+  text = say_all(edit state, ["flush hill", "next"])
+  expect text.contains("got 6,000 of 12,000 gal.") and text.contains("after the roof fell in")
+  expect text.contains("flushed 514,") and text.contains("wages $140")
+  expect text.contains("Hill: 25 homes ran dry at 00:00.") and state.trust == 42
+}
+
+test "flushes that have room run every night, as in the README's opening" {
+  var state = Game.new(7)
+  _ = say_all(edit state, ["pump 22-6", "fill 65", "flush ferry every 1", "flush pond every 1"])
+  text = say_all(edit state, ["next"; 5])
+  expect text.contains("flushed 5,874,") and text.contains("wages $160")
+  expect text.contains("198 homes, $4,915, trust 55")
+}
