@@ -24,7 +24,9 @@ fn trust_changes(report: Report) -> Text {
 fn news(report: Report) -> List<Text> {
   var all = List<Text>()
   for flush in report.flushes {
-    if flush.drawn < flush.wanted {
+    if not flush.has_run() {
+      all.push("{flush.street.title} wasn't flushed, for want of water or pressure. No charge.")
+    } else if flush.drawn < flush.wanted {
       all.push("There wasn't the water or the pressure to finish flushing {flush.street.title}.")
     }
   }

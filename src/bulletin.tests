@@ -68,11 +68,16 @@ test "a surfaced leak and a flush show in the night flow, the wages and the call
   expect not report.any(line => line.contains("flushing"))
 }
 
-test "a flush that can't be finished is reported" {
-  var state = crowded_town(in_tower: 1000)
+test "a flush that can't be finished is reported, and is free if it drew nothing" {
+  (in_tower, wages, line) = each(
+    (1000, "wages $120", "Pond wasn't flushed, for want of water or pressure. No charge."),
+    (3000, "wages $140", "There wasn't the water or the pressure to finish flushing Pond."),
+  )
+  var state = crowded_town(in_tower)
   state.flushes.book(:pond, :once, 1)
-  expect printed_day(edit state)
-    .contains("There wasn't the water or the pressure to finish flushing Pond.")
+  report = day.run(edit state)
+  expect news(report).filter(item => item.contains("flush")) == [line]
+  expect accounts(report).ends_with(wages)
 }
 
 test "the gauges give the tower's lowest level and the weakest street" {

@@ -55,7 +55,10 @@ pub data Report {
   opened: Street? = none,  // A street that its first families have just reached.
 }
 
-pub fn Report.wages(self) -> Int { daily_wages + @flushes.size * flushing.price }
+// A flush that drew no water is free.
+pub fn Report.wages(self) -> Int {
+  daily_wages + @flushes.count(flush => flush.has_run()) * flushing.price
+}
 
 // Whether something happened that the player shouldn't skip past.
 pub fn Report.is_eventful(self) -> Bool {
@@ -92,7 +95,7 @@ pub fn run(edit state: Game) -> Report {
       + 2500 * result.new_homes
       - result.power
       - 12_000
-      - 2000 * result.flushes.size
+      - 2000 * result.flushes.count(flush => flush.drawn > 0)
 
   // The crew sets out to flush just the streets that are booked for tonight.
   claim every street: Street {

@@ -409,7 +409,8 @@ fn expect_day_as_modeled(edit state: Game, flushed: [Street], outbreak: Fire?) {
   sales = (model.network.meters.homes - was.network.meters.homes) * 3 / 4
   hookups = 2500
     * was.piped_streets().sum(street => state.town.homes_on(street) - was.town.homes_on(street))
-  expect state.cents == was.cents + sales + hookups - model.power - 12_000 - 2000 * flushed.size
+  paid = model.unflushed.count((street, left) => left < pipe.volume(was.network.water(street)))
+  expect state.cents == was.cents + sales + hookups - model.power - 12_000 - 2000 * paid
   expect state.trust == model.trust(was, outbreak, state.cents)
 }
 

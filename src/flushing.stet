@@ -78,6 +78,8 @@ pub fn Booking.is_due(self, today: Int) -> Bool {
 // One night's flush of one main.
 pub data Flush { street: Street, wanted: Int, drawn: Int = 0 }
 
+pub fn Flush.has_run(self) -> Bool { @drawn > 0 }
+
 pub fn Flush.tap(self, hour: Hour) -> Tap? {
   claim (result is not none) == (hour < 3 and @drawn < @wanted)
   claim if result is some(tap) {

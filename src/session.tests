@@ -430,3 +430,63 @@ test "flushes that have room run every night, as in the README's opening" {
   expect text.contains("flushed 5,874,") and text.contains("wages $160")
   expect text.contains("198 homes, $4,915, trust 55")
 }
+
+fn not_flushed(street: Str) -> Text {
+  "{street} wasn't flushed, for want of water or pressure. No charge."
+}
+
+test "a flush that a fire leaves no room for is free, and isn't carried over" {
+  var state = left_alone_until(5, seed: 92)
+  text = say_all(edit state, ["flush church", "next"])
+  expect text.contains("homes 47,995, fires 12,000, flushed 0,") and text.contains("wages $120")
+  expect text.contains("News      {not_flushed("Church")}\n")
+  expect text.contains("Hill: 2 homes ran dry") and state.trust == 38
+
+  later = say_all(edit state, ["pump 0-24", "next"])
+  expect later.contains("flushed 0,") and later.contains("wages $120")
+  expect later.count("flush") == 1
+}
+
+test "a standing order keeps its nights after a missed flush" {
+  var state = left_alone_until(5, seed: 92)
+  missed = say_all(edit state, ["flush church every 2", "next"])
+  expect missed.contains("flushed 0,") and missed.contains("wages $120")
+
+  between = say_all(edit state, ["pump 0-24", "next"])
+  expect between.contains("flushed 0,") and between.contains("wages $120")
+
+  due = say(edit state, "next")
+  expect due.contains("flushed 587,") and due.contains("wages $140")
+}
+
+test "the last water goes to the flush that the status lists first, and only that is paid for" {
+  (first, second) = each(("Pond", "Ferry"), ("Ferry", "Pond"))
+  var state = Game.new(1)
+  _ = say_all(edit state, ["pump off", "flush {first} every 1", "flush {second} every 1"])
+  status = say_all(edit state, ["next", "next", "status"])
+  expect status.contains("3,168 gal")
+  expect status.contains("Flushing  {first}, every night\n          {second}, every night\n")
+
+  text = say(edit state, "next")
+  expect text.contains("homes 734, fires 0, flushed 2,000, unaccounted for 434\n")
+  expect text.contains("wages $140")
+  expect text.contains(
+    "News      There wasn't the water or the pressure to finish flushing {first}.\n"
+      + "          {not_flushed(second)}\n"
+  )
+}
+
+test "a short main is flushed after a long one has had to wait, and the news keeps their order" {
+  var state = Game.new(1)
+  _ = say_all(edit state, ["pump off", "next 3", "pump 0-1", "fill 1"])
+  text = say_all(edit state, ["flush pond", "flush hill", "flush ferry", "next"])
+  expect text.contains("flushed 514,") and text.contains("wages $140")
+  expect text.contains("News      {not_flushed("Pond")}\n          {not_flushed("Ferry")}\n")
+}
+
+test "a flush from an empty tower is free" {
+  var state = Game.new(1)
+  text = say_all(edit state, ["pump off", "next", "next", "next", "flush pond", "next"])
+  expect text.contains("flushed 0,") and text.contains("wages $120")
+  expect text.contains(not_flushed("Pond")) and not text.contains("finish flushing")
+}
