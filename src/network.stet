@@ -172,6 +172,12 @@ pub fn Network.deliver(edit self, wanted: [Tap]) -> List<Delivery> {
   claim pressure.leaves_none_needlessly_dry((old self).supply(), wanted, taps_of(result))
   claim @tower.gallons == old @tower.gallons - result.sum(delivery => delivery.tap.gallons)
 
+  // The taps that get water are just those that `serve` chose, so a flush waits its turn here too.
+  claim last Supply.serve(supply, asked) returned chosen
+    and supply == (old self).supply()
+    and asked == wanted
+    and taps_of(result) == chosen
+
   // Each gallon goes on the meter for its use, and on no other.
   claim every use: Use {
     @meters.shows(use) == (old @meters).shows(use) + drawn_for(use, result)

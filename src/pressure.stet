@@ -63,6 +63,17 @@ pub spec fn leaves_none_needlessly_dry(supply: Supply, wanted: [Tap], running: [
   every tap in wanted { running.has(tap) or not can_all_run(supply, running + [tap]) }
 }
 
+pub spec fn flushes_in(taps: [Tap]) -> [Tap] { taps.filter(tap => tap.use is :flush) }
+
+spec fn without_flushes(taps: [Tap]) -> [Tap] { taps.filter(tap => tap.use is not :flush) }
+
+// What's running once each waiting tap has had its turn, and has opened if there was room for it.
+spec fn after_turns(supply: Supply, served: [Tap], waiting: [Tap]) -> [Tap] {
+  tap = waiting.last() else return served
+  earlier = after_turns(supply, served, waiting[..waiting.size - 1])
+  if can_all_run(supply, earlier + [tap]) { earlier + [tap] } else { earlier }
+}
+
 proof fn friction_grows(street: Street, bore: Bore, less: Int, more: Int) {
   require 0 <= less <= more
   claim friction(street, bore, less) <= friction(street, bore, more)
@@ -70,23 +81,32 @@ proof fn friction_grows(street: Street, bore: Bore, less: Int, more: Int) {
   prove less * less <= more * more
 }
 
-proof fn losses_grow(supply: Supply, street: Street, running: [Tap], opened: Tap, tap: Tap) {
+spec fn draws_no_more(fewer: [Tap], taps: [Tap]) -> Bool {
+  fewer.sum(tap => tap.gallons) <= taps.sum(tap => tap.gallons)
+    and every main: Street { flow_in(main, fewer) <= flow_in(main, taps) }
+}
+
+proof fn losses_grow(supply: Supply, street: Street, fewer: [Tap], taps: [Tap]) {
+  require draws_no_more(fewer, taps)
   decreases Int(street)
-  claim if pipe_losses(supply, street, running + [opened] + [tap]) is some(more) {
-    pipe_losses(supply, street, running + [tap]) is some(less) and less <= more
+  claim if pipe_losses(supply, street, taps) is some(more) {
+    pipe_losses(supply, street, fewer) is some(less) and less <= more
   }
 
-  if streets.feeder(street) is some(upstream) {
-    losses_grow(supply, upstream, running, opened, tap)
-  }
-
+  if streets.feeder(street) is some(upstream) { losses_grow(supply, upstream, fewer, taps) }
   if supply.bores[Int(street)] is some(bore) {
-    friction_grows(
-      street,
-      bore,
-      flow_in(street, running + [tap]),
-      flow_in(street, running + [opened] + [tap]),
-    )
+    friction_grows(street, bore, flow_in(street, fewer), flow_in(street, taps))
+  }
+}
+
+proof fn fewer_can_run(supply: Supply, fewer: [Tap], taps: [Tap]) {
+  require draws_no_more(fewer, taps), every tap in fewer { taps.has(tap) }
+  claim if can_all_run(supply, taps) { can_all_run(supply, fewer) }
+
+  if can_all_run(supply, taps) {
+    prove every tap in fewer { is_reached(supply, tap, fewer) } by {
+      losses_grow(supply, tap.street, fewer, taps)
+    }
   }
 }
 
@@ -94,11 +114,7 @@ proof fn losses_grow(supply: Supply, street: Street, running: [Tap], opened: Tap
 proof fn opening_never_helps(supply: Supply, running: [Tap], opened: Tap, tap: Tap) {
   claim if can_all_run(supply, running + [opened] + [tap]) { can_all_run(supply, running + [tap]) }
 
-  if can_all_run(supply, running + [opened] + [tap]) {
-    prove every each in running + [tap] { is_reached(supply, each, running + [tap]) } by {
-      losses_grow(supply, each.street, running, opened, tap)
-    }
-  }
+  fewer_can_run(supply, running + [tap], running + [opened] + [tap])
 }
 
 // For each street, the height that water would rise to at the end of its main while these taps run.
@@ -162,14 +178,33 @@ pub fn Supply.serve(self, wanted: [Tap]) -> List<Tap> {
   claim every tap: Tap { result.count_of(tap) <= wanted.count_of(tap) }
   claim leaves_none_needlessly_dry(self, wanted, result)
 
+  // When there isn't room for all, the flushes take turns after the rest, in the order they asked.
+  claim can_all_run(self, wanted)
+    or result == after_turns(self, without_flushes(result), flushes_in(wanted))
+
   if @can_run(wanted) { return wanted }
 
   // A flush can wait, so it gets only what the other taps leave.
   running = @serve_by_pressure(wanted.filter(tap => tap.use is not :flush))
+  prove every tap in running { tap.use is not :flush }
+  prove without_flushes(running) == running
   @open_in_turn(running, wanted.filter(tap => tap.use is :flush))
 }
 
+// The homes, hoses and leaks that get water are just those that would if no flush were asking.
+pub proof fn flushes_rob_nobody(supply: Supply, wanted: List<Tap>) {
+  require supply.gallons >= 0
+  claim without_flushes(supply.serve(wanted)) == supply.serve(without_flushes(wanted))
+
+  fewer_can_run(supply, without_flushes(wanted), wanted)
+}
+
 fn Supply.serve_by_pressure(self, wanted: [Tap]) -> List<Tap> {
+  claim can_all_run(self, result)
+  claim if can_all_run(self, wanted) { result == wanted }
+  claim every tap: Tap { result.count_of(tap) <= wanted.count_of(tap) }
+  claim leaves_none_needlessly_dry(self, wanted, result)
+
   // The weakest tap fails first, which leaves more pressure for the rest.
   var running = copy wanted, closed = List<Tap>()
   while not @can_run(running) {
@@ -186,11 +221,32 @@ fn Supply.serve_by_pressure(self, wanted: [Tap]) -> List<Tap> {
 }
 
 // Adds each waiting tap that can run without cutting off any that's running by then.
-fn Supply.open_in_turn(self, take running: List<Tap>, waiting: [Tap]) -> List<Tap> {
-  for at, tap in waiting {
-    invariant leaves_none_needlessly_dry(self, waiting[..at], running)
+fn Supply.open_in_turn(self, served: [Tap], waiting: [Tap]) -> List<Tap> {
+  claim result == after_turns(self, served, waiting)
+  claim if can_all_run(self, served) { can_all_run(self, result) }
+  claim every tap in served { result.has(tap) }
+  claim every tap: Tap {
+    result.count_of(tap) <= served.count_of(tap) + waiting.count_of(tap)
+  }
 
-    prove every each in waiting {
+  claim leaves_none_needlessly_dry(self, waiting, result)
+  claim every tap: Tap {
+    if can_all_run(self, result + [tap]) { can_all_run(self, served + [tap]) }
+  }
+
+  claim if every tap in waiting { tap.use is :flush } {
+    without_flushes(result) == without_flushes(served)
+  }
+
+  var running = copy served
+  for at, tap in waiting {
+    invariant running == after_turns(self, served, waiting[..at])
+    invariant leaves_none_needlessly_dry(self, waiting[..at], running)
+    invariant every each: Tap {
+      running.count_of(each) <= served.count_of(each) + waiting[..at].count_of(each)
+    }
+
+    prove every each: Tap {
       if can_all_run(self, running + [tap] + [each]) { can_all_run(self, running + [each]) }
     } by {
       opening_never_helps(self, running, tap, each)
