@@ -68,6 +68,15 @@ pub fn Report.is_eventful(self) -> Bool {
     or @service.any(service => not service.dry.is_empty())
 }
 
+// Whether the flushes are as the latest hour left them, or have drawn nothing if there's been none.
+spec fn are_as_last_hour_left(flushes: [Flush]) -> Bool {
+  if run_hour called {
+    last run_hour(_, left) returned _ and flushes == left.flushes
+  } else {
+    every flush in flushes { flush.drawn == 0 }
+  }
+}
+
 pub fn run(edit state: Game) -> Report {
   // Each hour is run once and in order, with my schedule and the weather that was forecast.
   claim run_hour.calls.size == 24
@@ -102,6 +111,10 @@ pub fn run(edit state: Game) -> Report {
     result.flushes.any(flush => flush.street == street)
       == (old state.flushes).flushes_on(street, old state.day)
   }
+
+  // The water that I pay a flush for is just what the day's hours counted, starting from none.
+  claim before run_hour(_, so_far) { are_as_last_hour_left(so_far.flushes) }
+  claim are_as_last_hour_left(result.flushes)
 
   // The first fires wait for the game's own day 5, and the largest for its day 15.
   claim if result.fire is some(burned) {
@@ -189,6 +202,18 @@ fn run_hour(edit state: Game, edit report: Report, hour: Hour) {
   claim report.flushes.size == old report.flushes.size
   claim every at, flush in report.flushes { flush.street == (old report.flushes)[at].street }
 
+  // Each unfinished flush asks for water, in the order of tonight's flushes.
+  claim before Network.deliver(_, taps) {
+    pressure.flushes_in(taps) == (old report.flushes).filter_map(flush => flush.request(hour))
+  }
+
+  // A flush counts just the water that was flushed from its own street.
+  claim last Network.deliver returned delivered and every at, flush in report.flushes {
+    was = (old report.flushes)[at]
+    flush.wanted == was.wanted
+      and flush.drawn == was.drawn + flushing.flushed_from(flush.street, delivered)
+  }
+
   // Water's age is judged at this very hour.
   claim before Service.note_ages(_, _, now) { now == 1440 * (old state.day - 1) + 60 * hour }
 
@@ -197,7 +222,7 @@ fn run_hour(edit state: Game, edit report: Report, hour: Hour) {
   wanted = state.town.taps(report.sky, hour)
     + state.leaks.taps()
     + (report.fire.map(burning => burning.taps(hour)) else [])
-    + report.flushes.filter_map(flush => flush.tap(hour))
+    + flushing.taps(report.flushes, hour)
   supply = state.network.supply()
   deliveries = state.network.deliver(wanted)
   report.lowest_tower = min(report.lowest_tower, state.network.tower.gallons)

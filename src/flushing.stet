@@ -80,7 +80,15 @@ pub data Flush { street: Street, wanted: Int, drawn: Int = 0 }
 
 pub fn Flush.has_run(self) -> Bool { @drawn > 0 }
 
+// Until 03:00, a flush asks for the rest of its main's water, at most 2,000 gallons an hour.
+pub spec fn Flush.request(self, hour: Hour) -> Tap? {
+  if hour >= 3 or @drawn >= @wanted { return none }
+  gallons = min(@wanted - @drawn, 2000)
+  Tap { use: :flush, street: @street, number: 0, height: 100 * @street.foot, gallons }
+}
+
 pub fn Flush.tap(self, hour: Hour) -> Tap? {
+  claim result == @request(hour)
   claim (result is not none) == (hour < 3 and @drawn < @wanted)
   claim if result is some(tap) {
     tap.use is :flush and tap.street == @street and tap.gallons <= @wanted - @drawn
@@ -91,7 +99,23 @@ pub fn Flush.tap(self, hour: Hour) -> Tap? {
   Tap { use: :flush, street: @street, number: 0, height: @street.foot * pressure.foot, gallons }
 }
 
+pub fn taps(flushes: [Flush], hour: Hour) -> List<Tap> {
+  claim result == flushes.filter_map(flush => flush.request(hour))
+
+  flushes.filter_map(flush => flush.tap(hour))
+}
+
+pub spec fn flushed_from(street: Street, deliveries: [Delivery]) -> Int {
+  deliveries.sum(each => if each.tap.use is :flush and each.tap.street == street {
+    each.tap.gallons
+  } else {
+    0
+  })
+}
+
 pub fn Flush.note(edit self, deliveries: [Delivery]) {
+  claim @drawn == old @drawn + flushed_from(@street, deliveries)
+
   for delivery in deliveries {
     tap = delivery.tap
     if tap.use is :flush and tap.street == @street { @drawn += tap.gallons }
