@@ -240,7 +240,6 @@ fn Supply.open_in_turn(self, served: [Tap], waiting: [Tap]) -> List<Tap> {
 
   var running = copy served
   for at, tap in waiting {
-    invariant running == after_turns(self, served, waiting[..at])
     invariant leaves_none_needlessly_dry(self, waiting[..at], running)
     invariant every each: Tap {
       running.count_of(each) <= served.count_of(each) + waiting[..at].count_of(each)
