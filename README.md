@@ -28,11 +28,13 @@ A fair opening on seed 7:
 
 Commands and streets can be cut short, as in `n 3` or `lay h 6`.
 
+A flush has from 00:00 to 03:00, and waits in any hour when it would take water or pressure that another tap needs. It costs $20 if it draws any water, and nothing otherwise. It looks only at its own hour, so it may still use water that a home or a hose would have wanted later.
+
 ## What's proved
 The proofs run from a command, once it's been read, to the figures in a report. Reading a line and printing those figures are only tested.
 
 **Water**
-- Every gallon pumped is in the tower or a main, or on the meters as used, flushed or leaked. A tap's water goes on the meter for its use, and a replaced main's counts as flushed. Each hose, flush and leak is given its own use. That an hour opens all of them is only tested.
+- Every gallon pumped is in the tower or a main, or on the meters as used, flushed or leaked. A tap's water goes on the meter for its use, and a replaced main's counts as flushed. Each hose, flush and leak is given its own use. That an hour opens all of its hoses and leaks is only tested.
 - Every day's readings balance, and each report starts where the last one ended.
 - Water leaves a pipe in the order it entered, gallon by gallon and with its age, and every main stays full. When a tap draws, the mains from the tower to its street act as one long pipe, and no other main's water moves. A new main fills through its feeders in the same way, and pumping moves no main's water. That the rest of a day moves none is only tested.
 - A delivery counts as stale just when it's over four days old at the hour that it's drawn. That it's dated by its oldest gallon, and counted on its own street, is only tested.
@@ -40,7 +42,8 @@ The proofs run from a command, once it's been read, to the figures in a report. 
 
 **Pressure**
 - A tap gets water only if the tower has it, and the pressure left after height and pipe losses is at least 20 psi (0 for a leak) while all the other served taps run.
-- No tap is left dry that could have run with those that were served, and if every tap can be served, every tap is. Which one closes first is only tested.
+- No tap is left dry that could have run with those that were served, and if every tap can be served, every tap is. Which home, hose or leak closes first is only tested.
+- In each hour, the homes, hoses and leaks that get water are just those that would if no flush were asking. Then each flush has its turn, and runs just when it can without cutting off another tap, earlier flushes included. That the turns are in the order that `status` lists is only tested.
 - The tower's water rises evenly from 160 feet to 190. Every house asks for water in every hour, at its own height, and every other tap is at the foot of its street. The gallons that a home uses in each hour and weather, the gauges and the complaints of dry homes are only tested.
 
 **The pump**
@@ -51,11 +54,12 @@ The proofs run from a command, once it's been read, to the figures in a report. 
 - A refused order, a mistake, a blank line or a question such as `map` changes nothing in the game, money included.
 - An order to flush, listen or repair is refused just when the street has no main. One to lay is refused just when that main is there already, or there isn't the cash, the feeder or the water for it.
 - Any other order is carried out. Laying, listening and repairing each cost their price, once. A new main or a repair mends that street's leak and no other, and listening to a main measures just the leaks on it and beyond it.
-- A flush is booked for the nights that were asked for, `off` cancels all of a street's flushes, and other streets keep theirs. Each night the crew sets out to flush just the streets that are booked. That it draws a whole main's worth is only tested.
+- A flush is booked for the nights that were asked for, `off` cancels all of a street's flushes, and other streets keep theirs. Each night the crew sets out to flush just the streets that are booked. Until 03:00, each asks every hour for the rest of its water, up to 2,000 gallons. That it starts out wanting a whole main's worth is only tested.
+- A flush costs $20 if it drew any water that night, and nothing if it drew none.
 - A day's sales are for the homes' water alone, and the day changes the balance by just its sales, hookups, power and wages.
 - No fire comes before day 5, or of the largest kind before day 15, and each is over by midnight.
 
-The proofs take the map and the pipe widths in src/streets.stet, and the prices of mains and of power, as given, along with one-line lookups such as a street's number of homes. They rely on the claims of Stet's libraries. `Street.carries` and `Network.supply` are proved not to panic, and no claim rests on an assumption that a helper returns. The other claims are about calls that return, so they don't rule out a crash: overflow, indexes and preconditions are checked at run time.
+The proofs take the map and the pipe widths in src/streets.stet, and the prices of mains and of power, as given, along with one-line lookups such as a street's number of homes. They rely on the claims of Stet's libraries. `Street.carries` and `Network.supply` are proved not to panic. The comparison of an hour with and without its flushes assumes that `Supply.serve` returns for both, and no other claim rests on an assumption that a helper returns. The other claims are about calls that return, so they don't rule out a crash: overflow, indexes and preconditions are checked at run time.
 
 The compiler checks that a game uses no clock, file or fresh luck, so its replies depend only on the seed and the lines typed. Replaying the built program is tested.
 
