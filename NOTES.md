@@ -1,6 +1,6 @@
 # Notes
 ## Open questions about the spec
-- Should the reason for a dry hose or home be judged before that hour's flushes? It's judged as the hour ends, which the ticket on flushes didn't change. So if a hose lacks pressure, and a flush then leaves the tower under 3,000 gallons, the story says that the tower ran dry.
+- Should the reason for a dry hose or home be judged before that hour's flushes? It's judged as the hour ends, which the ticket on flushes didn't change. So if a hose lacks pressure, and a flush then leaves the tower under 3,000 gallons, the story says that the tower ran dry, though the hoses got no less (seed 92: `pump off`, `next` four times, `pump 0-24`, `fill 4`, `flush pond`, `next`).
 
 ## Rules that must always hold
 1. Every gallon pumped is stored, used, flushed or leaked.
