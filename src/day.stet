@@ -228,7 +228,12 @@ fn run_hour(edit state: Game, edit report: Report, hour: Hour) {
   report.lowest_tower = min(report.lowest_tower, state.network.tower.gallons)
   for edit flush in report.flushes { flush.note(deliveries) }
   if edit report.fire is some(burning) {
-    burning.note(hour, gallons_for(:fire, deliveries), state.network)
+    burning.note(
+      hour,
+      gallons_for(:fire, deliveries),
+      state.network,
+      gallons_for(:flush, deliveries),
+    )
   }
 
   if hour == quiet_hour {
@@ -256,7 +261,8 @@ fn note_service(
     served = deliveries.filter(each => each.tap.use is :home and each.tap.street == street)
     service.note_ages(served, pump.minute(state.day, hour))
     if served.size < homes {
-      service.note_dry(homes, served, hour, state.network.cause_of_dry(street, per_home))
+      cause = state.network.cause_of_dry(street, per_home, gallons_for(:flush, deliveries))
+      service.note_dry(homes, served, hour, cause)
     }
 
     if homes == 0 { continue }

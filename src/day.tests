@@ -477,3 +477,21 @@ test "debt is judged after the day's hookups are paid" {
   _ = run(edit state)
   expect state.cents == -short_by and state.trust == trust
 }
+
+test "a flush that takes the tower's last gallon isn't why a home went without" {
+  var state = Game.new(1), rng = random.new(1)
+  var report = run(edit state)
+  for day in [7, 14, 21, 28] { _ = state.town.open_street(day) }
+  state.network.lay(:vista, :three)
+  _ = state.town.grow(30, [:vista], edit rng)
+  drain = at_foot(:leak, :broad, state.network.tower.gallons - 2000)
+  _ = state.network.deliver([Tap { ..drain, height: -100_000 }])
+
+  // A tower this low doesn't reach the top of Vista. The flush wants all that the other taps leave.
+  var unflushed = copy state, its_report = copy report
+  run_hour(edit unflushed, edit its_report, 0)
+  report.flushes = [Flush { street: :broad, wanted: unflushed.network.tower.gallons }]
+  run_hour(edit state, edit report, 0)
+  expect state.network.tower.gallons == 0
+  expect on(report, :vista).outages.map(outage => outage.cause) == [:low_pressure]
+}

@@ -53,11 +53,12 @@ pub fn Fire.taps(self, hour: Hour) -> List<Tap> {
   if @start <= hour < @start + @blaze.hours { hoses(@street, @blaze.hoses) } else { [] }
 }
 
-// Records what the hoses drew in an hour, given the network as that hour left it.
-pub fn Fire.note(edit self, hour: Hour, gallons: Int, network: Network) {
+// Records what the hoses drew in an hour, given the network as that hour left it and what the
+// hour's flushes drew.
+pub fn Fire.note(edit self, hour: Hour, gallons: Int, network: Network, flushed: Int) {
   @drawn += gallons
   if gallons < @taps(hour).size * hose_gallons {
-    @causes.push_unique(network.cause_of_dry(@street, hose_gallons))
+    @causes.push_unique(network.cause_of_dry(@street, hose_gallons, flushed))
   }
 }
 
@@ -105,15 +106,15 @@ test "a fire blames the tower only if a hose went without, and the tower couldn'
   var fire = Fire { blaze: :kitchen, street: :broad, start: 3 }, network = Network.empty()
   _ = network.pump(streets.capacity(:broad, :six), 10_000, 0)
   network.lay(:broad, :six)
-  fire.note(3, 6000, network)
-  fire.note(5, 0, network)
+  fire.note(3, 6000, network, flushed: 0)
+  fire.note(5, 0, network, flushed: 0)
   expect fire.causes == []
 
   _ = network.pump(2999, 10_000, 0)
-  fire.note(4, 3000, network)
+  fire.note(4, 3000, network, flushed: 0)
   expect fire.causes == [:empty_tower]
 
   _ = network.pump(1, 10_000, 0)
-  fire.note(4, 3000, network)
+  fire.note(4, 3000, network, flushed: 0)
   expect fire.causes == [:empty_tower, :low_pressure]
 }

@@ -221,9 +221,10 @@ pub fn Network.deliver(edit self, wanted: [Tap]) -> List<Delivery> {
 pub type Cause = no_main | empty_tower | low_pressure
 
 // Explains a tap that `deliver` has just left out, which wanted this many gallons on this street.
-pub fn Network.cause_of_dry(self, street: Street, gallons: Int) -> Cause {
+// The flushes came after it, so the tower is judged with what they `flushed` in that hour put back.
+pub fn Network.cause_of_dry(self, street: Street, gallons: Int, flushed: Int) -> Cause {
   if @bore(street) is none { return :no_main }
-  if @tower.gallons < gallons { :empty_tower } else { :low_pressure }
+  if @tower.gallons + flushed < gallons { :empty_tower } else { :low_pressure }
 }
 
 // Takes water from the end of a street's main.

@@ -62,3 +62,11 @@ test "a delivery is as old as its oldest gallon" {
   tap = Tap { use: :home, street: :broad, number: 1, height: 0, gallons: 1467 }
   expect network.deliver([tap, tap, tap]).map(delivery => delivery.pumped_at) == [0, 0, 60]
 }
+
+test "the tower is blamed by what it held before the hour's flushes" {
+  var network = two_mains()
+  _ = network.draw(:broad, 49_990, :flush)
+  expect network.cause_of_dry(:market, 30, flushed: 19) == :empty_tower
+  expect network.cause_of_dry(:market, 30, flushed: 20) == :low_pressure
+  expect network.cause_of_dry(:hill, 30, flushed: 20) == :no_main
+}

@@ -490,3 +490,12 @@ test "a flush from an empty tower is free" {
   expect text.contains("flushed 0,") and text.contains("wages $120")
   expect text.contains(not_flushed("Pond")) and not text.contains("finish flushing")
 }
+
+test "a flush that drains the tower isn't why a hose went without" {
+  var state = Game.new(92)
+  _ = say_all(edit state, ["pump off", "next", "next", "next", "next"])
+  text = say_all(edit state, ["pump 0-24", "fill 4", "flush pond", "next"])
+  expect text.contains("gal.\n          The pressure fell short.\n")
+  expect not text.contains("The tower ran dry.")
+  expect text.contains("fires 12,000, flushed 2,643,")
+}
