@@ -23,6 +23,12 @@ fn trust_changes(report: Report) -> Text {
 
 fn news(report: Report) -> List<Text> {
   var all = List<Text>()
+  if report.top_up.gallons > 0 {
+    gallons = report.top_up.gallons.with_commas()
+    cost = dollars(report.top_up.cents)
+    all.push("The reserve called for {gallons} gal more pumping, costing {cost}.")
+  }
+
   for flush in report.flushes {
     if not flush.has_run() {
       all.push("{flush.street.title} wasn't flushed, for want of water or pressure. No charge.")

@@ -8,6 +8,7 @@ pub type Command =
   | next(days: Int)
   | pump(List<Span>)
   | fill(Percent)
+  | reserve(Percent)
   | lay(Street, Bore)
   | flush(Street, Frequency)
   | listen(Street)
@@ -27,6 +28,7 @@ pub table Verb | usage: Str                   | purpose: Str {
   flush        | "flush STREET [every N|off]" | "flush a main tonight, or every N days ($20)"
   listen       | "listen STREET"              | "measure the leaks on a main and beyond it ($40)"
   repair       | "repair STREET"              | "dig up one main and mend any leak ($200)"
+  reserve      | "reserve PERCENT|off"        | "keep the tower this full"
   map          | "map"                        | "show every main, with its water's age and pressure"
   look         | "look STREET"                | "show a street, its water and what a main costs"
   status       | "status"                     | "show the tower, the schedule and the forecast"
@@ -51,7 +53,9 @@ fn with_operands(verb: Verb, operands: [Str]) -> Command? {
     (:next, [days]) => :next(try positive(days))
     (:pump, ["off"]) => :pump([])
     (:pump, [_, ..]) => :pump(try spans(operands))
-    (:fill, [percent]) => :fill(try Percent.of(try percent.trim_suffix("%").to_int()))
+    (:fill, [level]) => :fill(try percent(level))
+    (:reserve, ["off"]) => :reserve(0)
+    (:reserve, [level]) => :reserve(try percent(level))
     (:lay, [name, inches]) => :lay(street_named(name), try bore_of(inches))
     (:flush, [name]) => :flush(street_named(name), :once)
     (:flush, [name, "every", days]) => :flush(street_named(name), :repeating(try positive(days)))
@@ -76,6 +80,8 @@ fn bore_of(word: Str) -> Bore? {
   inches = try word.trim_suffix("\"").to_int()
   Bore.all.first_where(bore => bore.inches == inches)
 }
+
+fn percent(word: Str) -> Percent? { Percent.of(try word.trim_suffix("%").to_int()) }
 
 fn positive(word: Str) -> Int? {
   number = try word.to_int()

@@ -7,6 +7,7 @@ expect parse("next 1") == :next(1)
 expect parse("pump off") == :pump([])
 expect parse("p 22-6, 10-24") == :pump([Span { from: 22, to: 6 }, Span { from: 10, to: 24 }])
 expect parse("fill 80%") == :fill(80)
+expect parse("reserve off") == :reserve(0)
 expect parse("lay hill 6") == :lay(:hill, :six)
 expect parse("flush pond every 1") == :flush(:pond, :repeating(1))
 expect parse("flush pond every 2") == :flush(:pond, :repeating(2))
@@ -29,6 +30,10 @@ test "operands that make no sense are refused" {
     "pump 1-2 off",
     "fill",
     "fill 101",
+    "fill off",
+    "reserve",
+    "reserve 101",
+    "reserve -1",
     "lay hill",
     "lay hill 5",
     "flush pond every 0",
@@ -51,8 +56,10 @@ test "the help gives the prices that are charged" {
 }
 
 test "every level is read as it's written" {
-  percent = each(0..=100)
-  expect parse("fill {percent}") == :fill(percent) and parse("fill {percent}%") == :fill(percent)
+  level = each(0..=100)
+  sign = each("", "%")
+  expect parse("fill {level}{sign}") == :fill(level)
+  expect parse("reserve {level}{sign}") == :reserve(level)
 }
 
 test "every span is read as it's written" {
@@ -86,4 +93,6 @@ test "a short verb means the first one in the help that starts that way" {
   expect parse("f 50") == :fill(50) and parse("fl p") == :flush(:pond, :once)
   expect parse("l h 6") == :lay(:hill, :six)
   expect parse("li h") == :listen(:hill) and parse("lo h") == :look(:hill)
+  expect parse("r h") == :repair(:hill) and parse("re h") == :repair(:hill)
+  expect parse("res 5") == :reserve(5)
 }

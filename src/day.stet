@@ -6,7 +6,7 @@ import ./game { Game, Reading }
 import ./network { Cause, Delivery, Network, Use }
 import ./pipe { Minute }
 import ./pressure { Supply, Tap }
-import ./pump
+import ./pump { TopUp }
 import ./streets { Street }
 import ./town
 import ./weather { Hour, Weather }
@@ -49,6 +49,7 @@ pub data Report {
   night_flow: Int = 0,  // The gallons that homes and leaks drew in the quiet hour.
   night_use: Int = 0,   // The homes' share of that.
   power: Int = 0,
+  top_up: TopUp = TopUp {},  // The reserve's share of the day's pumping.
   sales: Int = 0,
   marks: List<Mark> = [],
   new_homes: Int = 0,
@@ -217,7 +218,10 @@ fn run_hour(edit state: Game, edit report: Report, hour: Hour) {
   // Water's age is judged at this very hour.
   claim before Service.note_ages(_, _, now) { now == 1440 * (old state.day - 1) + 60 * hour }
 
-  report.power += state.schedule.run(edit state.network, report.sky, state.day, hour)
+  bill = state.schedule.run(edit state.network, report.sky, state.day, hour)
+  report.power += bill.cents
+  report.top_up.gallons += bill.top_up.gallons
+  report.top_up.cents += bill.top_up.cents
 
   wanted = state.town.taps(report.sky, hour)
     + state.leaks.taps()

@@ -1,7 +1,7 @@
 import random
 import ./bulletin
 import ./pressure { Tap }
-import ./pump { Percent, Span }
+import ./pump { Percent, Schedule, Span }
 import ./streets { Bore }
 
 fn on(report: Report, street: Street) -> Service { report.service[Int(street)] }
@@ -304,6 +304,7 @@ test "a day builds a home for each 20 of trust, and up to three more" {
 data Model {
   network: Network,
   power: Int = 0,
+  top_up: TopUp = TopUp {},
   dry: Set<(Street, Int)> = Set(),
   dry_hours: Int = 0,
   stale: Set<(Street, Int)> = Set(),
@@ -350,9 +351,16 @@ fn Model.running_taps(self, others: [Tap], hour: Hour) -> List<Tap> {
 fn Model.pass_hour(edit self, state: Game, outbreak: Fire?, hour: Hour) {
   sky = weather.on_day(state.seed, state.day)
   now = (state.day - 1) * 1440 + hour * 60
-  if state.schedule.hours[hour] and not (sky is :stormy and hour < 10) {
-    lifted = @network.pump(8000, 2000 * state.schedule.fill_to, now)
-    @power += lifted * sky.price(weather.band(hour)) / 80
+  if not (sky is :stormy and hour < 10) {
+    Schedule { hours, fill_to, reserve } = state.schedule
+    var unreserved = copy @network
+    asked = if hours[hour] { unreserved.pump(8000, 2000 * fill_to, now) } else { 0 }
+    aim = if hours[hour] { max(fill_to, reserve) } else { reserve }
+    lifted = @network.pump(8000, 2000 * aim, now)
+    price = sky.price(weather.band(hour))
+    @power += lifted * price / 80
+    @top_up.gallons += lifted - asked
+    @top_up.cents += lifted * price / 80 - asked * price / 80
   }
 
   homes = state.town.taps(sky, hour)
@@ -404,7 +412,7 @@ fn expect_day_as_modeled(edit state: Game, flushed: [Street], outbreak: Fire?) {
   expect houses(report, service => service.dry.keys()) == model.dry
   expect houses(report, service => service.stale.keys()) == model.stale
   expect report.service.sum(service => service.dry_hours) == model.dry_hours
-  expect report.power == model.power
+  expect report.power == model.power and report.top_up == model.top_up
 
   sales = (model.network.meters.homes - was.network.meters.homes) * 3 / 4
   hookups = 2500
@@ -420,6 +428,7 @@ test "two days go as the model says, whatever the weather and the trouble" (
   seed: u32,
   hours: [Bool; 24],
   fill_to: Percent,
+  reserve: Percent?,
   trust: Percent,
   bores: [Bore; 12],
   leaks: [(Street, LeakRate); 2],
@@ -430,7 +439,7 @@ test "two days go as the model says, whatever the weather and the trouble" (
 
   // The water turns stale on day 4, and day 9 can have any weather.
   var state = Game { ..Game.new(seed), day: each(4, 9), trust, cents: -200 * 100 }
-  state.schedule = pump.Schedule { hours, fill_to }
+  state.schedule = Schedule { hours, fill_to, reserve: reserve else 0 }
   for street in state.piped_streets() { state.network.lay(street, bores[Int(street)]) }
   piped = state.piped_streets()
   for (street, rate) in leaks {

@@ -7,8 +7,9 @@ pub const gallons_per_hour = 8000
 
 pub type Percent = Int where 0 <= it <= 100
 
-// A float switch stops the pump when the tower is `fill_to` percent full.
-pub data Schedule { hours: [Bool; 24], fill_to: Percent }
+// A float switch stops the pump when the tower is `fill_to` percent full. Below `reserve` percent,
+// the pump runs whatever the hour.
+pub data Schedule { hours: [Bool; 24], fill_to: Percent, reserve: Percent = 0 }
 
 // From the start of one hour to the start of another, which may be past midnight.
 pub data Span { from: Hour, to: Int } where 0 <= to <= 24 and from != to
@@ -51,38 +52,81 @@ pub fn spans_of(hours: [Bool; 24]) -> List<Span> {
   spans
 }
 
-// The gallons that an hour should add to a tower that holds `level`. The figures are the rules'
-// own, and aren't taken from the code.
-pub spec fn Schedule.lift(self, sky: Weather, hour: Hour, level: Int) -> Int {
+// The gallons that my hours and fill level ask an hour to add to a tower that holds `level`. The
+// figures here are the rules' own, and aren't taken from the code.
+pub spec fn Schedule.asks_for(self, sky: Weather, hour: Hour, level: Int) -> Int {
   is_cut = sky is :stormy and hour < 10
   if @hours[hour] and not is_cut { max(min(8000, 2000 * @fill_to - level), 0) } else { 0 }
 }
 
-// Pumps for one hour if the schedule says to. Returns the cost in cents, which is only for the time
-// that the pump ran.
-pub fn Schedule.run(self, edit network: Network, sky: Weather, day: Int, hour: Hour) -> Int {
-  // The pump runs only in the chosen hours, and never past the float switch.
-  claim if not @hours[hour] { identical(network, old network) and result == 0 }
-  claim network.tower.gallons <= max(old network.tower.gallons, tower.capacity * @fill_to / 100)
+// The gallons that the hour should add, which are more if the reserve calls for more.
+pub spec fn Schedule.lift(self, sky: Weather, hour: Hour, level: Int) -> Int {
+  is_cut = sky is :stormy and hour < 10
+  if is_cut {
+    0
+  } else {
+    max(@asks_for(sky, hour, level), min(8000, 2000 * @reserve - level))
+  }
+}
 
-  // In those hours it does run, if it has power.
+pub spec fn cost_of(gallons: Int, sky: Weather, hour: Hour) -> Int {
+  gallons * sky.price(weather.band(hour)) / 80
+}
+
+// What the reserve added to the pumping that my hours and fill level asked for, and to its cost.
+pub data TopUp { gallons: Int = 0, cents: Int = 0 }
+
+// An hour's power. `cents` is for all of it, including the top-up.
+pub data Bill { cents: Int = 0, top_up: TopUp = TopUp {} }
+
+// Pumps for one hour if the schedule says to. The bill is only for the time that the pump ran.
+pub fn Schedule.run(self, edit network: Network, sky: Weather, day: Int, hour: Hour) -> Bill {
+  // The pump runs only in the chosen hours or to restore the reserve, and never past the level that
+  // called for it.
+  claim if not @hours[hour] and old network.tower.gallons >= 2000 * @reserve {
+    identical(network, old network) and result.cents == 0
+  }
+
+  claim network.tower.gallons <= max(old network.tower.gallons, 2000 * @reserve)
+    or (@hours[hour] and network.tower.gallons <= 2000 * @fill_to)
+
+  // For either reason it does run, if it has power.
   claim if @hours[hour] and sky.has_power(hour) {
     network.tower.gallons
       >= min(old network.tower.gallons + gallons_per_hour, tower.capacity * @fill_to / 100)
+  }
+
+  claim if sky.has_power(hour) {
+    network.tower.gallons >= min(old network.tower.gallons + 8000, 2000 * @reserve)
   }
 
   claim network.meters.pumped
     == old network.meters.pumped + @lift(sky, hour, old network.tower.gallons)
 
   // Power is paid for only while it runs.
-  claim result == @lift(sky, hour, old network.tower.gallons) * sky.price(weather.band(hour)) / 80
+  claim result.cents == cost_of(@lift(sky, hour, old network.tower.gallons), sky, hour)
 
-  if not @hours[hour] or not sky.has_power(hour) { return 0 }
-  pumped = network.pump(gallons_per_hour, tower.capacity * @fill_to / 100, minute(day, hour))
-  pumped * sky.price(weather.band(hour)) * 100 / gallons_per_hour
+  // The reserve answers for just what's beyond my hours and fill level.
+  claim result.top_up.gallons
+    == @lift(sky, hour, old network.tower.gallons) - @asks_for(sky, hour, old network.tower.gallons)
+  claim result.top_up.cents
+    == result.cents - cost_of(@asks_for(sky, hour, old network.tower.gallons), sky, hour)
+
+  if not sky.has_power(hour) { return Bill {} }
+  chosen = if @hours[hour] { gallons_at(@fill_to) } else { 0 }
+  asked = (chosen - network.tower.gallons).clamp(0, gallons_per_hour)
+  pumped = network.pump(gallons_per_hour, max(chosen, gallons_at(@reserve)), minute(day, hour))
+  cents = charge(pumped, sky, hour)
+  Bill { cents, top_up: TopUp { gallons: pumped - asked, cents: cents - charge(asked, sky, hour) } }
 }
 
-// What a day's pumping comes to if the float switch never stops it.
+pub fn gallons_at(level: Percent) -> Int { tower.capacity * level / 100 }
+
+fn charge(gallons: Int, sky: Weather, hour: Hour) -> Int {
+  gallons * sky.price(weather.band(hour)) * 100 / gallons_per_hour
+}
+
+// What the chosen hours' pumping comes to if the float switch never stops it.
 pub fn Schedule.most_gallons(self, sky: Weather) -> Int {
   var hours = 0
   for hour in 0..24 {

@@ -21,7 +21,7 @@ pub fn greeting(state: Game) -> List<Text> uses nothing {
 // False for a question, and for an order that's refused.
 spec fn takes_effect(state: Game, command: Command) -> Bool {
   match command {
-    :next(_) | :pump(_) | :fill(_) => true
+    :next(_) | :pump(_) | :fill(_) | :reserve(_) => true
     :lay(street, bore) => orders.can_lay(state, street, bore)
     :flush(street, _) | :listen(street) | :repair(street) => orders.has_main(state, street)
     :map | :look(_) | :status | :help | :quit => false
@@ -32,7 +32,7 @@ spec fn takes_effect(state: Game, command: Command) -> Bool {
 spec fn is_carried_out(was: Game, now: Game, command: Command) -> Bool {
   match command {
     :next(days) => now.flushes == was.flushes and if days > 0 { 0 < now.day - was.day <= days }
-    :pump(_) | :fill(_) => identical(now, Game { ..was, schedule: now.schedule })
+    :pump(_) | :fill(_) | :reserve(_) => identical(now, Game { ..was, schedule: now.schedule })
     :lay(street, bore) => orders.is_laid(was, now, street, bore)
     :flush(_, _) => identical(now, Game { ..was, flushes: now.flushes })
     :listen(_) => now.cents == was.cents - 4000 and identical(now, Game { ..was, cents: now.cents })
@@ -70,6 +70,12 @@ pub fn answer(edit state: Game, line: Str) -> Reply uses nothing {
     state.schedule.fill_to == old state.schedule.fill_to
   }
 
+  claim if last commands.parse returned some(:reserve(percent)) {
+    state.schedule.reserve == percent
+  } else {
+    state.schedule.reserve == old state.schedule.reserve
+  }
+
   claim before day.run(now) { now.schedule == old state.schedule }
   claim never uses Network.pump except [day.run]
 
@@ -98,6 +104,10 @@ fn obey(edit state: Game, command: Command) -> List<Text> {
     }
     :fill(percent) => {
       state.schedule.fill_to = percent
+      view.plan(state)
+    }
+    :reserve(percent) => {
+      state.schedule.reserve = percent
       view.plan(state)
     }
     :lay(street, bore) => {

@@ -118,6 +118,7 @@ type Move =
   | next(Few)
   | pump(Hour, Hour)
   | fill(pump.Percent)
+  | reserve(pump.Percent)
   | lay(Street, Bore)
   | flush(Street, Few?)
   | stop_flushing(Street)
@@ -132,6 +133,7 @@ fn Move.line(self) -> Text {
     :next(days) => "next {days}"
     :pump(from, to) => "pump {from}-{to}"
     :fill(percent) => "fill {percent}"
+    :reserve(percent) => "reserve {percent}"
     :lay(street, bore) => "lay {street.name} {bore.inches}"
     :flush(street, none) => "flush {street.name}"
     :flush(street, some(days)) => "flush {street.name} every {days}"
@@ -498,4 +500,60 @@ test "a flush that drains the tower isn't why a hose went without" {
   expect text.contains("gal.\n          The pressure fell short.\n")
   expect not text.contains("The tower ran dry.")
   expect text.contains("fires 12,000, flushed 2,643,")
+}
+
+test "the reserve runs the pump after `pump off`, and the news says what that cost" {
+  var state = Game.new(1)
+  expect say_all(edit state, ["pump off", "reserve 40"]) == """
+    Pump      off, reserve 40%
+              That's up to 0 gal plus top-ups, and homes will want 44,750.
+    """
+
+  text = say(edit state, "next")
+  expect text.contains("pumped 18,547 gal") and text.contains("power $118,")
+  expect text.contains("News      The reserve called for 18,547 gal more pumping, costing $118.\n")
+  expect state.network.tower.gallons == 79_463
+  expect say(edit state, "reserve off").starts_with("Pump      off\n          That's up to 0 gal, ")
+}
+
+test "a reserve above the fill level answers for all of the pumping" {
+  var state = Game.new(1)
+  text = say_all(edit state, ["fill 30", "reserve 60", "next"])
+  expect text.contains("pumped 58,547 gal") and state.network.tower.gallons == 119_463
+  expect text.contains("The reserve called for 58,547 gal more pumping, costing $247.")
+}
+
+test "without a reserve, a fire leaves the whole town dry" {
+  var state = Game.new(70)
+  text = say_all(edit state, ["next"; 5])
+  expect text.contains("A house fire on Tannery") and text.contains("got 30,000 of 48,000 gal.")
+  dry = text.lines().filter(line => line.contains("The tower was empty."))
+  expect dry.sum(line => figures(line)[0]) == 191 and state.trust == 32
+}
+
+test "with a reserve, the same fire is put out and nobody goes dry" {
+  var state = Game.new(70)
+  _ = say(edit state, "reserve 30")
+  for _ in 1..=3 { expect not say(edit state, "next").contains("The reserve") }
+
+  text = say_all(edit state, ["next", "next"])
+  expect text.contains("pumped 114,964 gal") and text.contains("fires 48,000,")
+  expect text.contains("power $587,") and text.contains("tower down to 15%")
+  expect not text.contains("ran dry") and state.trust == 56
+  expect text.contains("The reserve called for 74,964 gal more pumping, costing $423.")
+}
+
+test "a top-up doesn't stop a run of days, and has to wait for power" {
+  var state = Game.new(7)
+  _ = say_all(edit state, ["pump off", "reserve 40", "next 6"])
+  expect state.day == 6
+
+  text = say(edit state, "next")
+  expect text.contains("pumped 42,561 gal") and text.contains("power $239,")
+  expect text.contains("tower down to 30%")
+}
+
+test "a new main may draw on the reserve" {
+  var state = Game.new(1)
+  expect say_all(edit state, ["reserve 100", "lay depot 4"]).starts_with("The crew lays")
 }

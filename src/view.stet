@@ -56,6 +56,7 @@ pub fn help() -> List<Text> {
     "Keep the town's trust for {council.term_days} days. It falls when taps run dry, water is",
     "over 4 days old, a leak surfaces, a fire is short of water or you're in debt.",
     "  - A fuller tower has more pressure and more for fires, but older water.",
+    "  - Below the reserve, the pump runs in any hour with power, at that price.",
     "  - A wider main loses less pressure, but its water moves more slowly.",
     "  - Night flow that the homes didn't draw is a leak. Listen along the branches.",
     "Your score is homes times trust, plus dollars, over ten.",
@@ -137,9 +138,15 @@ fn prices(sky: Weather) -> Text {
 pub fn plan(state: Game) -> List<Text> {
   most = state.schedule.most_gallons(state.sky()).with_commas()
   need = state.town.daily_need(state.sky()).with_commas()
+  (reserve, top_ups) = if state.schedule.reserve > 0 {
+    (", reserve {state.schedule.reserve}%", " plus top-ups")
+  } else {
+    ("", "")
+  }
+
   [
-    labeled("Pump", schedule(state.schedule)),
-    labeled("", "That's up to {most} gal, and homes will want {need}."),
+    labeled("Pump", schedule(state.schedule) + reserve),
+    labeled("", "That's up to {most} gal{top_ups}, and homes will want {need}."),
   ]
 }
 
