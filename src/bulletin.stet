@@ -1,6 +1,7 @@
 // Words a day's report.
 import ./day { Report }
 import ./fire { Fire }
+import ./flushing { Flush }
 import ./network { Cause }
 import ./streets { Street }
 import ./view { clock, days, dollars, labeled, percent_full }
@@ -30,11 +31,7 @@ fn news(report: Report) -> List<Text> {
   }
 
   for flush in report.flushes {
-    if not flush.has_run() {
-      all.push("{flush.street.title} wasn't flushed, for want of water or pressure. No charge.")
-    } else if flush.drawn < flush.wanted {
-      all.push("There wasn't the water or the pressure to finish flushing {flush.street.title}.")
-    }
+    if flush.drawn < flush.wanted { all.push(why_unfinished(flush)) }
   }
 
   if report.new_homes > 0 {
@@ -44,6 +41,16 @@ fn news(report: Report) -> List<Text> {
 
   if report.opened is some(street) { all.push("The first families have moved to {street.title}.") }
   all
+}
+
+fn why_unfinished(flush: Flush) -> Text {
+  name = flush.street.title
+  match (flush.has_run(), flush.was_held) {
+    (true, true) => "{name}'s flush was cut short, to keep the reserve."
+    (false, true) => "{name} wasn't flushed, to keep the reserve. No charge."
+    (true, false) => "There wasn't the water or the pressure to finish flushing {name}."
+    (false, false) => "{name} wasn't flushed, for want of water or pressure. No charge."
+  }
 }
 
 fn meter_readings(report: Report) -> List<Text> {

@@ -208,6 +208,11 @@ fn run_hour(edit state: Game, edit report: Report, hour: Hour) {
     pressure.flushes_in(taps) == (old report.flushes).filter_map(flush => flush.request(hour))
   }
 
+  // They're held to my reserve, and none leaves the tower below it.
+  claim before Network.deliver(_, _, reserve) { reserve == 2000 * old state.schedule.reserve }
+  claim state.network.meters.flushed == old state.network.meters.flushed
+    or state.network.tower.gallons >= 2000 * state.schedule.reserve
+
   // A flush counts just the water that was flushed from its own street.
   claim last Network.deliver returned delivered and every at, flush in report.flushes {
     was = (old report.flushes)[at]
@@ -223,14 +228,16 @@ fn run_hour(edit state: Game, edit report: Report, hour: Hour) {
   report.top_up.gallons += bill.top_up.gallons
   report.top_up.cents += bill.top_up.cents
 
+  flushes = flushing.taps(report.flushes, hour)
   wanted = state.town.taps(report.sky, hour)
     + state.leaks.taps()
     + (report.fire.map(burning => burning.taps(hour)) else [])
-    + flushing.taps(report.flushes, hour)
+    + flushes
   supply = state.network.supply()
-  deliveries = state.network.deliver(wanted)
+  deliveries = state.network.deliver(wanted, pump.gallons_at(state.schedule.reserve))
   report.lowest_tower = min(report.lowest_tower, state.network.tower.gallons)
-  for edit flush in report.flushes { flush.note(deliveries) }
+  held = supply.held_for_reserve(flushes, deliveries.map(delivery => delivery.tap))
+  for edit flush in report.flushes { flush.note(deliveries, held) }
   if edit report.fire is some(burning) {
     burning.note(
       hour,

@@ -309,6 +309,7 @@ data Model {
   dry_hours: Int = 0,
   stale: Set<(Street, Int)> = Set(),
   unflushed: Map<Street, Int> = Map(),
+  held: Set<Street> = Set(),
 }
 
 fn at_foot(use: Use, street: Street, gallons: Int, number: Int = 0) -> Tap {
@@ -336,13 +337,15 @@ fn has_room_for(supply: Supply, taps: [Tap]) -> Bool {
   })
 }
 
-fn Model.running_taps(self, others: [Tap], hour: Hour) -> List<Tap> {
+fn Model.running_taps(edit self, others: [Tap], hour: Hour, reserve: Percent) -> List<Tap> {
   supply = @network.supply()
   var running = supply.serve(others)
   for street, left in @unflushed {
     if hour >= 3 or left == 0 { continue }
     flush = at_foot(:flush, street, min(left, 2000))
-    if has_room_for(supply, running + [flush]) { running.push(flush) }
+    if not has_room_for(supply, running + [flush]) { continue }
+    remaining = supply.gallons - running.sum(tap => tap.gallons) - flush.gallons
+    if remaining < 2000 * reserve { @held.add(street) } else { running.push(flush) }
   }
 
   running
@@ -351,8 +354,8 @@ fn Model.running_taps(self, others: [Tap], hour: Hour) -> List<Tap> {
 fn Model.pass_hour(edit self, state: Game, outbreak: Fire?, hour: Hour) {
   sky = weather.on_day(state.seed, state.day)
   now = (state.day - 1) * 1440 + hour * 60
+  Schedule { hours, fill_to, reserve } = state.schedule
   if not (sky is :stormy and hour < 10) {
-    Schedule { hours, fill_to, reserve } = state.schedule
     var unreserved = copy @network
     asked = if hours[hour] { unreserved.pump(8000, 2000 * fill_to, now) } else { 0 }
     aim = if hours[hour] { max(fill_to, reserve) } else { reserve }
@@ -365,7 +368,7 @@ fn Model.pass_hour(edit self, state: Game, outbreak: Fire?, hour: Hour) {
 
   homes = state.town.taps(sky, hour)
   var dry = Set.of(homes.map(tap => (tap.street, tap.number)))
-  running = @running_taps(homes + leaks_and_hoses(state, outbreak, hour), hour)
+  running = @running_taps(homes + leaks_and_hoses(state, outbreak, hour), hour, reserve)
   for delivery in @network.deliver(running) {
     tap = delivery.tap
     if tap.use is :flush { @unflushed.get_or_insert(tap.street, 0) -= tap.gallons }
@@ -413,6 +416,8 @@ fn expect_day_as_modeled(edit state: Game, flushed: [Street], outbreak: Fire?) {
   expect houses(report, service => service.stale.keys()) == model.stale
   expect report.service.sum(service => service.dry_hours) == model.dry_hours
   expect report.power == model.power and report.top_up == model.top_up
+  expect Set.of(report.flushes.filter(flush => flush.was_held).map(flush => flush.street))
+    == model.held
 
   sales = (model.network.meters.homes - was.network.meters.homes) * 3 / 4
   hookups = 2500
@@ -472,6 +477,31 @@ test "flushes go as the model says, on a night with a fire or little water" (
   }
 
   state.leaks.spring(:tannery, 300)
+  flushed = Set.of(flushes).keys().filter(street => state.piped_streets().has(street))
+  for street in flushed { state.flushes.book(street, :once, state.day) }
+
+  outbreak = blaze.map(((kind, street, start)) => Fire { blaze: kind, street, start })
+  expect_day_as_modeled(edit state, flushed, outbreak)
+}
+
+type Spare = Int where -3000 <= it <= 12_000
+
+test "flushes go as the model says, on a night when the tower is near its reserve" (
+  reserve: Percent,
+  spare: Spare,
+  is_pumping: [Bool; 3],
+  flushes: [Street; 4],
+  blaze: (fire.Blaze, Street, Night)?,
+) {
+  set_time_limit(120s)
+  var state = Game.new(1)
+  state.schedule.reserve = reserve
+  for hour, is_on in is_pumping { state.schedule.hours[hour] = is_on }
+  _ = state.network.pump(200_000, 200_000, 0)
+  gallons = 200_000 - (2000 * reserve + spare).clamp(0, 199_999)
+  _ = state.network.deliver([Tap { ..at_foot(:leak, :broad, gallons), height: -1_000_000 }])
+  expect state.network.tower.gallons == 200_000 - gallons
+
   flushed = Set.of(flushes).keys().filter(street => state.piped_streets().has(street))
   for street in flushed { state.flushes.book(street, :once, state.day) }
 

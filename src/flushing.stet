@@ -76,7 +76,12 @@ pub fn Booking.is_due(self, today: Int) -> Bool {
 }
 
 // One night's flush of one main.
-pub data Flush { street: Street, wanted: Int, drawn: Int = 0 }
+pub data Flush {
+  street: Street,
+  wanted: Int,
+  drawn: Int = 0,
+  was_held: Bool = false,  // Whether, in some hour, only the reserve stopped it.
+}
 
 pub fn Flush.has_run(self) -> Bool { @drawn > 0 }
 
@@ -113,9 +118,11 @@ pub spec fn flushed_from(street: Street, deliveries: [Delivery]) -> Int {
   })
 }
 
-pub fn Flush.note(edit self, deliveries: [Delivery]) {
+// Records an hour. `held` has the flushes that only the reserve stopped.
+pub fn Flush.note(edit self, deliveries: [Delivery], held: [Tap]) {
   claim @drawn == old @drawn + flushed_from(@street, deliveries)
 
+  if held.any(tap => tap.street == @street) { @was_held = true }
   for delivery in deliveries {
     tap = delivery.tap
     if tap.use is :flush and tap.street == @street { @drawn += tap.gallons }

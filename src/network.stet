@@ -165,17 +165,32 @@ spec fn is_as_last_drawn(began: Network, now: Network) -> Bool {
 }
 
 // Gives an hour's water to each tap that the pressure reaches. No tap gets water in any other way.
-pub fn Network.deliver(edit self, wanted: [Tap]) -> List<Delivery> {
+// `reserve` is the gallons that a flush has to leave in the tower.
+pub fn Network.deliver(edit self, wanted: [Tap], reserve: Int = 0) -> List<Delivery> {
   claim pressure.can_all_run((old self).supply(), taps_of(result))
-  claim if pressure.can_all_run((old self).supply(), wanted) { taps_of(result) == wanted }
+  claim if pressure.can_all_run((old self).supply().above(reserve), wanted) {
+    taps_of(result) == wanted
+  }
+
   claim every tap: Tap { taps_of(result).count_of(tap) <= wanted.count_of(tap) }
-  claim pressure.leaves_none_needlessly_dry((old self).supply(), wanted, taps_of(result))
+  claim pressure.leaves_none_needlessly_dry(
+    (old self).supply(),
+    pressure.without_flushes(wanted),
+    taps_of(result),
+  )
+  claim pressure.leaves_none_needlessly_dry(
+    (old self).supply().above(reserve),
+    pressure.flushes_in(wanted),
+    taps_of(result),
+  )
+  claim @meters.flushed == old @meters.flushed or @tower.gallons >= reserve
   claim @tower.gallons == old @tower.gallons - result.sum(delivery => delivery.tap.gallons)
 
   // The taps that get water are just those that `serve` chose, so a flush waits its turn here too.
-  claim last Supply.serve(supply, asked) returned chosen
+  claim last Supply.serve(supply, asked, kept) returned chosen
     and supply == (old self).supply()
     and asked == wanted
+    and kept == reserve
     and taps_of(result) == chosen
 
   // Each gallon goes on the meter for its use, and on no other.
@@ -205,7 +220,7 @@ pub fn Network.deliver(edit self, wanted: [Tap]) -> List<Delivery> {
   claim is_as_last_drawn(old self, self)
 
   var deliveries = List<Delivery>()
-  running = @supply().serve(wanted)
+  running = @supply().serve(wanted, reserve)
   for at, tap in running {
     // Without this, the proof takes a long search.
     invariant taps_of(deliveries) == running[..at]

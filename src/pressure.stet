@@ -65,7 +65,7 @@ pub spec fn leaves_none_needlessly_dry(supply: Supply, wanted: [Tap], running: [
 
 pub spec fn flushes_in(taps: [Tap]) -> [Tap] { taps.filter(tap => tap.use is :flush) }
 
-spec fn without_flushes(taps: [Tap]) -> [Tap] { taps.filter(tap => tap.use is not :flush) }
+pub spec fn without_flushes(taps: [Tap]) -> [Tap] { taps.filter(tap => tap.use is not :flush) }
 
 // What's running once each waiting tap has had its turn, and has opened if there was room for it.
 spec fn after_turns(supply: Supply, served: [Tap], waiting: [Tap]) -> [Tap] {
@@ -167,36 +167,62 @@ fn Supply.can_run(self, taps: [Tap]) -> Bool {
   taps.all(tap => tap.margin(grades) is some(margin) and margin >= 0)
 }
 
-// Returns the taps that get water. Each gets all that it wants for the hour, or nothing.
-pub fn Supply.serve(self, wanted: [Tap]) -> List<Tap> {
-  require @gallons >= 0
+// What the flushes may draw on: the same pressure, but only the gallons above the reserve.
+pub fn Supply.above(self, reserve: Int) -> Supply {
+  claim result == Supply { ..self, gallons: @gallons - reserve }
+
+  Supply { ..self, gallons: @gallons - reserve }
+}
+
+// Returns the taps that get water. Each gets all that it wants for the hour, or nothing. `reserve`
+// is the gallons that a flush has to leave in the tower.
+pub fn Supply.serve(self, wanted: [Tap], reserve: Int = 0) -> List<Tap> {
+  require @gallons >= 0, reserve >= 0
 
   // The tower has the water, and every tap has the pressure while all the others run too.
   claim can_all_run(self, result)
-  claim if can_all_run(self, wanted) { result == wanted }
+  claim if can_all_run(@above(reserve), wanted) { result == wanted }
   claim every tap in result { wanted.has(tap) }
   claim every tap: Tap { result.count_of(tap) <= wanted.count_of(tap) }
-  claim leaves_none_needlessly_dry(self, wanted, result)
+  claim leaves_none_needlessly_dry(self, without_flushes(wanted), result)
+
+  // No flush leaves the tower below the reserve, and none waits needlessly.
+  claim flushes_in(result).is_empty() or @gallons - result.sum(tap => tap.gallons) >= reserve
+  claim leaves_none_needlessly_dry(@above(reserve), flushes_in(wanted), result)
 
   // When there isn't room for all, the flushes take turns after the rest, in the order they asked.
-  claim can_all_run(self, wanted)
-    or result == after_turns(self, without_flushes(result), flushes_in(wanted))
+  claim can_all_run(@above(reserve), wanted)
+    or result == after_turns(@above(reserve), without_flushes(result), flushes_in(wanted))
 
-  if @can_run(wanted) { return wanted }
+  spare = @above(reserve)
+  if spare.can_run(wanted) { return wanted }
 
-  // A flush can wait, so it gets only what the other taps leave.
+  // A flush can wait, so it gets only what the other taps and the reserve leave.
   running = @serve_by_pressure(wanted.filter(tap => tap.use is not :flush))
   prove every tap in running { tap.use is not :flush }
   prove without_flushes(running) == running
-  @open_in_turn(running, wanted.filter(tap => tap.use is :flush))
+  spare.open_in_turn(running, wanted.filter(tap => tap.use is :flush))
 }
 
-// The homes, hoses and leaks that get water are just those that would if no flush were asking.
-pub proof fn flushes_rob_nobody(supply: Supply, wanted: List<Tap>) {
-  require supply.gallons >= 0
-  claim without_flushes(supply.serve(wanted)) == supply.serve(without_flushes(wanted))
+// The homes, hoses and leaks that get water are just those that would with no flush and no reserve.
+pub proof fn flushes_rob_nobody(supply: Supply, wanted: List<Tap>, reserve: Int) {
+  require supply.gallons >= 0, reserve >= 0
+  claim without_flushes(supply.serve(wanted, reserve)) == supply.serve(without_flushes(wanted))
 
   fewer_can_run(supply, without_flushes(wanted), wanted)
+}
+
+// Of the `flushes` that asked, those that only the reserve stopped. They aren't among the taps that
+// were `served`, though each had the water and the pressure at its turn.
+pub fn Supply.held_for_reserve(self, flushes: [Tap], served: [Tap]) -> List<Tap> {
+  var held = List<Tap>()
+  for at, flush in flushes {
+    if served.has(flush) { continue }
+    earlier = served.filter(tap => tap.use is not :flush or flushes[..at].has(tap))
+    if @can_run(earlier + [flush]) { held.push(flush) }
+  }
+
+  held
 }
 
 fn Supply.serve_by_pressure(self, wanted: [Tap]) -> List<Tap> {

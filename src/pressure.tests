@@ -139,3 +139,25 @@ test "flushes change nothing for other taps, and each runs just when there's roo
     if served.has(flush) { running.push(flush) }
   }
 }
+
+test "a flush may leave just the reserve, and the other taps may draw on it" {
+  other = hydrant(each(Use.home, Use.fire, Use.leak), :hill, 30)
+  flush = hydrant(:flush, :ferry, 2000)
+  supply = uniform(:six, gallons: 10_000)
+  expect supply.serve([other, flush], reserve: 7970) == [other, flush]
+  expect supply.serve([other, flush], reserve: 7971) == [other]
+  expect supply.serve([other, flush], reserve: 50_000) == [other]
+}
+
+test "the reserve is blamed only for a flush that had the water and the pressure at its turn" {
+  ferry = hydrant(:flush, :ferry, 2000)
+  pond = hydrant(:flush, :pond, 643)
+  supply = uniform(:six, gallons: 2500)
+  expect supply.serve([ferry, pond], reserve: 1000) == [pond]
+  expect supply.held_for_reserve([ferry, pond], served: [pond]) == [ferry]
+  expect supply.held_for_reserve([pond, ferry], served: [pond]) == []
+
+  hill = house(:hill, 122)
+  expect uniform(:three).held_for_reserve([ferry], served: [hill]) == []
+  expect uniform(:six).held_for_reserve([ferry], served: [hill]) == [ferry]
+}

@@ -557,3 +557,21 @@ test "a new main may draw on the reserve" {
   var state = Game.new(1)
   expect say_all(edit state, ["reserve 100", "lay depot 4"]).starts_with("The crew lays")
 }
+
+test "flushes stop at the reserve, and the news says so" {
+  var state = Game.new(1)
+  text = say_all(edit state, ["pump off", "reserve 51", "flush ferry", "flush pond", "next"])
+  expect text.contains("pumped 42,547 gal") and text.contains("flushed 2,000,")
+  expect text.contains("wages $140")
+  expect text.contains("""
+    News      The reserve called for 42,547 gal more pumping, costing $218.
+              Ferry's flush was cut short, to keep the reserve.
+              Pond wasn't flushed, to keep the reserve. No charge.
+    """)
+}
+
+test "a flush that waits for the reserve and then finishes isn't news" {
+  var state = Game.new(1)
+  text = say_all(edit state, ["pump 1-6", "reserve 52", "flush pond", "next"])
+  expect text.contains("flushed 2,643,") and not text.contains("keep the reserve")
+}
