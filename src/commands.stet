@@ -1,14 +1,14 @@
 // Reads a line of input as a command.
 import ./flushing { Frequency }
+import ./plans { Occasion, Setting, Timing }
 import ./pump { Percent, Span }
 import ./streets { Bore, Street }
-import ./weather { Hour }
+import ./weather { Hour, Weather }
 
 pub type Command =
   | next(days: Int)
-  | pump(List<Span>)
-  | fill(Percent)
-  | reserve(Percent)
+  | set(Setting, Occasion?)  // With no occasion, it's the usual setting.
+  | plans
   | lay(Street, Bore)
   | flush(Street, Frequency)
   | listen(Street)
@@ -19,16 +19,18 @@ pub type Command =
   | help
   | quit
 
-// A verb may be cut short, and then means the first one here that starts that way.
+// A verb may be cut short, and then means the first one here that starts that way. PLAN stands
+// for `when WEATHER` or `before WEATHER`.
 pub table Verb | usage: Str                   | purpose: Str {
   next         | "next [DAYS]"                | "run a day, or several until something needs you"
-  pump         | "pump 22-6 10-14"            | "set the hours when the pump runs, or `pump off`"
-  fill         | "fill PERCENT"               | "stop the pump when the tower is this full"
+  pump         | "pump 22-6 10-14 [PLAN]"     | "set pump hours, or `pump off`"
+  fill         | "fill PERCENT [PLAN]"        | "stop the pump at this level"
   lay          | "lay STREET INCHES"          | "lay or replace a main: 3, 4, 6 or 8 inches"
   flush        | "flush STREET [every N|off]" | "flush a main tonight, or every N days ($20)"
   listen       | "listen STREET"              | "measure the leaks on a main and beyond it ($40)"
   repair       | "repair STREET"              | "dig up one main and mend any leak ($200)"
-  reserve      | "reserve PERCENT|off"        | "keep the tower this full"
+  reserve      | "reserve PERCENT|off [PLAN]" | "keep the tower this full"
+  plan         | "plan"                       | "list the plans"
   map          | "map"                        | "show every main, with its water's age and pressure"
   look         | "look STREET"                | "show a street, its water and what a main costs"
   status       | "status"                     | "show the tower, the schedule and the forecast"
@@ -51,11 +53,12 @@ fn with_operands(verb: Verb, operands: [Str]) -> Command? {
   match (verb, operands) {
     (:next, []) => :next(1)
     (:next, [days]) => :next(try positive(days))
-    (:pump, ["off"]) => :pump([])
-    (:pump, [_, ..]) => :pump(try spans(operands))
-    (:fill, [level]) => :fill(try percent(level))
-    (:reserve, ["off"]) => :reserve(0)
-    (:reserve, [level]) => :reserve(try percent(level))
+    (:pump | :fill | :reserve, _) => {
+      occasion = occasion_of(operands.last_items(2))
+      end = operands.size - if occasion is none { 0 } else { 2 }
+      :set(try setting_of(verb, operands[..end]), occasion)
+    }
+    (:plan, []) => :plans
     (:lay, [name, inches]) => :lay(street_named(name), try bore_of(inches))
     (:flush, [name]) => :flush(street_named(name), :once)
     (:flush, [name, "every", days]) => :flush(street_named(name), :repeating(try positive(days)))
@@ -69,6 +72,24 @@ fn with_operands(verb: Verb, operands: [Str]) -> Command? {
     (:quit, []) => :quit
     else => none
   }
+}
+
+fn setting_of(verb: Verb, operands: [Str]) -> Setting? {
+  match (verb, operands) {
+    (:pump, ["off"]) => :pump([])
+    (:pump, [_, ..]) => :pump(try spans(operands))
+    (:fill, [level]) => :fill(try percent(level))
+    (:reserve, ["off"]) => :reserve(0)
+    (:reserve, [level]) => :reserve(try percent(level))
+    else => none
+  }
+}
+
+// A weather that's cut short means the first that starts that way.
+fn occasion_of(words: [Str]) -> Occasion? {
+  [timing, name] = words else return none
+  sky = try Weather.all.first_where(sky => sky.name.starts_with(name))
+  Occasion { timing: try Timing.from_name(timing), sky }
 }
 
 // A street's name may be cut short too, and each has its own first letter.

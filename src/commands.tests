@@ -4,10 +4,13 @@ expect parse(" \t") is none
 expect parse("N") == :next(1)
 expect parse("next 7") == :next(7)
 expect parse("next 1") == :next(1)
-expect parse("pump off") == :pump([])
-expect parse("p 22-6, 10-24") == :pump([Span { from: 22, to: 6 }, Span { from: 10, to: 24 }])
-expect parse("fill 80%") == :fill(80)
-expect parse("reserve off") == :reserve(0)
+expect parse("pump off") == :set(:pump([]), none)
+
+expect parse("p 22-6, 10-24")
+  == :set(:pump([Span { from: 22, to: 6 }, Span { from: 10, to: 24 }]), none)
+
+expect parse("fill 80%") == :set(:fill(80), none)
+expect parse("reserve off") == :set(:reserve(0), none)
 expect parse("lay hill 6") == :lay(:hill, :six)
 expect parse("flush pond every 1") == :flush(:pond, :repeating(1))
 expect parse("flush pond every 2") == :flush(:pond, :repeating(2))
@@ -34,6 +37,15 @@ test "operands that make no sense are refused" {
     "reserve",
     "reserve 101",
     "reserve -1",
+    "fill 50 when",
+    "fill 50 when foggy",
+    "fill 50 w hot",
+    "fill 50 when hot before stormy",
+    "fill when hot 50",
+    "pump when hot",
+    "reserve 101 when hot",
+    "flush pond when hot",
+    "plan hot",
     "lay hill",
     "lay hill 5",
     "flush pond every 0",
@@ -58,15 +70,15 @@ test "the help gives the prices that are charged" {
 test "every level is read as it's written" {
   level = each(0..=100)
   sign = each("", "%")
-  expect parse("fill {level}{sign}") == :fill(level)
-  expect parse("reserve {level}{sign}") == :reserve(level)
+  expect parse("fill {level}{sign}") == :set(:fill(level), none)
+  expect parse("reserve {level}{sign}") == :set(:reserve(level), none)
 }
 
 test "every span is read as it's written" {
   for from in 0..24 {
     for to in 0..=24 {
       if from != to {
-        expect parse("pump {from}-{to}") == :pump([Span { from, to }])
+        expect parse("pump {from}-{to}") == :set(:pump([Span { from, to }]), none)
       }
     }
   }
@@ -90,9 +102,25 @@ test "any number of days is read as it's written" (days: Count) {
 }
 
 test "a short verb means the first one in the help that starts that way" {
-  expect parse("f 50") == :fill(50) and parse("fl p") == :flush(:pond, :once)
+  expect parse("f 50") == :set(:fill(50), none) and parse("fl p") == :flush(:pond, :once)
   expect parse("l h 6") == :lay(:hill, :six)
   expect parse("li h") == :listen(:hill) and parse("lo h") == :look(:hill)
   expect parse("r h") == :repair(:hill) and parse("re h") == :repair(:hill)
-  expect parse("res 5") == :reserve(5)
+  expect parse("res 5") == :set(:reserve(5), none)
+  expect parse("p off") == :set(:pump([]), none) and parse("pl") == :plans
+}
+
+test "each setting may end in any plan" {
+  occasion = Occasion { timing: each(Timing.all), sky: each(Weather.all) }
+  ending = "{occasion.timing.name} {occasion.sky.name}"
+  expect parse("pump 0-6 10-16 {ending}")
+    == :set(:pump([Span { from: 0, to: 6 }, Span { from: 10, to: 16 }]), occasion)
+  expect parse("pump off {ending}") == :set(:pump([]), occasion)
+  expect parse("fill 80% {ending}") == :set(:fill(80), occasion)
+  expect parse("reserve off {ending}") == :set(:reserve(0), occasion)
+}
+
+test "a short weather means the first that fits" {
+  expect ["m", "s", "r", "h", "st"].filter_map(name => occasion_of(["when", name])?.sky)
+    == [:mild, :sunny, :rainy, :hot, :stormy]
 }

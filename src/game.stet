@@ -4,6 +4,7 @@ import ./flushing { Roster }
 import ./leaks { Leaks }
 import ./network { Meters, Network }
 import ./pipe { Minute }
+import ./plans { Plans }
 import ./pump { Percent, Schedule, Span }
 import ./streets { Street }
 import ./tower
@@ -17,7 +18,8 @@ pub data Game {
   trust: Percent,
   network: Network,
   town: Town,
-  schedule: Schedule,
+  schedule: Schedule,  // The usual settings, for which a plan may stand in.
+  plans: Plans,
   flushes: Roster,
   leaks: Leaks,
   last_reading: Reading,
@@ -59,6 +61,7 @@ pub fn Game.new(seed: Int) -> Game uses nothing {
     network,
     town: Town.new(edit rng),
     schedule: Schedule { hours: pump.hours_in([Span { from: 7, to: 12 }]), fill_to: 100 },
+    plans: Plans.new(),
     flushes: Roster.new(),
     leaks: Leaks.none_yet(),
   }

@@ -23,7 +23,7 @@ test "a mistake is explained, and the game goes on" with scenarios {
   with_game(() => {
     expect transcript("dance\n\nfill 200\nfill 80").ends_with("""
       That isn't a command. Type `help` for the list.
-      Write `fill PERCENT` to stop the pump when the tower is this full.
+      Write `fill PERCENT [when|before WEATHER]` to stop the pump at this level.
       Pump      7-12, filling to 80%
                 That's up to 40,000 gal, and homes will want 44,750.
 

@@ -8,7 +8,7 @@ import ./flushing
 import ./game { Game }
 import ./network { Network }
 import ./orders { Refusal }
-import ./pump
+import ./plans
 import ./survey
 import ./view
 
@@ -21,10 +21,10 @@ pub fn greeting(state: Game) -> List<Text> uses nothing {
 // False for a question, and for an order that's refused.
 spec fn takes_effect(state: Game, command: Command) -> Bool {
   match command {
-    :next(_) | :pump(_) | :fill(_) | :reserve(_) => true
+    :next(_) | :set(_, _) => true
     :lay(street, bore) => orders.can_lay(state, street, bore)
     :flush(street, _) | :listen(street) | :repair(street) => orders.has_main(state, street)
-    :map | :look(_) | :status | :help | :quit => false
+    :plans | :map | :look(_) | :status | :help | :quit => false
   }
 }
 
@@ -32,12 +32,13 @@ spec fn takes_effect(state: Game, command: Command) -> Bool {
 spec fn is_carried_out(was: Game, now: Game, command: Command) -> Bool {
   match command {
     :next(days) => now.flushes == was.flushes and if days > 0 { 0 < now.day - was.day <= days }
-    :pump(_) | :fill(_) | :reserve(_) => identical(now, Game { ..was, schedule: now.schedule })
+    :set(_, none) => identical(now, Game { ..was, schedule: now.schedule })
+    :set(_, some(_)) => identical(now, Game { ..was, plans: now.plans })
     :lay(street, bore) => orders.is_laid(was, now, street, bore)
     :flush(_, _) => identical(now, Game { ..was, flushes: now.flushes })
     :listen(_) => now.cents == was.cents - 4000 and identical(now, Game { ..was, cents: now.cents })
     :repair(street) => orders.is_repaired(was, now, street)
-    :map | :look(_) | :status | :help | :quit => identical(now, was)
+    :plans | :map | :look(_) | :status | :help | :quit => identical(now, was)
   }
 }
 
@@ -55,8 +56,8 @@ pub fn answer(edit state: Game, line: Str) -> Reply uses nothing {
     is_carried_out(old state, state, order)
   }
 
-  // The schedule is what I last asked for, and nothing else changes it or runs the pump.
-  claim if last commands.parse returned some(:pump(spans)) {
+  // The usual schedule is what I last asked for, and nothing else changes it or runs the pump.
+  claim if last commands.parse returned some(:set(:pump(spans), none)) {
     every hour in 0..24 {
       state.schedule.hours[hour] == spans.any(span => span.covers(hour))
     }
@@ -64,13 +65,13 @@ pub fn answer(edit state: Game, line: Str) -> Reply uses nothing {
     state.schedule.hours == old state.schedule.hours
   }
 
-  claim if last commands.parse returned some(:fill(percent)) {
+  claim if last commands.parse returned some(:set(:fill(percent), none)) {
     state.schedule.fill_to == percent
   } else {
     state.schedule.fill_to == old state.schedule.fill_to
   }
 
-  claim if last commands.parse returned some(:reserve(percent)) {
+  claim if last commands.parse returned some(:set(:reserve(percent), none)) {
     state.schedule.reserve == percent
   } else {
     state.schedule.reserve == old state.schedule.reserve
@@ -98,18 +99,15 @@ fn obey(edit state: Game, command: Command) -> List<Text> {
 
   match command {
     :next(days) => run_days(edit state, days)
-    :pump(spans) => {
-      state.schedule.hours = pump.hours_in(spans)
-      view.plan(state)
+    :set(setting, none) => {
+      plans.set_usual(edit state.schedule, setting)
+      view.pump_lines(state)
     }
-    :fill(percent) => {
-      state.schedule.fill_to = percent
-      view.plan(state)
+    :set(setting, some(occasion)) => {
+      state.plans.set(occasion, setting)
+      view.plan_list(state)
     }
-    :reserve(percent) => {
-      state.schedule.reserve = percent
-      view.plan(state)
-    }
+    :plans => view.plan_list(state)
     :lay(street, bore) => {
       orders.lay(edit state, street, bore)
       paid = view.dollars(orders.main_price(street, bore))
@@ -165,7 +163,10 @@ fn explain(mistake: Mistake) -> Text {
   match mistake {
     :unknown_verb => "That isn't a command. Type `help` for the list."
     :unknown_street => "There's no such street. Type `map` to see them all."
-    :misused(verb) => "Write `{verb.usage}` to {verb.purpose}."
+    :misused(verb) => {
+      usage = verb.usage.replace("PLAN", "when|before WEATHER")
+      "Write `{usage}` to {verb.purpose}."
+    }
   }
 }
 

@@ -1,4 +1,5 @@
 // These tests play whole games, through the commands that a player types.
+import ./pump
 import ./streets { Bore, Street }
 import ./tower
 import ./town
@@ -574,4 +575,53 @@ test "a flush that waits for the reserve and then finishes isn't news" {
   var state = Game.new(1)
   text = say_all(edit state, ["pump 1-6", "reserve 52", "flush pond", "next"])
   expect text.contains("flushed 2,643,") and not text.contains("keep the reserve")
+}
+
+fn planned_for_a_storm() -> Game {
+  var state = Game.new(7)
+  _ = say_all(edit state, ["pump 22-6", "fill 65", "flush ferry every 1", "flush pond every 1"])
+  _ = say_all(edit state, ["fill 80 before stormy", "pump 10-16 when st", "fill 55 when rainy"])
+  _ = say(edit state, "pump 0-6 10-16 when rainy")
+  state
+}
+
+test "the plans are listed by weather, in reply to `plan` and to any change" {
+  var state = planned_for_a_storm()
+  expect say(edit state, each("plan", "pump 0-6 10-16 when rainy")) == """
+    Usual           pump 22-6, fill 65%, reserve off
+    When rainy      pump 0-6 10-16, fill 55%
+    When stormy     pump 10-16
+    Before stormy   fill 80%
+    """
+}
+
+test "a plan keeps the last of each setting, and lists one that's off" {
+  var state = Game.new(1)
+  _ = say_all(edit state, ["reserve 20 when hot", "fill 0 when hot", "pump off when hot"])
+  expect say(edit state, "reserve 0 when hot")
+    .ends_with("\nWhen hot        pump off, fill 0%, reserve off")
+}
+
+test "a bad percent, weather or ending gets the command's usage, and changes nothing" {
+  line = each(
+    "reserve 101",
+    "reserve",
+    "fill 50 when",
+    "fill 50 when foggy",
+    "pump when hot",
+    "fill 50 when hot before stormy",
+    "plan off",
+  )
+  var state = Game.new(1)
+  usage = say(edit state, line)
+  expect usage.starts_with("Write `{line.cut(' ').0}") and usage.size <= 80
+  expect state == Game.new(1)
+  expect say(edit state, "plan") == "Usual           pump 7-12, fill 100%, reserve off"
+}
+
+test "the old short forms keep their meanings beside the new ones" {
+  var state = Game.new(1)
+  expect say(edit state, "p 22-6").starts_with("Pump      22-6, filling to 100%\n")
+  expect say(edit state, "re hill").starts_with("The crew digs up Hill")
+  expect say(edit state, "res 25% when s").ends_with("\nWhen sunny      reserve 25%")
 }

@@ -5,6 +5,7 @@ import ./day
 import ./flushing { Booking }
 import ./game { Game }
 import ./pipe { Minute }
+import ./plans { Occasion, Plan, Timing }
 import ./pressure
 import ./pump { Schedule }
 import ./streets { Street }
@@ -100,7 +101,7 @@ pub fn status(state: Game) -> List<Text> {
     labeled("Then", weather.on_day(state.seed, state.day + 1).outlook),
     labeled("Power", prices(state.sky())),
   ]
-    + plan(state)
+    + pump_lines(state)
     + section("Flushing", flush_orders(state))
     + section("To do", reminders(state))
 }
@@ -136,7 +137,7 @@ fn prices(sky: Weather) -> Text {
 }
 
 // The schedule, set against what the coming day will need.
-pub fn plan(state: Game) -> List<Text> {
+pub fn pump_lines(state: Game) -> List<Text> {
   most = state.schedule.most_gallons(state.sky()).with_commas()
   need = state.town.daily_need(state.sky()).with_commas()
   (reserve, top_ups) = if state.schedule.reserve > 0 {
@@ -152,8 +153,38 @@ pub fn plan(state: Game) -> List<Text> {
 }
 
 fn schedule(chosen: Schedule) -> Text {
-  spans = pump.spans_of(chosen.hours).map(span => "{span.from}-{span.to}")
-  if spans.is_empty() { "off" } else { "{spans.join(" ")}, filling to {chosen.fill_to}%" }
+  if not chosen.hours.has(true) { return "off" }
+  "{spans(chosen.hours)}, filling to {chosen.fill_to}%"
+}
+
+fn spans(hours: [Bool; 24]) -> Text {
+  all = pump.spans_of(hours).map(span => "{span.from}-{span.to}")
+  if all.is_empty() { "off" } else { all.join(" ") }
+}
+
+// The usual settings, and then each plan's own.
+pub fn plan_list(state: Game) -> List<Text> {
+  Schedule { hours, fill_to, reserve } = state.schedule
+  var lines: List<Text> = [plan_line("Usual", Plan { hours, fill_to, reserve })]
+  for sky in Weather.all {
+    for timing in Timing.all {
+      plan = state.plans.get(Occasion { timing, sky }) else continue
+      lines.push(plan_line("{timing.title} {sky.name}", plan))
+    }
+  }
+
+  lines
+}
+
+fn plan_line(label: Str, plan: Plan) -> Text {
+  var settings = List<Text>()
+  if plan.hours is some(hours) { settings.push("pump {spans(hours)}") }
+  if plan.fill_to is some(level) { settings.push("fill {level}%") }
+  if plan.reserve is some(level) {
+    settings.push(if level == 0 { "reserve off" } else { "reserve {level}%" })
+  }
+
+  "{label.pad_end(16)}{settings.join(", ")}"
 }
 
 expect dollars(123_456) == "$1,234" and dollars(-250) == "-$2" and dollars(-5) == "-$0.05"
