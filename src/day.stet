@@ -6,7 +6,7 @@ import ./game { Game, Reading }
 import ./network { Cause, Delivery, Network, Use }
 import ./pipe { Minute }
 import ./pressure { Supply, Tap }
-import ./pump { TopUp }
+import ./pump { Schedule, TopUp }
 import ./streets { Street }
 import ./town
 import ./weather { Hour, Weather }
@@ -79,17 +79,18 @@ spec fn are_as_last_hour_left(flushes: [Flush]) -> Bool {
 }
 
 pub fn run(edit state: Game) -> Report {
-  // Each hour is run once and in order, with my schedule and the weather that was forecast.
+  // Each hour is run once and in order, with the day's settings and the weather that was forecast.
   claim run_hour.calls.size == 24
-  claim before run_hour(now, so_far, hour) {
+  claim before run_hour(_, so_far, hour, schedule) {
     hour == run_hour.calls.size
-      and now.schedule == old state.schedule
+      and schedule == (old state).todays_schedule()
       and last Game.sky returned sky
       and so_far.sky == sky
   }
 
   claim never uses Network.pump except [run_hour]
   claim state.schedule == old state.schedule and state.flushes == old state.flushes
+  claim identical(state.plans, old state.plans)
   claim result.day == old state.day and state.day == old state.day + 1
 
   // A report starts where the last one ended, so no gallon is left out or reported twice.
@@ -140,7 +141,8 @@ fn run_with(edit state: Game, outbreak: Fire?) -> Report {
       .map(street => Flush { street, wanted: pipe.volume(state.network.water(street)) }),
   }
 
-  for hour in 0..24 { run_hour(edit state, edit report, hour) }
+  schedule = state.todays_schedule()
+  for hour in 0..24 { run_hour(edit state, edit report, hour, schedule) }
 
   report.closing = game.take_reading(state.network)
   state.last_reading = report.closing
@@ -165,11 +167,11 @@ fn grow(edit state: Game, edit report: Report) {
   state.cents += report.new_homes * hookup_fee
 }
 
-fn run_hour(edit state: Game, edit report: Report, hour: Hour) {
-  // The pump does just what my schedule says for this hour.
+fn run_hour(edit state: Game, edit report: Report, hour: Hour, schedule: Schedule) {
+  // The pump does just what the day's schedule says for this hour.
   claim state.network.meters.pumped
     == old state.network.meters.pumped
-      + (old state.schedule).lift(old report.sky, hour, old state.network.tower.gallons)
+      + schedule.lift(old report.sky, hour, old state.network.tower.gallons)
   claim state.schedule == old state.schedule and report.sky == old report.sky
 
   // The bill grows by just this hour's charge.
@@ -208,10 +210,10 @@ fn run_hour(edit state: Game, edit report: Report, hour: Hour) {
     pressure.flushes_in(taps) == (old report.flushes).filter_map(flush => flush.request(hour))
   }
 
-  // They're held to my reserve, and none leaves the tower below it.
-  claim before Network.deliver(_, _, reserve) { reserve == 2000 * old state.schedule.reserve }
+  // They're held to the day's reserve, and none leaves the tower below it.
+  claim before Network.deliver(_, _, reserve) { reserve == 2000 * schedule.reserve }
   claim state.network.meters.flushed == old state.network.meters.flushed
-    or state.network.tower.gallons >= 2000 * state.schedule.reserve
+    or state.network.tower.gallons >= 2000 * schedule.reserve
 
   // A flush counts just the water that was flushed from its own street.
   claim last Network.deliver returned delivered and every at, flush in report.flushes {
@@ -223,7 +225,7 @@ fn run_hour(edit state: Game, edit report: Report, hour: Hour) {
   // Water's age is judged at this very hour.
   claim before Service.note_ages(_, _, now) { now == 1440 * (old state.day - 1) + 60 * hour }
 
-  bill = state.schedule.run(edit state.network, report.sky, state.day, hour)
+  bill = schedule.run(edit state.network, report.sky, state.day, hour)
   report.power += bill.cents
   report.top_up.gallons += bill.top_up.gallons
   report.top_up.cents += bill.top_up.cents
@@ -234,7 +236,7 @@ fn run_hour(edit state: Game, edit report: Report, hour: Hour) {
     + (report.fire.map(burning => burning.taps(hour)) else [])
     + flushes
   supply = state.network.supply()
-  deliveries = state.network.deliver(wanted, pump.gallons_at(state.schedule.reserve))
+  deliveries = state.network.deliver(wanted, pump.gallons_at(schedule.reserve))
   report.lowest_tower = min(report.lowest_tower, state.network.tower.gallons)
   held = supply.held_for_reserve(flushes, deliveries.map(delivery => delivery.tap))
   for edit flush in report.flushes { flush.note(deliveries, held) }

@@ -147,7 +147,7 @@ fn troubles_seen(take state: Game, take report: Report, outbreak: Fire) -> Set<T
   report.fire = outbreak
   for hour in 0..outbreak.start + outbreak.blaze.hours {
     before = state.network.meters.fires
-    run_hour(edit state, edit report, hour)
+    run_hour(edit state, edit report, hour, state.schedule)
     drawn = state.network.meters.fires - before
     if hour < outbreak.start or drawn == outbreak.blaze.hoses * 3000 { continue }
     seen.add(
@@ -211,7 +211,7 @@ fn after_showers(take state: Game, take report: Report, in_tower: Int) -> Report
     Tap { use: :flush, street: :broad, number: 0, height: -100_000, gallons },
   ])
   expect state.network.tower.gallons == in_tower
-  run_hour(edit state, edit report, 7)
+  run_hour(edit state, edit report, 7, state.schedule)
   report
 }
 
@@ -528,9 +528,9 @@ test "a flush that takes the tower's last gallon isn't why a home went without" 
 
   // A tower this low doesn't reach the top of Vista. The flush wants all that the other taps leave.
   var unflushed = copy state, its_report = copy report
-  run_hour(edit unflushed, edit its_report, 0)
+  run_hour(edit unflushed, edit its_report, 0, state.schedule)
   report.flushes = [Flush { street: :broad, wanted: unflushed.network.tower.gallons }]
-  run_hour(edit state, edit report, 0)
+  run_hour(edit state, edit report, 0, state.schedule)
   expect state.network.tower.gallons == 0
   expect on(report, :vista).outages.map(outage => outage.cause) == [:low_pressure]
 }

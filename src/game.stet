@@ -69,6 +69,11 @@ pub fn Game.new(seed: Int) -> Game uses nothing {
 
 pub fn Game.sky(self) -> Weather { weather.on_day(@seed, @day) }
 
+pub fn Game.next_sky(self) -> Weather { weather.on_day(@seed, @day + 1) }
+
+// The settings for the day that's about to begin.
+pub fn Game.todays_schedule(self) -> Schedule { @plans.schedule(@schedule, @sky(), @next_sky()) }
+
 pub fn Game.now(self) -> Minute { pump.minute(@day, 0) }
 
 pub fn Game.piped_streets(self) -> List<Street> {

@@ -42,3 +42,21 @@ pub fn Plans.get(self, occasion: Occasion) -> Plan? { @by_occasion.get(occasion)
 pub fn Plans.set(edit self, occasion: Occasion, setting: Setting) {
   @by_occasion.get_or_insert(occasion, Plan {}).set(setting)
 }
+
+// The occasions of the plans that apply on a day, with the one that takes precedence first.
+pub fn Plans.applying(self, today: Weather, tomorrow: Weather) -> List<Occasion> {
+  var occasions = List<Occasion>()
+  if tomorrow != today { occasions.push(Occasion { timing: :before, sky: tomorrow }) }
+  occasions.push(Occasion { timing: :when, sky: today })
+  occasions.filter(occasion => @by_occasion.has(occasion))
+}
+
+// A day's settings, each from the first plan that applies and sets it, or else from the usual.
+pub fn Plans.schedule(self, usual: Schedule, today: Weather, tomorrow: Weather) -> Schedule {
+  chosen = @applying(today, tomorrow).filter_map(occasion => @get(occasion))
+  Schedule {
+    hours: chosen.filter_map(plan => plan.hours).first() else usual.hours,
+    fill_to: chosen.filter_map(plan => plan.fill_to).first() else usual.fill_to,
+    reserve: chosen.filter_map(plan => plan.reserve).first() else usual.reserve,
+  }
+}

@@ -77,7 +77,10 @@ pub fn answer(edit state: Game, line: Str) -> Reply uses nothing {
     state.schedule.reserve == old state.schedule.reserve
   }
 
-  claim before day.run(now) { now.schedule == old state.schedule }
+  claim before day.run(now) {
+    now.schedule == old state.schedule and identical(now.plans, old state.plans)
+  }
+
   claim never uses Network.pump except [day.run]
 
   // A flush is booked, or canceled, as I asked.

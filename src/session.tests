@@ -625,3 +625,87 @@ test "the old short forms keep their meanings beside the new ones" {
   expect say(edit state, "re hill").starts_with("The crew digs up Hill")
   expect say(edit state, "res 25% when s").ends_with("\nWhen sunny      reserve 25%")
 }
+
+test "the Pump lines show the coming day's settings, and name the plans that apply" {
+  var state = planned_for_a_storm()
+  _ = say(edit state, "next 4")
+  expect say(edit state, each("status", "fill 20")).contains("""
+    Pump      0-6 10-16, filling to 80%
+              That's up to 96,000 gal, and homes will want 41,925.
+    Plan      before stormy, when rainy
+    """)
+}
+
+// Days 1 to 3 are mild, and 4 to 6 rainy.
+fn planned_for_rain() -> Game {
+  var state = Game.new(12)
+  _ = say_all(edit state, ["pump 22-6", "fill 60", "reserve 50"])
+  _ = say_all(edit state, ["fill 70 before rainy", "reserve off when rainy"])
+  state
+}
+
+test "a `before` plan is for the day before its weather begins, and `off` overrides the usual" {
+  var state = planned_for_rain()
+  expect say_all(edit state, ["next", "next"])
+    .contains("Pump      22-6, filling to 70%, reserve 50%\n")
+
+  third = say(edit state, "next")
+  expect third.contains("pumped 60,495 gal") and third.contains("power $176,")
+  expect third.contains("The reserve called for 12,292 gal more pumping, costing $92.")
+  expect third.contains("Pump      22-6, filling to 60%\n")
+    and third.contains("Plan      when rainy\n")
+
+  fourth = say(edit state, "next")
+  expect fourth.contains("pumped 29,441 gal") and fourth.contains("power $44,")
+  expect fourth.contains("tower down to 35%") and not fourth.contains("The reserve")
+}
+
+type Order = pump(Hour, Few) | pump_off | fill(pump.Percent) | reserve(pump.Percent) | reserve_off
+
+fn Order.line(self) -> Text {
+  match self {
+    :pump(from, length) => "pump {from}-{(from + 3 * length) % 24}"
+    :pump_off => "pump off"
+    :fill(percent) => "fill {percent}"
+    :reserve(percent) => "reserve {percent}"
+    :reserve_off => "reserve off"
+  }
+}
+
+fn day_report(reply: Str) -> Text { reply.cut_text("--- Before").0 }
+
+test "a day under a plan goes just as if its settings had been typed that midnight" (
+  seed: u32,
+  orders: [(Order, plans.Timing, weather.Weather); 16],
+) {
+  set_time_limit(120s)
+
+  // Days 8 to 10 can have any weather, and it can turn twice.
+  var planned = Game { ..Game.new(seed), day: 8 }
+  _ = say(edit planned, "flush pond every 1")
+  var typed = copy planned
+  usual = ["pump 22-6", "fill 70", "reserve 45"]
+  _ = say_all(edit planned, usual)
+  for (order, timing, sky) in orders {
+    _ = say(edit planned, "{order.line()} {timing.name} {sky.name}")
+  }
+
+  for today in 8..=10 {
+    // What's typed last wins.
+    _ = say_all(edit typed, usual)
+    for (order, timing, sky) in orders {
+      if timing is :when and sky == weather.on_day(seed, today) {
+        _ = say(edit typed, order.line())
+      }
+    }
+
+    for (order, timing, sky) in orders {
+      is_coming = sky == weather.on_day(seed, today + 1) and sky != weather.on_day(seed, today)
+      if timing is :before and is_coming { _ = say(edit typed, order.line()) }
+    }
+
+    expect view.pump_lines(planned)[..2] == view.pump_lines(typed)
+    expect day_report(say(edit planned, "next")) == day_report(say(edit typed, "next"))
+    expect Game { ..planned, schedule: typed.schedule, plans: typed.plans } == typed
+  }
+}

@@ -52,7 +52,15 @@ pub fn welcome(seed: Int) -> List<Text> {
 
 pub fn help() -> List<Text> {
   Verb.all.map(verb => "  {verb.usage.pad_end(28)}{verb.purpose}") + [
-    "Commands and streets can be cut short, as in `n 3` or `lay h 6`.",
+    "Commands, streets and weathers can be cut short, as in `n 3` or `lay h 6`.",
+    "",
+    "PLAN is `when WEATHER` or `before WEATHER`, as in `fill 90 before stormy`, and",
+    "puts that one setting in that plan. Without it, you change the usual setting.",
+    "  - The weathers are mild, sunny, rainy, hot and stormy.",
+    "  - A `when` plan applies on each day of its weather. A `before` plan applies",
+    "    on a day of different weather, if the next day has its weather.",
+    "  - Each setting holds from midnight to midnight. It comes from the `before`",
+    "    plan if that sets it, else from the `when` plan, else from the usual.",
     "",
     "Keep the town's trust for {council.term_days} days. It falls when taps run dry, water is",
     "over 4 days old, a leak surfaces, a fire is short of water or you're in debt.",
@@ -98,7 +106,7 @@ pub fn status(state: Game) -> List<Text> {
       "[{bar}] {percent_full(tank.gallons)}%, {tank.gallons.with_commas()} gal{age}",
     ),
     labeled("Forecast", state.sky().outlook),
-    labeled("Then", weather.on_day(state.seed, state.day + 1).outlook),
+    labeled("Then", state.next_sky().outlook),
     labeled("Power", prices(state.sky())),
   ]
     + pump_lines(state)
@@ -136,20 +144,21 @@ fn prices(sky: Weather) -> Text {
   Band.all.map(band => "{band.hours} ${sky.price(band)}").join(", ") + " for each hour pumped"
 }
 
-// The schedule, set against what the coming day will need.
+// The coming day's settings, set against what it will need, and the plans that they come from.
 pub fn pump_lines(state: Game) -> List<Text> {
-  most = state.schedule.most_gallons(state.sky()).with_commas()
+  today = state.todays_schedule()
+  most = today.most_gallons(state.sky()).with_commas()
   need = state.town.daily_need(state.sky()).with_commas()
-  (reserve, top_ups) = if state.schedule.reserve > 0 {
-    (", reserve {state.schedule.reserve}%", " plus top-ups")
-  } else {
-    ("", "")
-  }
-
-  [
-    labeled("Pump", schedule(state.schedule) + reserve),
+  reserve = if today.reserve > 0 { ", reserve {today.reserve}%" } else { "" }
+  top_ups = if today.reserve > 0 { " plus top-ups" } else { "" }
+  var lines: List<Text> = [
+    labeled("Pump", schedule(today) + reserve),
     labeled("", "That's up to {most} gal{top_ups}, and homes will want {need}."),
   ]
+  names = state.plans.applying(state.sky(), state.next_sky())
+    .map(occasion => "{occasion.timing.name} {occasion.sky.name}")
+  if not names.is_empty() { lines.push(labeled("Plan", names.join(", "))) }
+  lines
 }
 
 fn schedule(chosen: Schedule) -> Text {
