@@ -9,6 +9,7 @@ pub type Command =
   | next(days: Int)
   | set(Setting, Occasion?)  // With no occasion, it's the usual setting.
   | plans
+  | remove_plan(Occasion)
   | lay(Street, Bore)
   | flush(Street, Frequency)
   | listen(Street)
@@ -30,7 +31,7 @@ pub table Verb | usage: Str                   | purpose: Str {
   listen       | "listen STREET"              | "measure the leaks on a main and beyond it ($40)"
   repair       | "repair STREET"              | "dig up one main and mend any leak ($200)"
   reserve      | "reserve PERCENT|off [PLAN]" | "keep the tower this full"
-  plan         | "plan"                       | "list the plans"
+  plan         | "plan [off PLAN]"            | "list the plans, or remove one"
   map          | "map"                        | "show every main, with its water's age and pressure"
   look         | "look STREET"                | "show a street, its water and what a main costs"
   status       | "status"                     | "show the tower, the schedule and the forecast"
@@ -59,6 +60,7 @@ fn with_operands(verb: Verb, operands: [Str]) -> Command? {
       :set(try setting_of(verb, operands[..end]), occasion)
     }
     (:plan, []) => :plans
+    (:plan, ["off", ..]) => :remove_plan(try occasion_of(operands[1..]))
     (:lay, [name, inches]) => :lay(street_named(name), try bore_of(inches))
     (:flush, [name]) => :flush(street_named(name), :once)
     (:flush, [name, "every", days]) => :flush(street_named(name), :repeating(try positive(days)))

@@ -46,6 +46,9 @@ test "operands that make no sense are refused" {
     "reserve 101 when hot",
     "flush pond when hot",
     "plan hot",
+    "plan when hot",
+    "plan off hot",
+    "plan off when hot now",
     "lay hill",
     "lay hill 5",
     "flush pond every 0",
@@ -118,6 +121,7 @@ test "each setting may end in any plan" {
   expect parse("pump off {ending}") == :set(:pump([]), occasion)
   expect parse("fill 80% {ending}") == :set(:fill(80), occasion)
   expect parse("reserve off {ending}") == :set(:reserve(0), occasion)
+  expect parse("plan off {ending}") == :remove_plan(occasion)
 }
 
 test "a short weather means the first that fits" {

@@ -43,6 +43,11 @@ pub fn Plans.set(edit self, occasion: Occasion, setting: Setting) {
   @by_occasion.get_or_insert(occasion, Plan {}).set(setting)
 }
 
+// Returns false if there's no such plan.
+pub fn Plans.remove(edit self, occasion: Occasion) -> Bool {
+  @by_occasion.swap_remove(occasion) is not none
+}
+
 // The occasions of the plans that apply on a day, with the one that takes precedence first.
 pub fn Plans.applying(self, today: Weather, tomorrow: Weather) -> List<Occasion> {
   var occasions = List<Occasion>()

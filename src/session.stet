@@ -22,6 +22,7 @@ pub fn greeting(state: Game) -> List<Text> uses nothing {
 spec fn takes_effect(state: Game, command: Command) -> Bool {
   match command {
     :next(_) | :set(_, _) => true
+    :remove_plan(occasion) => state.plans.get(occasion) is not none
     :lay(street, bore) => orders.can_lay(state, street, bore)
     :flush(street, _) | :listen(street) | :repair(street) => orders.has_main(state, street)
     :plans | :map | :look(_) | :status | :help | :quit => false
@@ -33,7 +34,7 @@ spec fn is_carried_out(was: Game, now: Game, command: Command) -> Bool {
   match command {
     :next(days) => now.flushes == was.flushes and if days > 0 { 0 < now.day - was.day <= days }
     :set(_, none) => identical(now, Game { ..was, schedule: now.schedule })
-    :set(_, some(_)) => identical(now, Game { ..was, plans: now.plans })
+    :set(_, some(_)) | :remove_plan(_) => identical(now, Game { ..was, plans: now.plans })
     :lay(street, bore) => orders.is_laid(was, now, street, bore)
     :flush(_, _) => identical(now, Game { ..was, flushes: now.flushes })
     :listen(_) => now.cents == was.cents - 4000 and identical(now, Game { ..was, cents: now.cents })
@@ -111,6 +112,11 @@ fn obey(edit state: Game, command: Command) -> List<Text> {
       view.plan_list(state)
     }
     :plans => view.plan_list(state)
+    :remove_plan(occasion) => if state.plans.remove(occasion) {
+      view.plan_list(state)
+    } else {
+      ["There's no such plan."]
+    }
     :lay(street, bore) => {
       orders.lay(edit state, street, bore)
       paid = view.dollars(orders.main_price(street, bore))

@@ -709,3 +709,19 @@ test "a day under a plan goes just as if its settings had been typed that midnig
     expect Game { ..planned, schedule: typed.schedule, plans: typed.plans } == typed
   }
 }
+
+test "a plan is removed once, and the others stay" {
+  var state = planned_for_rain()
+  expect say_all(edit state, ["next", "next", "next", "next", "plan off when rainy"]) == """
+    Usual           pump 22-6, fill 60%, reserve 50%
+    Before rainy    fill 70%
+    """
+
+  status = say(edit state, "status")
+  expect status.contains("Pump      22-6, filling to 60%, reserve 50%\n")
+  expect not status.contains("Plan")
+
+  before = copy state
+  expect say(edit state, "plan off when rainy") == "There's no such plan."
+  expect state == before
+}
