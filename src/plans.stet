@@ -38,6 +38,10 @@ pub fn Plans.new() -> Plans { Plans { by_occasion: Map() } }
 
 pub fn Plans.get(self, occasion: Occasion) -> Plan? { @by_occasion.get(occasion) }
 
+pub fn Plans.has_any_for(self, sky: Weather) -> Bool {
+  Timing.all.any(timing => @by_occasion.has(Occasion { timing, sky }))
+}
+
 // Starts the occasion's plan if there's none.
 pub fn Plans.set(edit self, occasion: Occasion, setting: Setting) {
   @by_occasion.get_or_insert(occasion, Plan {}).set(setting)

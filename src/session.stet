@@ -152,7 +152,8 @@ fn obey(edit state: Game, command: Command) -> List<Text> {
   }
 }
 
-// Stops early after a day that the player should see, or before weather that calls for a plan.
+// Stops early after a day that the player should see, or before weather that calls for a plan and
+// has none.
 fn run_days(edit state: Game, days: Int) -> List<Text> {
   claim if days > 0 { 0 < state.day - old state.day <= days }
 
@@ -162,7 +163,8 @@ fn run_days(edit state: Game, days: Int) -> List<Text> {
     lines.append(bulletin.lines(report))
     if council.is_over(state) { return lines + [""] + view.ending(state) }
     is_weather_turning = state.sky() != report.sky and state.sky() is :hot | :stormy
-    if report.is_eventful() or is_weather_turning { break }
+    is_unprepared = is_weather_turning and not state.plans.has_any_for(state.sky())
+    if report.is_eventful() or is_unprepared { break }
   }
 
   lines + [""] + view.status(state)

@@ -120,6 +120,8 @@ type Move =
   | pump(Hour, Hour)
   | fill(pump.Percent)
   | reserve(pump.Percent)
+  | plan(Order, plans.Timing, weather.Weather)
+  | remove_plan(plans.Timing, weather.Weather)
   | lay(Street, Bore)
   | flush(Street, Few?)
   | stop_flushing(Street)
@@ -135,6 +137,8 @@ fn Move.line(self) -> Text {
     :pump(from, to) => "pump {from}-{to}"
     :fill(percent) => "fill {percent}"
     :reserve(percent) => "reserve {percent}"
+    :plan(order, timing, sky) => "{order.line()} {timing.name} {sky.name}"
+    :remove_plan(timing, sky) => "plan off {timing.name} {sky.name}"
     :lay(street, bore) => "lay {street.name} {bore.inches}"
     :flush(street, none) => "flush {street.name}"
     :flush(street, some(days)) => "flush {street.name} every {days}"
@@ -724,4 +728,51 @@ test "a plan is removed once, and the others stay" {
   before = copy state
   expect say(edit state, "plan off when rainy") == "There's no such plan."
   expect state == before
+}
+
+test "a run of days goes on through a storm that has a plan" {
+  var state = planned_for_a_storm()
+  days = say(edit state, "next 6").split_text("=== Day ").list()
+  expect days.size == 7
+  for (number, sky, pumped, power) in [
+    (4, "rainy", "40,527", 144),
+    (5, "rainy", "96,000", 312),
+    (6, "stormy", "19,662", 98),
+  ] {
+    expect days[number].starts_with("{number}, {sky} ===\nMeters    pumped {pumped} gal")
+    expect days[number].contains("power ${power},")
+  }
+
+  expect state.network.tower.gallons == 113_566 and days[6].contains("$4,744, trust 56")
+}
+
+test "either kind of plan lets a run of days into its own weather, and no other" {
+  sky = each(weather.Weather.stormy, weather.Weather.hot)
+  planned_sky = each(weather.Weather.all)
+  eve = if sky is :stormy { 8 } else { 9 }
+  var seed = 0
+  while weather.on_day(seed, eve + 1) != sky or weather.on_day(seed, eve) == sky { seed += 1 }
+
+  // The town is as new, so nothing else stops the run.
+  var state = Game { ..Game.new(seed), day: eve, network: Network.empty() }
+  _ = state.network.pump(150_000, 150_000, state.now())
+  for (street, _, bore) in town.founded { state.network.lay(street, bore) }
+  _ = say_all(edit state, ["fill 90 {each("when", "before")} {planned_sky.name}", "next 2"])
+  expect state.day == eve + if planned_sky == sky { 2 } else { 1 }
+}
+
+test "a plan leaves the other reasons to stop" {
+  var state = Game.new(7)
+  text = say_all(edit state, ["pump off when mild", "fill 80 before stormy", "next 6"])
+  expect state.day == 4 and text.contains("ran dry")
+}
+
+test "the help explains the reserve and plans" {
+  text = view.help().join("\n")
+  for words in ["reserve PERCENT|off", "plan [off", "`when WEATHER`", "`before WEATHER`"] {
+    expect text.contains(words)
+  }
+
+  expect text.contains("mild, sunny, rainy, hot and stormy")
+  expect view.help().all(line => line.size <= 80)
 }
