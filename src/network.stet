@@ -155,6 +155,12 @@ spec fn drawn_for(use: Use, deliveries: [Delivery]) -> Int {
   deliveries.sum(delivery => if delivery.tap.use == use { delivery.tap.gallons } else { 0 })
 }
 
+proof fn no_flush_draws_nothing(deliveries: [Delivery]) {
+  claim if pressure.flushes_in(taps_of(deliveries)).is_empty() {
+    drawn_for(:flush, deliveries) == 0
+  }
+}
+
 // Whether the network is as the latest draw left it, or as it began if there's been none.
 spec fn is_as_last_drawn(began: Network, now: Network) -> Bool {
   if Network.draw called {
@@ -183,8 +189,10 @@ pub fn Network.deliver(edit self, wanted: [Tap], reserve: Int = 0) -> List<Deliv
     pressure.flushes_in(wanted),
     taps_of(result),
   )
-  claim @meters.flushed == old @meters.flushed or @tower.gallons >= reserve
   claim @tower.gallons == old @tower.gallons - result.sum(delivery => delivery.tap.gallons)
+
+  // No flush leaves the tower below the reserve.
+  claim @meters.flushed == old @meters.flushed or @tower.gallons >= reserve
 
   // The taps that get water are just those that `serve` chose, so a flush waits its turn here too.
   claim last Supply.serve(supply, asked, kept) returned chosen
@@ -229,6 +237,7 @@ pub fn Network.deliver(edit self, wanted: [Tap], reserve: Int = 0) -> List<Deliv
     deliveries.push(Delivery { tap, pumped_at: water[0].pumped_at })
   }
 
+  proof no_flush_draws_nothing(deliveries)
   deliveries
 }
 

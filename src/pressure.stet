@@ -168,10 +168,27 @@ fn Supply.can_run(self, taps: [Tap]) -> Bool {
 }
 
 // What the flushes may draw on: the same pressure, but only the gallons above the reserve.
-pub fn Supply.above(self, reserve: Int) -> Supply {
-  claim result == Supply { ..self, gallons: @gallons - reserve }
+pub fn Supply.above(self, reserve: Int) -> Supply { Supply { ..self, gallons: @gallons - reserve } }
 
-  Supply { ..self, gallons: @gallons - reserve }
+proof fn losses_ignore_gallons(a: Supply, b: Supply, street: Street, taps: [Tap]) {
+  require a.bores == b.bores
+  decreases Int(street)
+  claim pipe_losses(a, street, taps) == pipe_losses(b, street, taps)
+
+  if streets.feeder(street) is some(upstream) { losses_ignore_gallons(a, b, upstream, taps) }
+}
+
+// Taps can run above the reserve just when they can run, and would leave at least the reserve.
+pub proof fn above_keeps_the_reserve(supply: Supply, reserve: Int, taps: [Tap]) {
+  require supply.gallons >= 0, reserve >= 0
+  claim can_all_run(supply.above(reserve), taps)
+    == (can_all_run(supply, taps) and supply.gallons - taps.sum(tap => tap.gallons) >= reserve)
+
+  prove every street: Street {
+    pipe_losses(supply.above(reserve), street, taps) == pipe_losses(supply, street, taps)
+  } by {
+    losses_ignore_gallons(supply.above(reserve), supply, street, taps)
+  }
 }
 
 // Returns the taps that get water. Each gets all that it wants for the hour, or nothing. `reserve`
@@ -195,13 +212,24 @@ pub fn Supply.serve(self, wanted: [Tap], reserve: Int = 0) -> List<Tap> {
     or result == after_turns(@above(reserve), without_flushes(result), flushes_in(wanted))
 
   spare = @above(reserve)
+  proof above_keeps_the_reserve(self, reserve, wanted)
   if spare.can_run(wanted) { return wanted }
 
   // A flush can wait, so it gets only what the other taps and the reserve leave.
   running = @serve_by_pressure(wanted.filter(tap => tap.use is not :flush))
   prove every tap in running { tap.use is not :flush }
   prove without_flushes(running) == running
-  spare.open_in_turn(running, wanted.filter(tap => tap.use is :flush))
+  served = spare.open_in_turn(running, wanted.filter(tap => tap.use is :flush))
+  prove every tap: Tap { served.count_of(tap) <= wanted.count_of(tap) }
+  prove every tap in served { served.count_of(tap) > 0 and wanted.has(tap) }
+  proof above_keeps_the_reserve(self, reserve, served)
+  prove every tap in without_flushes(wanted) {
+    if can_all_run(self, served + [tap]) { can_all_run(self, running + [tap]) }
+  } by {
+    fewer_can_run(self, running + [tap], served + [tap])
+  }
+
+  served
 }
 
 // The homes, hoses and leaks that get water are just those that would with no flush and no reserve.
@@ -209,6 +237,7 @@ pub proof fn flushes_rob_nobody(supply: Supply, wanted: List<Tap>, reserve: Int)
   require supply.gallons >= 0, reserve >= 0
   claim without_flushes(supply.serve(wanted, reserve)) == supply.serve(without_flushes(wanted))
 
+  above_keeps_the_reserve(supply, reserve, wanted)
   fewer_can_run(supply, without_flushes(wanted), wanted)
 }
 
@@ -249,7 +278,8 @@ fn Supply.serve_by_pressure(self, wanted: [Tap]) -> List<Tap> {
 // Adds each waiting tap that can run without cutting off any that's running by then.
 fn Supply.open_in_turn(self, served: [Tap], waiting: [Tap]) -> List<Tap> {
   claim result == after_turns(self, served, waiting)
-  claim if can_all_run(self, served) { can_all_run(self, result) }
+  claim result == served or can_all_run(self, result)
+  claim draws_no_more(served, result)
   claim every tap in served { result.has(tap) }
   claim every tap: Tap {
     result.count_of(tap) <= served.count_of(tap) + waiting.count_of(tap)
