@@ -83,9 +83,12 @@ pub fn run(edit state: Game) -> Report {
   claim run_hour.calls.size == 24
   claim before run_hour(_, so_far, hour, schedule) {
     hour == run_hour.calls.size
-      and schedule == (old state).todays_schedule()
-      and last Game.sky returned sky
-      and so_far.sky == sky
+      and so_far.sky == weather.on_day(old state.seed, old state.day)
+      and schedule == (old state.plans).call_for(
+        old state.schedule,
+        so_far.sky,
+        weather.on_day(old state.seed, old state.day + 1),
+      )
   }
 
   claim never uses Network.pump except [run_hour]

@@ -42,13 +42,39 @@ pub fn Plans.has_any_for(self, sky: Weather) -> Bool {
   Timing.all.any(timing => @by_occasion.has(Occasion { timing, sky }))
 }
 
+spec fn are_others_kept(was: Plans, now: Plans, occasion: Occasion) -> Bool {
+  every other: Occasion { other == occasion or now.get(other) == was.get(other) }
+}
+
+// Whether one setting has gone into one plan, and all else is as it was.
+pub spec fn is_set(was: Plans, now: Plans, occasion: Occasion, setting: Setting) -> Bool {
+  earlier = was.get(occasion) else Plan {}
+  are_others_kept(was, now, occasion) and now.get(occasion) is some(plan) and match setting {
+    :pump(spans) => plan == Plan { ..earlier, hours: plan.hours }
+      and plan.hours is some(hours)
+      and every hour in 0..24 { hours[hour] == spans.any(span => span.covers(hour)) }
+    :fill(percent) => plan == Plan { ..earlier, fill_to: percent }
+    :reserve(percent) => plan == Plan { ..earlier, reserve: percent }
+  }
+}
+
+pub spec fn is_removed(was: Plans, now: Plans, occasion: Occasion) -> Bool {
+  are_others_kept(was, now, occasion) and now.get(occasion) is none
+}
+
 // Starts the occasion's plan if there's none.
 pub fn Plans.set(edit self, occasion: Occasion, setting: Setting) {
+  claim is_set(old self, self, occasion, setting)
+
   @by_occasion.get_or_insert(occasion, Plan {}).set(setting)
 }
 
 // Returns false if there's no such plan.
 pub fn Plans.remove(edit self, occasion: Occasion) -> Bool {
+  claim result == ((old self).get(occasion) is not none)
+  claim is_removed(old self, self, occasion)
+  claim result or identical(self, old self)
+
   @by_occasion.swap_remove(occasion) is not none
 }
 
@@ -60,8 +86,29 @@ pub fn Plans.applying(self, today: Weather, tomorrow: Weather) -> List<Occasion>
   occasions.filter(occasion => @by_occasion.has(occasion))
 }
 
+// The rule for a day's settings, in the words of NOTES.md.
+pub spec fn Plans.call_for(self, usual: Schedule, today: Weather, tomorrow: Weather) -> Schedule {
+  on_eve = if tomorrow == today { none } else { @get(Occasion { timing: :before, sky: tomorrow }) }
+  on_day = @get(Occasion { timing: :when, sky: today })
+  Schedule {
+    hours: on_eve?.hours else on_day?.hours else usual.hours,
+    fill_to: on_eve?.fill_to else on_day?.fill_to else usual.fill_to,
+    reserve: on_eve?.reserve else on_day?.reserve else usual.reserve,
+  }
+}
+
 // A day's settings, each from the first plan that applies and sets it, or else from the usual.
 pub fn Plans.schedule(self, usual: Schedule, today: Weather, tomorrow: Weather) -> Schedule {
+  claim result == @call_for(usual, today, tomorrow)
+
+  // A plan for other weather never touches a day.
+  claim if every timing: Timing {
+    @get(Occasion { timing, sky: today }) is none
+      and @get(Occasion { timing, sky: tomorrow }) is none
+  } {
+    result == usual
+  }
+
   chosen = @applying(today, tomorrow).filter_map(occasion => @get(occasion))
   Schedule {
     hours: chosen.filter_map(plan => plan.hours).first() else usual.hours,

@@ -32,9 +32,14 @@ spec fn takes_effect(state: Game, command: Command) -> Bool {
 // What an order does to the game, and that it leaves the rest alone.
 spec fn is_carried_out(was: Game, now: Game, command: Command) -> Bool {
   match command {
-    :next(days) => now.flushes == was.flushes and if days > 0 { 0 < now.day - was.day <= days }
+    :next(days) => now.flushes == was.flushes
+      and identical(now.plans, was.plans)
+      and if days > 0 { 0 < now.day - was.day <= days }
     :set(_, none) => identical(now, Game { ..was, schedule: now.schedule })
-    :set(_, some(_)) | :remove_plan(_) => identical(now, Game { ..was, plans: now.plans })
+    :set(setting, some(occasion)) => identical(now, Game { ..was, plans: now.plans })
+      and plans.is_set(was.plans, now.plans, occasion, setting)
+    :remove_plan(occasion) => identical(now, Game { ..was, plans: now.plans })
+      and plans.is_removed(was.plans, now.plans, occasion)
     :lay(street, bore) => orders.is_laid(was, now, street, bore)
     :flush(_, _) => identical(now, Game { ..was, flushes: now.flushes })
     :listen(_) => now.cents == was.cents - 4000 and identical(now, Game { ..was, cents: now.cents })
