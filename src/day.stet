@@ -183,6 +183,20 @@ fn run_hour(edit state: Game, edit report: Report, hour: Hour, schedule: Schedul
       + (state.network.meters.pumped - old state.network.meters.pumped)
         * report.sky.price(weather.band(hour)) / 80
 
+  // The reserve is put down for just the gallons and the cents beyond my hours and fill level.
+  claim report.top_up.gallons
+    == old report.top_up.gallons
+      + (state.network.meters.pumped - old state.network.meters.pumped)
+      - schedule.asks_for(report.sky, hour, old state.network.tower.gallons)
+  claim report.top_up.cents
+    == old report.top_up.cents
+      + (report.power - old report.power)
+      - pump.cost_of(
+        schedule.asks_for(report.sky, hour, old state.network.tower.gallons),
+        report.sky,
+        hour,
+      )
+
   // Every house asks for water at its own height, at the same time as all the other taps.
   claim Network.deliver.calls.size == 1
   claim before Network.deliver(_, taps) {

@@ -112,6 +112,10 @@ pub fn Schedule.run(self, edit network: Network, sky: Weather, day: Int, hour: H
   claim result.top_up.cents
     == result.cents - cost_of(@asks_for(sky, hour, old network.tower.gallons), sky, hour)
 
+  // It's never blamed for more than I paid, or for anything when it's off.
+  claim 0 <= result.top_up.cents <= result.cents and 0 <= result.top_up.gallons <= 8000
+  claim if @reserve == 0 { result.top_up == TopUp {} }
+
   if not sky.has_power(hour) { return Bill {} }
   chosen = if @hours[hour] { gallons_at(@fill_to) } else { 0 }
   asked = (chosen - network.tower.gallons).clamp(0, gallons_per_hour)
