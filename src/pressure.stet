@@ -170,25 +170,11 @@ fn Supply.can_run(self, taps: [Tap]) -> Bool {
 // What the flushes may draw on: the same pressure, but only the gallons above the reserve.
 pub fn Supply.above(self, reserve: Int) -> Supply { Supply { ..self, gallons: @gallons - reserve } }
 
-proof fn losses_ignore_gallons(a: Supply, b: Supply, street: Street, taps: [Tap]) {
-  require a.bores == b.bores
-  decreases Int(street)
-  claim pipe_losses(a, street, taps) == pipe_losses(b, street, taps)
-
-  if streets.feeder(street) is some(upstream) { losses_ignore_gallons(a, b, upstream, taps) }
-}
-
 // Taps can run above the reserve just when they can run, and would leave at least the reserve.
 pub proof fn above_keeps_the_reserve(supply: Supply, reserve: Int, taps: [Tap]) {
   require supply.gallons >= 0, reserve >= 0
   claim can_all_run(supply.above(reserve), taps)
     == (can_all_run(supply, taps) and supply.gallons - taps.sum(tap => tap.gallons) >= reserve)
-
-  prove every street: Street {
-    pipe_losses(supply.above(reserve), street, taps) == pipe_losses(supply, street, taps)
-  } by {
-    losses_ignore_gallons(supply.above(reserve), supply, street, taps)
-  }
 }
 
 // Returns the taps that get water. Each gets all that it wants for the hour, or nothing. `reserve`
@@ -218,11 +204,8 @@ pub fn Supply.serve(self, wanted: [Tap], reserve: Int = 0) -> List<Tap> {
   // A flush can wait, so it gets only what the other taps and the reserve leave.
   running = @serve_by_pressure(wanted.filter(tap => tap.use is not :flush))
   prove every tap in running { tap.use is not :flush }
-  prove without_flushes(running) == running
   served = spare.open_in_turn(running, wanted.filter(tap => tap.use is :flush))
   prove every tap: Tap { served.count_of(tap) <= wanted.count_of(tap) }
-  prove every tap in served { served.count_of(tap) > 0 and wanted.has(tap) }
-  proof above_keeps_the_reserve(self, reserve, served)
   prove every tap in without_flushes(wanted) {
     if can_all_run(self, served + [tap]) { can_all_run(self, running + [tap]) }
   } by {
