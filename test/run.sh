@@ -22,3 +22,15 @@ expect_text out '=== Day 1'
 # The longest run of days that can be asked for ends with the game.
 yes 'next 9223372036854775807' | head -n 42 | "$PROGRAM" --seed 1 > out
 expect_text out 'Your score is'
+
+# So does one with every setting in every plan.
+for sky in mild sunny rainy hot stormy; do
+  for timing in when before; do
+    printf '%s\n' "pump 22-6 $timing $sky" "fill 70 $timing $sky" "reserve 100 $timing $sky"
+  done
+done > commands
+yes 'next 9223372036854775807' | head -n 42 >> commands
+"$PROGRAM" --seed 1 < commands > out
+expect_text out 'Before stormy   pump 22-6, fill 70%, reserve 100%'
+expect_text out 'The reserve called for'
+expect_text out 'Your score is'
