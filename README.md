@@ -19,6 +19,8 @@ A fair opening on seed 7:
 | `next [DAYS]` | Runs a day and prints its report, or several until something needs you |
 | `pump 22-6 10-14`, `pump off` | Sets the hours when the pump runs. Power prices change with the hour and the weather |
 | `fill PERCENT` | Stops the pump when the tower is this full |
+| `reserve PERCENT`, `reserve off` | Tops the tower up toward this level in any hour with power, even after `pump off` |
+| `plan`, `plan off when hot` | Lists the usual settings and the plans for the weather, or removes a plan |
 | `lay STREET INCHES` | Lays or replaces a main, of 3, 4, 6 or 8 inches. A wide one keeps its pressure, but its water is older |
 | `flush STREET [every N\|off]` | Runs off a main's water tonight, or every N days |
 | `listen STREET` | Measures the leaks on a main and all those beyond it |
@@ -26,9 +28,11 @@ A fair opening on seed 7:
 | `map`, `look STREET` | Shows the pipes, the age of the water along them, pressures and prices |
 | `status`, `help`, `quit` | |
 
-Commands and streets can be cut short, as in `n 3` or `lay h 6`.
+Commands, streets and weathers can be cut short, as in `n 3` or `lay h 6`.
 
-A flush has from 00:00 to 03:00, and waits in any hour when it would take water or pressure that another tap needs. It costs $20 if it draws any water, and nothing otherwise. It looks only at its own hour, so it may still use water that a home or a hose would have wanted later.
+`pump`, `fill` and `reserve` may end in `when WEATHER` or `before WEATHER`, as in `fill 80 before stormy`, which puts that one setting in that plan. The weathers are mild, sunny, rainy, hot and stormy. A `when` plan applies on each day of its weather, and a `before` plan on a day of different weather if the next day has its weather. Each of a day's settings comes from the `before` plan if that sets it, else from the `when` plan, else from the usual. `next DAYS` doesn't stop before a storm or a heat wave that has either kind of plan.
+
+A flush has from 00:00 to 03:00, and waits in any hour when it would take water or pressure that another tap needs, or leave less than the reserve. It costs $20 if it draws any water, and nothing otherwise. It looks only at its own hour, so it may still use water that a home or a hose would have wanted later. Homes, hoses, leaks and new mains may draw on the reserve, so a flush needs a tower that's been filled above it.
 
 ## What's proved
 The proofs run from a command, once it's been read, to the figures in a report. Reading a line and printing those figures are only tested.
@@ -42,13 +46,16 @@ The proofs run from a command, once it's been read, to the figures in a report. 
 
 **Pressure**
 - A tap gets water only if the tower has it, and the pressure left after height and pipe losses is at least 20 psi (0 for a leak) while all the other served taps run.
-- No tap is left dry that could have run with those that were served, and if every tap can be served, every tap is. Which home, hose or leak closes first is only tested.
-- In each hour, the homes, hoses and leaks that get water are just those that would if no flush were asking. Then each flush has its turn, and runs just when it can without cutting off another tap, earlier flushes included. That the turns are in the order that `status` lists is only tested.
+- No tap is left dry that could have run with those that were served, and if every tap can be served, every tap is, except for a flush that would leave less than the reserve. Which home, hose or leak closes first is only tested.
+- In each hour, the homes, hoses and leaks that get water are just those that would if no flush were asking and there were no reserve. Then each flush has its turn, and runs just when it can without cutting off another tap, earlier flushes included, or leaving less than the reserve. That the turns are in the order that `status` lists is only tested.
+- An hour in which a flush draws water ends with at least that day's reserve in the tower. Whether News blames the reserve for an unfinished flush is only tested.
 - The tower's water rises evenly from 160 feet to 190. Every house asks for water in every hour, at its own height, and every other tap is at the foot of its street. The gallons that a home uses in each hour and weather, the gauges and the complaints of dry homes are only tested.
 
 **The pump**
-- In each of a day's 24 hours, it lifts nothing unless the hour was chosen and has power. Then it lifts 8,000 gallons, or just enough to reach the chosen level, and the hour adds just the charge for that to the bill. That nothing else is added is only tested.
-- `pump` and `fill` set just the hours and the level that were asked for, and no other command changes them. No command starts the pump except by running a day.
+- In each of a day's 24 hours, it lifts nothing without power. Otherwise it aims for the reserve, or in a chosen hour for the higher of that and the fill level. It lifts 8,000 gallons, or just enough to get there, and the hour adds just the charge for that to the bill. That nothing else is added is only tested.
+- Each hour puts down to the reserve just the gallons and cents beyond what the chosen hours and fill level asked for. That the day's total is just the sum of its hours is only tested.
+- Every hour of a day runs by the same three settings, each from the `before` plan that applies, else the `when` plan, else the usual. That the whole day then goes as if they had been typed is only tested, by playing it both ways.
+- `pump`, `fill` and `reserve` set just what was asked for, as the usual setting or in the one plan that was named. `plan off` removes just that plan, and changes nothing if there's none. No other command changes a setting or a plan. No command starts the pump except by running a day.
 
 **Orders and money**
 - A refused order, a mistake, a blank line or a question such as `map` changes nothing in the game, money included.
@@ -59,13 +66,14 @@ The proofs run from a command, once it's been read, to the figures in a report. 
 - A day's sales are for the homes' water alone, and the day changes the balance by just its sales, hookups, power and wages.
 - No fire comes before day 5, or of the largest kind before day 15, and each is over by midnight.
 
-The proofs take the map and the pipe widths in src/streets.stet, and the prices of mains and of power, as given, along with one-line lookups such as a street's number of homes. They rely on the claims of Stet's libraries. `Street.carries` and `Network.supply` are proved not to panic. The comparison of an hour with and without its flushes assumes that `Supply.serve` returns for both, and no other claim rests on an assumption that a helper returns. The other claims are about calls that return, so they don't rule out a crash: overflow, indexes and preconditions are checked at run time.
+The proofs take the map and the pipe widths in src/streets.stet, and the prices of mains and of power, as given, along with one-line lookups such as a street's number of homes. They rely on the claims of Stet's libraries. `Street.carries` and `Network.supply` are proved not to panic. The comparison of an hour with and without its flushes assumes that `Supply.serve` returns for both, the claim on a day's settings assumes that looking up the weather returns, and no other claim rests on an assumption that a helper returns. The other claims are about calls that return, so they don't rule out a crash: overflow, indexes and preconditions are checked at run time.
 
 The compiler checks that a game uses no clock, file or fresh luck, so its replies depend only on the seed and the lines typed. Replaying the built program is tested.
 
 ## What's only tested
-- Reading commands, including every level, span of hours, street and width.
+- Reading commands, including every level, span of hours, street, width and plan.
 - What's printed. Each meter appears under its own name, and a term's daily reports add up to its closing account.
+- The reason that's given for a dry home or hose.
 - Trust, the score, when `next` stops, growth, leaks, the weather, and the rest of a fire.
 - Simulated players play whole terms. A careful one does well, and neglecting any one part of the job lowers the score on the seed that's tried.
 
