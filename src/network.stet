@@ -88,6 +88,14 @@ pub fn Network.pump(edit self, offered: Int, limit: Int, now: Minute) -> Int {
   added
 }
 
+// Lets water out through the tower's own drain, so that it passes through no main.
+pub fn Network.drain_tower(edit self, gallons: Int) {
+  require 0 < gallons <= @tower.gallons
+
+  _ = @tower.release(gallons)
+  @meters.record(:flush, gallons)
+}
+
 // Why a main can't be laid.
 pub type Obstacle = no_feeder(Street) | too_little_water(Int)
 

@@ -70,3 +70,11 @@ test "the tower is blamed by what it held before the hour's flushes" {
   expect network.cause_of_dry(:market, 30, flushed: 20) == :low_pressure
   expect network.cause_of_dry(:hill, 30, flushed: 20) == :no_main
 }
+
+test "the tower's drain moves no main's water, and what's left keeps its age" {
+  var network = two_mains()
+  network.drain_tower(20_000)
+  expect network.tower.gallons == 30_000 and network.tower.pumped_at() == 60
+  expect network.meters == Meters { pumped: 52_381, flushed: 20_000 }
+  expect network.mains == two_mains().mains
+}

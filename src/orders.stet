@@ -3,10 +3,16 @@ import ./flushing { Frequency }
 import ./game { Game }
 import ./leaks { Leaks }
 import ./network { Obstacle }
+import ./pump { Percent }
 import ./streets { Bore, Street }
 
 // Why an order wasn't carried out.
-pub type Refusal = too_costly(cents: Int) | already_laid | no_main | obstacle(Obstacle)
+pub type Refusal =
+  | too_costly(cents: Int)
+  | already_laid
+  | no_main
+  | no_spare_water
+  | obstacle(Obstacle)
 
 pub const listen_price = 40 * 100
 pub const repair_price = 200 * 100
@@ -56,13 +62,24 @@ pub fn lay(edit state: Game, street: Street, bore: Bore) {
   state.cents -= price
 }
 
-// A flush is paid for with the bills of the day that it's done.
+// A main's flush is paid for with the bills of the day that it's done.
 pub fn flush(edit state: Game, street: Street, frequency: Frequency) {
   claim succeeds == has_main(old state, street)
   claim if fails { identical(state, old state) }
 
   if state.network.bore(street) is none { fail Refusal.no_main }
   state.flushes.book(street, frequency, state.day)
+}
+
+// Lets the tower down to `level`, and returns the gallons that left it. Like any flush, it stops at
+// the day's reserve.
+pub fn flush_tower(edit state: Game, level: Percent) -> Int {
+  kept = pump.gallons_at(max(level, state.todays_schedule().reserve))
+  spare = state.network.tower.gallons - kept
+  if spare <= 0 { fail Refusal.no_spare_water }
+  state.network.drain_tower(spare)
+  state.cents -= flushing.price
+  spare
 }
 
 // Returns the gallons an hour that leak from this main and those beyond it.
