@@ -12,6 +12,7 @@ pub type Command =
   | remove_plan(Occasion)
   | lay(Street, Bore)
   | flush(Street, Frequency)
+  | flush_tower(Percent)
   | listen(Street)
   | repair(Street)
   | map
@@ -20,14 +21,15 @@ pub type Command =
   | help
   | quit
 
-// A verb may be cut short, and then means the first one here that starts that way. PLAN stands
-// for `when WEATHER` or `before WEATHER`.
+// A verb may be cut short, and then means the first one here whose usage starts that way. PLAN
+// stands for `when WEATHER` or `before WEATHER`.
 pub table Verb | usage: Str                   | purpose: Str {
   next         | "next [DAYS]"                | "run a day, or several until something needs you"
   pump         | "pump 22-6 10-14 [PLAN]"     | "set pump hours, or `pump off`"
   fill         | "fill PERCENT [PLAN]"        | "stop the pump at this level"
   lay          | "lay STREET INCHES"          | "lay or replace a main: 3, 4, 6 or 8 inches"
   flush        | "flush STREET [every N|off]" | "flush a main tonight, or every N days ($20)"
+  flush_tower  | "flush tower PERCENT"        | "let the tower down to this level ($20)"
   listen       | "listen STREET"              | "measure the leaks on a main and beyond it ($40)"
   repair       | "repair STREET"              | "dig up one main and mend any leak ($200)"
   reserve      | "reserve PERCENT|off [PLAN]" | "keep the tower this full"
@@ -46,9 +48,17 @@ pub fn parse(line: Str) -> Command? {
   lower = line.lower_ascii()
   words = lower.words().list()
   first = try words.first()
-  verb = Verb.all.first_where(verb => verb.name.starts_with(first)) else fail Mistake.unknown_verb
+  verb = verb_of(first, words.get(1)) else fail Mistake.unknown_verb
   with_operands(verb, words[1..]) else fail Mistake.misused(verb)
 }
+
+fn verb_of(first: Str, second: Str?) -> Verb? {
+  verb = try Verb.all.first_where(verb => verb.usage.starts_with(first))
+  if verb is :flush and second is some(word) and is_tower(word) { :flush_tower } else { verb }
+}
+
+// `tower` may be cut short, but `t` alone is Tannery.
+fn is_tower(word: Str) -> Bool { word.size > 1 and "tower".starts_with(word) }
 
 fn with_operands(verb: Verb, operands: [Str]) -> Command? {
   match (verb, operands) {
@@ -65,6 +75,7 @@ fn with_operands(verb: Verb, operands: [Str]) -> Command? {
     (:flush, [name]) => :flush(street_named(name), :once)
     (:flush, [name, "every", days]) => :flush(street_named(name), :repeating(try positive(days)))
     (:flush, [name, "off"]) => :flush(street_named(name), :stop)
+    (:flush_tower, [_, level]) => :flush_tower(try percent(level))
     (:listen, [name]) => :listen(street_named(name))
     (:repair, [name]) => :repair(street_named(name))
     (:map, []) => :map

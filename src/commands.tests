@@ -66,6 +66,7 @@ test "a street is named by its title, or its first letter" {
 
 test "the help gives the prices that are charged" {
   expect Verb.flush.purpose.ends_with("(${flushing.price / 100})")
+  expect Verb.flush_tower.purpose.ends_with("(${flushing.price / 100})")
   expect Verb.listen.purpose.ends_with("(${orders.listen_price / 100})")
   expect Verb.repair.purpose.ends_with("(${orders.repair_price / 100})")
 }
@@ -75,6 +76,7 @@ test "every level is read as it's written" {
   sign = each("", "%")
   expect parse("fill {level}{sign}") == :set(:fill(level), none)
   expect parse("reserve {level}{sign}") == :set(:reserve(level), none)
+  expect parse("flush tower {level}{sign}") == :flush_tower(level)
 }
 
 test "every span is read as it's written" {
@@ -127,4 +129,20 @@ test "each setting may end in any plan" {
 test "a short weather means the first that fits" {
   expect ["m", "s", "r", "h", "st"].filter_map(name => occasion_of(["when", name])?.sky)
     == [:mild, :sunny, :rainy, :hot, :stormy]
+}
+
+test "`tower` can be cut short to `to`, and only `flush` takes it" {
+  word = each("to", "tow", "towe", "tower", "Tower")
+  expect parse("fl {word} 45") == :flush_tower(45)
+  expect parse("f {word} 45") fails :misused(:fill)
+  for line in ["look {word}", "listen {word}", "repair {word}", "lay {word} 4"] {
+    expect parse(line) fails :unknown_street
+  }
+}
+
+test "nothing else means the tower" {
+  expect parse("flush t") == :flush(:tannery, :once)
+  expect parse("flush t 40") fails :misused(:flush)
+  expect parse("flush towers 40") fails :misused(:flush)
+  expect parse("flush_tower tower 40") fails :unknown_verb
 }

@@ -88,9 +88,19 @@ pub fn Network.pump(edit self, offered: Int, limit: Int, now: Minute) -> Int {
   added
 }
 
+// Whether each gallon that the tower lost is counted as flushed, once, while the rest has kept its
+// age and no main's water has moved.
+pub spec fn is_drained(was: Network, now: Network) -> Bool {
+  now.meters == Meters { ..was.meters, flushed: now.meters.flushed }
+    and now.meters.flushed - was.meters.flushed == was.tower.gallons - now.tower.gallons
+    and now.tower.is_as_old_as(was.tower)
+    and now.mains == was.mains
+}
+
 // Lets water out through the tower's own drain, so that it passes through no main.
 pub fn Network.drain_tower(edit self, gallons: Int) {
   require 0 < gallons <= @tower.gallons
+  claim @tower.gallons == old @tower.gallons - gallons and is_drained(old self, self)
 
   _ = @tower.release(gallons)
   @meters.record(:flush, gallons)

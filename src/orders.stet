@@ -48,6 +48,22 @@ pub spec fn is_repaired(was: Game, now: Game, street: Street) -> Bool {
     and is_mended(was.leaks, now.leaks, street)
 }
 
+// The gallons of the coming day's reserve, which a plan may have set.
+spec fn reserved(state: Game) -> Int {
+  2000 * state.plans.call_for(state.schedule, state.sky(), state.next_sky()).reserve
+}
+
+pub spec fn can_flush_tower(state: Game, level: Percent) -> Bool {
+  state.network.tower.gallons > max(2000 * level, reserved(state))
+}
+
+pub spec fn is_tower_flushed(was: Game, now: Game, level: Percent) -> Bool {
+  identical(now, Game { ..was, cents: now.cents, network: now.network })
+    and now.cents == was.cents - 2000
+    and now.network.tower.gallons == max(2000 * level, reserved(was))
+    and network.is_drained(was.network, now.network)
+}
+
 // Lays a street's first main, or replaces the one that it has.
 pub fn lay(edit state: Game, street: Street, bore: Bore) {
   claim succeeds == can_lay(old state, street, bore)
@@ -74,6 +90,15 @@ pub fn flush(edit state: Game, street: Street, frequency: Frequency) {
 // Lets the tower down to `level`, and returns the gallons that left it. Like any flush, it stops at
 // the day's reserve.
 pub fn flush_tower(edit state: Game, level: Percent) -> Int {
+  claim succeeds == can_flush_tower(old state, level)
+  claim if fails { identical(state, old state) }
+  claim if succeeds { is_tower_flushed(old state, state, level) }
+
+  // The crew reports just the gallons that left the tower, and I never pay for none.
+  claim if succeeds {
+    result == old state.network.tower.gallons - state.network.tower.gallons and result > 0
+  }
+
   kept = pump.gallons_at(max(level, state.todays_schedule().reserve))
   spare = state.network.tower.gallons - kept
   if spare <= 0 { fail Refusal.no_spare_water }

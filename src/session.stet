@@ -25,6 +25,7 @@ spec fn takes_effect(state: Game, command: Command) -> Bool {
     :remove_plan(occasion) => state.plans.get(occasion) is not none
     :lay(street, bore) => orders.can_lay(state, street, bore)
     :flush(street, _) | :listen(street) | :repair(street) => orders.has_main(state, street)
+    :flush_tower(level) => orders.can_flush_tower(state, level)
     :plans | :map | :look(_) | :status | :help | :quit => false
   }
 }
@@ -42,6 +43,7 @@ spec fn is_carried_out(was: Game, now: Game, command: Command) -> Bool {
       and plans.is_removed(was.plans, now.plans, occasion)
     :lay(street, bore) => orders.is_laid(was, now, street, bore)
     :flush(_, _) => identical(now, Game { ..was, flushes: now.flushes })
+    :flush_tower(level) => orders.is_tower_flushed(was, now, level)
     :listen(_) => now.cents == was.cents - 4000 and identical(now, Game { ..was, cents: now.cents })
     :repair(street) => orders.is_repaired(was, now, street)
     :plans | :map | :look(_) | :status | :help | :quit => identical(now, was)
@@ -138,6 +140,11 @@ fn obey(edit state: Game, command: Command) -> List<Text> {
           :stop => "The crew won't flush {street.title}."
         },
       ]
+    }
+    :flush_tower(level) => {
+      gallons = orders.flush_tower(edit state, level).with_commas()
+      left = state.network.tower.gallons.with_commas()
+      ["The crew lets {gallons} gal out of the tower, leaving {left}. {balance(state)}"]
     }
     :listen(street) => {
       rate = orders.listen(edit state, street)

@@ -125,6 +125,7 @@ type Move =
   | lay(Street, Bore)
   | flush(Street, Few?)
   | stop_flushing(Street)
+  | flush_tower(pump.Percent)
   | listen(Street)
   | repair(Street)
   | look(Street)
@@ -143,6 +144,7 @@ fn Move.line(self) -> Text {
     :flush(street, none) => "flush {street.name}"
     :flush(street, some(days)) => "flush {street.name} every {days}"
     :stop_flushing(street) => "flush {street.name} off"
+    :flush_tower(percent) => "flush tower {percent}"
     :listen(street) => "listen {street.name}"
     :repair(street) => "repair {street.name}"
     :look(street) => "look {street.name}"
@@ -235,6 +237,7 @@ test "each refusal says why, and changes nothing" {
   (line, reason) = each(
     ("flush vista", "That street has no main."),
     ("flush vista every 2", "That street has no main."),
+    ("flush tower 1", "The tower has no water to spare."),
     ("listen vista", "That street has no main."),
     ("repair vista", "That street has no main."),
     ("lay hill 3", "That street has a main of that width already."),
@@ -775,4 +778,88 @@ test "the help explains the reserve and plans" {
 
   expect text.contains("mild, sunny, rainy, hot and stormy")
   expect view.help().all(line => line.size <= 80)
+}
+
+test "the tower is flushed at once, and the next report counts the water but not the wage" {
+  var state = Game.new(1)
+  expect say(edit state, "flush tower 40")
+    == "The crew lets 25,666 gal out of the tower, leaving 80,000. You have $3,980."
+  expect say(edit state, "status").contains("] 40%, 80,000 gal, 1.0 days old\n")
+
+  text = say(edit state, "next")
+  expect text.contains("pumped 40,000 gal, from storage 30,416\n")
+  expect text.contains("homes 44,750, fires 0, flushed 25,666,") and text.contains("wages $120")
+  expect state.network.tower.gallons == 75_250 and text.contains("$4,156, trust")
+  expect say(edit state, "next").contains("flushed 0,")
+}
+
+test "each flush of the tower is paid for, and adds to the day's other flushing" {
+  var state = Game.new(1)
+  expect say(edit state, "flush tower 53") == "The tower has no water to spare."
+  expect say(edit state, "flush tower 52")
+    == "The crew lets 1,666 gal out of the tower, leaving 104,000. You have $3,980."
+  expect say(edit state, "flush tower 52") == "The tower has no water to spare."
+  expect say(edit state, "fl to 45%")
+    == "The crew lets 14,000 gal out of the tower, leaving 90,000. You have $3,960."
+
+  text = say_all(edit state, ["flush ferry", "lay hill 6", "next"])
+  expect text.contains("flushed 19,411,") and text.contains("wages $140")
+  expect state.network.tower.gallons == 79_963
+}
+
+fn stale_streets(report: Str) -> List<Street> {
+  calls = report.lines().filter(line => line.contains("had water"))
+  Street.all.filter(street => calls.any(call => call.contains("{street.title}:")))
+}
+
+test "flushing the tower after a storm keeps the town's water from going stale" {
+  var state = Game.new(7)
+  _ = say_all(edit state, ["pump 22-16", "flush ferry every 1", "flush pond every 1"])
+  _ = say_all(edit state, ["next"; 6])
+  ferry = say_all(edit state, ["lay orchard 4", "look ferry"])
+  expect say(edit state, "flush tower 25")
+    == "The crew lets 148,427 gal out of the tower, leaving 50,000. You have $3,185."
+  expect say(edit state, "look ferry") == ferry
+
+  seventh = say(edit state, "next")
+  expect seventh.contains("pumped 144,000 gal") and seventh.contains("flushed 154,301,")
+  expect seventh.contains("129,996 gal, 1.3 days old\n")
+  expect stale_streets(seventh) == [:ferry, :pond]
+  expect stale_streets(say(edit state, "next")) == [:ferry, :pond]
+  expect say(edit state, "next").contains("Calls     no complaints") and state.trust == 53
+}
+
+test "flushing the tower may run into debt" {
+  var state = Game.new(1)
+  _ = say_all(edit state, ["lay tannery 8", "lay church 4"])
+  _ = say_all(edit state, ["repair hill"; 3])
+  expect say(edit state, "listen hill").ends_with("You have $0.")
+  expect say(edit state, "flush tower 50")
+    == "The crew lets 1,489 gal out of the tower, leaving 100,000. You have -$20."
+}
+
+test "flushing the tower leaves the settings and the booked flushes alone" {
+  var state = Game.new(1)
+  _ = say_all(edit state, ["pump 22-6", "fill 65", "flush pond every 2", "flush tower 30"])
+  text = say(edit state, "next")
+  expect text.contains("pumped 64,000 gal") and text.contains("flushed 48,309,")
+  expect text.contains("power $112, wages $140") and text.contains("tower down to 30%")
+  expect say(edit state, "plan") == "Usual           pump 22-6, fill 65%, reserve off"
+}
+
+test "anything but one percent after `flush tower` gets its usage, and changes nothing" {
+  rest = each("", "101", "-1", "off", "every 2", "40 when hot", "40 50")
+  var state = Game.new(1)
+  expect say(edit state, "flush tower {rest}")
+    == "Write `flush tower PERCENT` to let the tower down to this level ($20)."
+  expect state == Game.new(1)
+}
+
+test "the help lists `flush tower`, `t` is still Tannery, and the tower is no street" {
+  var state = Game.new(1)
+  expect say(edit state, "help").contains("\n  flush tower PERCENT  ")
+  expect say(edit state, "flush t") == "The crew will flush Tannery tonight, for $20."
+  expect say(edit state, "flush t 40")
+    == "Write `flush STREET [every N|off]` to flush a main tonight, or every N days ($20)."
+  expect say(edit state, "look tower") == "There's no such street. Type `map` to see them all."
 }

@@ -22,6 +22,8 @@ pub fn Tower.pumped_at(self) -> Minute {
   @pumped_at_ms.floor_div(ms_per_minute)
 }
 
+pub spec fn Tower.is_as_old_as(self, other: Tower) -> Bool { @pumped_at_ms == other.pumped_at_ms }
+
 // The height of the water's surface, in hundredths of a foot.
 pub fn Tower.surface(self) -> Int {
   // It rises evenly from 160 feet when empty to 190 when full, and is never rounded up.

@@ -68,6 +68,7 @@ pub fn help() -> List<Text> {
     "  - A fuller tower has more pressure and more for fires, but older water.",
     "  - Below the reserve, the pump runs in any hour with power, at that price.",
     "    A flush waits rather than draw on the reserve, but all other uses may.",
+    "  - `flush tower` lets old water out at once, but stops at the day's reserve.",
     "  - A wider main loses less pressure, but its water moves more slowly.",
     "  - Night flow that the homes didn't draw is a leak. Listen along the branches.",
     "Your score is homes times trust, plus dollars, over ten.",
