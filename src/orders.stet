@@ -99,6 +99,11 @@ pub fn flush_tower(edit state: Game, level: Percent) -> Int {
     result == old state.network.tower.gallons - state.network.tower.gallons and result > 0
   }
 
+  // It never takes water that the pump would have to put back for the reserve, or that I asked to
+  // keep.
+  claim fails or state.network.tower.gallons >= 2000 * state.todays_schedule().reserve
+  claim fails or state.network.tower.gallons >= 2000 * level
+
   kept = pump.gallons_at(max(level, state.todays_schedule().reserve))
   spare = state.network.tower.gallons - kept
   if spare <= 0 { fail Refusal.no_spare_water }

@@ -684,6 +684,7 @@ fn day_report(reply: Str) -> Text { reply.cut_text("--- Before").0 }
 test "a day under a plan goes just as if its settings had been typed that midnight" (
   seed: u32,
   orders: [(Order, plans.Timing, weather.Weather); 16],
+  tower_levels: [pump.Percent?; 3],
 ) {
   set_time_limit(120s)
 
@@ -712,6 +713,10 @@ test "a day under a plan goes just as if its settings had been typed that midnig
     }
 
     expect view.pump_lines(planned)[..2] == view.pump_lines(typed)
+    if tower_levels[today - 8] is some(level) {
+      expect say(edit planned, "flush tower {level}") == say(edit typed, "flush tower {level}")
+    }
+
     expect day_report(say(edit planned, "next")) == day_report(say(edit typed, "next"))
     expect Game { ..planned, schedule: typed.schedule, plans: typed.plans } == typed
   }
@@ -862,4 +867,41 @@ test "the help lists `flush tower`, `t` is still Tannery, and the tower is no st
   expect say(edit state, "flush t 40")
     == "Write `flush STREET [every N|off]` to flush a main tonight, or every N days ($20)."
   expect say(edit state, "look tower") == "There's no such street. Type `map` to see them all."
+}
+
+test "flushing the tower stops at the reserve, and is refused at or below it" {
+  var state = Game.new(1)
+  expect say_all(edit state, ["reserve 50", "flush tower 40"])
+    == "The crew lets 5,666 gal out of the tower, leaving 100,000. You have $3,980."
+
+  _ = say(edit state, "reserve {each(50, 60)}")
+  before = copy state
+  expect say(edit state, "flush tower 0") == "The tower has no water to spare."
+  expect state == before
+}
+
+test "flushing the tower keeps the coming day's reserve, which a plan may raise or lower" {
+  (order, left) = each(
+    ("reserve 45 when mild", 90_000),
+    ("reserve off when mild", 20_000),
+    ("reserve 45 when hot", 60_000),
+  )
+  var state = Game.new(1)
+  _ = say_all(edit state, ["reserve 30", order, "flush tower 10"])
+  expect state.network.tower.gallons == left
+}
+
+test "with no reserve the tower can be emptied, and homes have water once the pump runs" {
+  (hours, calls) = each(("0-24", "no complaints"), ("7-24", "dry at 00:00. The tower was empty."))
+  var state = Game.new(1)
+  expect say(edit state, "flush tower 0").contains("105,666 gal out of the tower, leaving 0.")
+  expect say(edit state, "status").contains("] 0%, 0 gal\n")
+  expect say_all(edit state, ["pump {hours}", "next"]).contains(calls)
+}
+
+test "the closing account counts the tower's flush, once" {
+  var state = Game { ..Game.new(1), day: each(41, 42) }
+  var text = say_all(edit state, ["pump 0-24", "flush tower 40"])
+  while not council.is_over(state) { text.add(say(edit state, "next")) }
+  expect text.count("flushed 25,666,") == 1 and text.contains("\nFlushed      25,666 gal\n")
 }

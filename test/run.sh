@@ -34,3 +34,9 @@ yes 'next 9223372036854775807' | head -n 42 >> commands
 expect_text out 'Before stormy   pump 22-6, fill 70%, reserve 100%'
 expect_text out 'The reserve called for'
 expect_text out 'Your score is'
+
+# And one whose tower is emptied every midnight, and pumped all day.
+{ echo 'pump 0-24'; for _ in $(seq 42); do printf 'flush tower 0\nnext\n'; done; } > commands
+"$PROGRAM" --seed 1 < commands > out
+expect_text out 'The crew lets 105,666 gal out of the tower, leaving 0.'
+expect_text out 'Your score is'
