@@ -38,47 +38,57 @@ A main's flush has from 00:00 to 03:00, and waits in any hour when it would take
 `flush tower` costs $20 then and there, even if that runs into debt, and is refused if there's nothing to let out. It stops at the coming day's reserve, which the Pump line shows, so lower that first to go further. The water goes down the tower's own drain, and counts as flushed in the next report. What's left is as old as before, until the pump mixes in fresh.
 
 ## What's proved
-The proofs run from a command, once it's been read, to the figures in a report. Reading a line and printing those figures are only tested.
+The proofs start from a command that's been read, and stop before anything is printed. Most are about one order, one hour or one day. The next section lists the joins between them that are only tested.
 
 **Water**
-- Every gallon pumped is in the tower or a main, or on the meters as used, flushed or leaked. A tap's water goes on the meter for its use, and a replaced main's counts as flushed. Each hose, flush and leak is given its own use. That an hour opens all of its hoses and leaks is only tested.
-- Every day's readings balance, and each report starts where the last one ended.
-- Water leaves a pipe in the order it entered, gallon by gallon and with its age, and every main stays full. When a tap draws, the mains from the tower to its street act as one long pipe, and no other main's water moves. A new main fills through its feeders in the same way, and pumping moves no main's water. That the rest of a day moves none is only tested.
-- Flushing the tower moves no main's water, and what's left keeps its age. The crew's figure is just the gallons that left the tower, and each goes on the meter as flushed, once. That the reply prints that figure is only tested.
-- A delivery counts as stale just when it's over four days old at the hour that it's drawn. That it's dated by its oldest gallon, and counted on its own street, is only tested.
-- Pumping gives the tower the average age of the waters that were mixed, to within a millisecond, and water leaves it dated by the minute.
+- Every gallon pumped is in the tower or a main, or on the meters as used, flushed or leaked. Each tap (a home, hose, leak or main's flush) goes on the meter for its kind. A replaced main's water counts as flushed.
+- Every day's readings balance, and each day starts from the last reading that was taken.
+- Water leaves a pipe in the order it entered, gallon by gallon and with its age, and every main stays full.
+- When a tap draws, the mains from the tower to its street act as one long pipe, and no other main's water moves. A new main fills in the same way, and pumping moves no main's water.
+- Flushing the tower moves no main's water, and what's left keeps its age. The crew's figure is just the gallons that left the tower, and each counts as flushed, once.
+- Pumping mixes fresh water with the tower's, and gives it all their average age. That the fresh water is dated by the hour it's pumped is only tested.
+- The check for stale water finds just the water that's over four days old when it's drawn. That every home is checked in every hour, by its oldest gallon, and counted on its own street is only tested.
 
 **Pressure**
 - A tap gets water only if the tower has it, and the pressure left after height and pipe losses is at least 20 psi (0 for a leak) while all the other served taps run.
-- No tap is left dry that could have run with those that were served, and if every tap can be served, every tap is, except for a flush that would leave less than the reserve. Which home, hose or leak closes first is only tested.
-- In each hour, the homes, hoses and leaks that get water are just those that would if no flush were asking and there were no reserve. Then each flush has its turn, and runs just when it can without cutting off another tap, earlier flushes included, or leaving less than the reserve. That the turns are in the order that `status` lists is only tested.
-- An hour in which a flush draws water ends with at least that day's reserve in the tower. Whether News blames the reserve for an unfinished flush is only tested.
-- The tower's water rises evenly from 160 feet to 190. Every house asks for water in every hour, at its own height, and every other tap is at the foot of its street. The gallons that a home uses in each hour and weather, the gauges and the complaints of dry homes are only tested.
+- No tap is left dry that could have run with those that were served. If there's enough for all, all are served. The one exception is a flush that would leave less than the reserve. Which home, hose or leak closes first is only tested.
+- No home, hose or leak is held back for that hour's flushes, or to keep the reserve.
+- Flushes then take turns. Each runs just when it can without cutting off another tap, earlier flushes included, or leaving less than the reserve. That the turns are in the order that `status` lists is only tested.
+- An hour in which a flush draws water ends with at least that day's reserve in the tower.
+- The tower's water rises evenly from 160 feet to 190. Every house asks for water in every hour, at its own height, and every other tap is at the foot of its street.
 
 **The pump**
-- In each of a day's 24 hours, it lifts nothing without power. Otherwise it aims for the reserve, or in a chosen hour for the higher of that and the fill level. It lifts 8,000 gallons, or just enough to get there, and the hour adds just the charge for that to the bill. That nothing else is added is only tested.
-- Each hour puts down to the reserve just the gallons and cents beyond what the chosen hours and fill level asked for. That the day's total is just the sum of its hours is only tested.
-- Every hour of a day runs by the same three settings, each from the `before` plan that applies, else the `when` plan, else the usual. That the whole day then goes as if they had been typed is only tested, by playing it both ways.
+- In each of a day's 24 hours, it lifts nothing without power. Otherwise it aims for the reserve, or in a chosen hour for the higher of that and the fill level. It lifts 8,000 gallons, or just enough to get there.
+- Each hour is charged for just what it lifted. The reserve's share is just the gallons and cents beyond what the chosen hours and fill level asked for.
+- A whole day runs by the same pump hours, fill level and reserve. Each comes from the `before` plan if that sets it, else the `when` plan, else the usual. That the day then goes as if they had been typed is only tested.
 - `pump`, `fill` and `reserve` set just what was asked for, as the usual setting or in the one plan that was named. `plan off` removes just that plan, and changes nothing if there's none. No other command changes a setting or a plan. No command starts the pump except by running a day.
 
-**Orders and money**
+**Orders, money and fires**
 - A refused order, a mistake, a blank line or a question such as `map` changes nothing in the game, money included.
-- An order to flush a main, listen or repair is refused just when the street has no main. One to lay is refused just when that main is there already, or there isn't the cash, the feeder or the water for it. One to flush the tower is refused just when it holds no more than the higher of that level and the coming day's reserve.
-- Any other order is carried out. Laying, listening and repairing each cost their price, once. A new main or a repair mends that street's leak and no other, and listening to a main measures just the leaks on it and beyond it.
-- Flushing the tower leaves just the higher of the level asked for and the coming day's reserve. It costs $20, once, and changes no setting, plan or booked flush.
-- A main's flush is booked for the nights that were asked for, `off` cancels all of a street's flushes, and other streets keep theirs. Each night the crew sets out to flush just the streets that are booked. Until 03:00, each asks every hour for the rest of its water, up to 2,000 gallons. That it starts out wanting a whole main's worth is only tested.
-- A main's flush costs $20 if it drew any water that night, and nothing if it drew none.
-- A day's sales are for the homes' water alone, and the day changes the balance by just its sales, hookups, power and wages.
+- An order to flush a main, listen or repair is refused just when the street has no main. One to lay is refused just when that main is there already, or there isn't the cash, the feeder or the water for it.
+- Laying, listening and repairing each cost their price, once. A new main or a repair mends that street's leak and no other, and listening to a main measures just the leaks on it and beyond it.
+- `flush tower` leaves just the higher of the level asked for and the coming day's reserve, and is refused just when the tower holds no more than that. It costs $20, once, and changes no setting, plan or booked flush.
+- A main's flush is booked for the nights that were asked for, `off` cancels all of a street's flushes, and other streets keep theirs.
+- Each night the crew sets out to flush just the streets that are booked. Until 03:00, each flush asks every hour for the rest of its water, up to 2,000 gallons. That it starts out wanting a whole main's worth is only tested.
+- A main's flush costs $20 if it drew any water that night, and nothing if it drew none. That no street is flushed and charged twice in a night is only tested.
+- A day's sales are for the homes' water alone, and the day changes the balance by just the sales, hookups, power and wages in its report.
 - No fire comes before day 5, or of the largest kind before day 15, and each is over by midnight.
 
-The proofs take the map and the pipe widths in src/streets.stet, and the prices of mains and of power, as given, along with one-line lookups such as a street's number of homes. They rely on the claims of Stet's libraries. `Street.carries` and `Network.supply` are proved not to panic. The comparison of an hour with and without its flushes assumes that `Supply.serve` returns for both, the claims on a day's settings, on flushing the tower and on which orders are refused or carried out assume that looking up the weather and the day's settings returns, and no other claim rests on an assumption that a helper returns. The other claims are about calls that return, so they don't rule out a crash: overflow, indexes and preconditions are checked at run time.
+**What the proofs take for granted**
+- They take the map, the pipe widths, the formula for pipe losses and the prices of mains and power as given, along with simple lookups such as a street's number of homes. They rely on the claims of Stet's libraries.
+- They don't rule out a crash. They say what's true when a step finishes, and a few assume that sharing out an hour's water, and looking up the weather and the day's settings, do finish.
 
 The compiler checks that a game uses no clock, file or fresh luck, so its replies depend only on the seed and the lines typed. Replaying the built program is tested.
 
 ## What's only tested
+- The joins between hours and days:
+  - An hour opens all of its hoses and leaks, and nothing else in a day moves a main's water.
+  - A day's power bill, and the reserve's share of the pumping, are the sums of its hours.
+  - `next` changes no money, water or reading except by running its days.
 - Reading commands, including every level, span of hours, street, width and plan.
-- What's printed. Each meter appears under its own name, and a term's daily reports add up to its closing account.
-- The reason that's given for a dry home or hose.
+- What's printed, in replies and in reports. Each meter appears under its own name, and a term's daily reports add up to its closing account.
+- The gallons that a home uses in each hour and weather, the gauges, and the complaints of dry homes.
+- The reason that's given for a dry home or hose, or for an unfinished flush.
 - Trust, the score, when `next` stops, growth, leaks, the weather, and the rest of a fire.
 - Simulated players play whole terms. A careful one does well, and neglecting any one part of the job lowers the score on the seed that's tried.
 
