@@ -905,3 +905,33 @@ test "the closing account counts the tower's flush, once" {
   while not council.is_over(state) { text.add(say(edit state, "next")) }
   expect text.count("flushed 25,666,") == 1 and text.contains("\nFlushed      25,666 gal\n")
 }
+
+// The hour that a reply warns of, if it has a warning.
+fn warned_hour(reply: Str) -> Int? {
+  rest = try reply.cut_text("Homes alone would empty the tower at ").1
+  rest.cut_text(":00.").0.to_int() else panic("a warning names an hour")
+}
+
+test "a run of days stops before the homes empty the tower, and the Pump lines say when" {
+  var state = Game.new(1)
+  for line in ["pump 22-6", "fill 15"] { expect warned_hour(say(edit state, line)) is none }
+  text = say(edit state, "next 5")
+  expect state.day == 3 and state.network.tower.gallons == 29_448
+  expect text.count("Homes alone") == 1 and text.contains("""
+    Pump      22-6, filling to 15%
+              That's up to 64,000 gal, and homes will want 47,250.
+              Homes alone would empty the tower at 16:00.
+    """)
+  expect warned_hour(say(edit state, "reserve 10")) is none
+}
+
+test "flushing the tower too far gets a warning, which follows the pump's settings" {
+  var state = Game.new(1)
+  expect warned_hour(say(edit state, "flush tower 4")) is none
+  expect say(edit state, "flush tower 3") == """
+    The crew lets 2,000 gal out of the tower, leaving 6,000. You have $3,960.
+    Homes alone would empty the tower at 06:00.
+    """
+  expect warned_hour(say(edit state, "pump 22-6")) is none
+  expect warned_hour(say(edit state, "fill 0")) == 6
+}
