@@ -935,3 +935,104 @@ test "flushing the tower too far gets a warning, which follows the pump's settin
   expect warned_hour(say(edit state, "pump 22-6")) is none
   expect warned_hour(say(edit state, "fill 0")) == 6
 }
+
+fn holding(take state: Game, gallons: Int) -> Game {
+  _ = state.network.pump(tower.capacity, gallons, state.now())
+  extra = state.network.tower.gallons - gallons
+  if extra > 0 { state.network.drain_tower(extra) }
+  state
+}
+
+// A game in any weather, with any settings and plans, and a new street with a main or without.
+data Midnight {
+  seed: u32,
+  schedule: pump.Schedule,
+  plans: [(Order, plans.Timing); 2],
+  is_new_street_piped: Bool,
+}
+
+fn Midnight.game(self, sky: weather.Weather) -> Game {
+  // Day 9 can have any weather.
+  var seed = Int(@seed)
+  while weather.on_day(seed, 9) != sky { seed += 1 }
+  var state = Game { ..Game.new(seed), day: 9, schedule: @schedule }
+  street = state.town.open_street(7) else panic("a street opens on day 7")
+  if @is_new_street_piped { state.network.lay(street, :four) }
+  for (order, timing) in @plans {
+    planned_sky = if timing is :when { sky } else { state.next_sky() }
+    _ = say(edit state, "{order.line()} {timing.name} {planned_sky.name}")
+  }
+
+  state
+}
+
+// Holds the status against the day that follows it.
+fn expect_day_as_foretold(take state: Game) {
+  warning = warned_hour(say(edit state, "status"))
+  is_leaking = state.leaks.beyond(:broad) > 0
+  report = day.run(edit state)
+  outages = report.service.flat_map(
+    service => service.outages.filter(outage => outage.cause is not :no_main)
+  )
+  if warning is some(hour) { expect outages.any(outage => outage.start <= hour) }
+  if report.fire is none and report.flushes.is_empty() and not is_leaking {
+    for outage in outages {
+      if outage.cause is :empty_tower { expect warning is some(hour) and hour <= outage.start }
+    }
+  }
+}
+
+test "a warning comes true by its hour, and homes alone never empty the tower without one" (
+  midnight: Midnight,
+  is_leaking: Bool,
+  flushed: Street?,
+) {
+  set_time_limit(120s)
+  for sky in weather.Weather.all {
+    quiet = midnight.game(sky)
+    var troubled = copy quiet
+    if is_leaking { troubled.leaks.spring(:market, 600) }
+    if flushed is some(street) { _ = say(edit troubled, "flush {street.name}") }
+
+    // Closes in on the level at which the warning stops, to the gallon.
+    var low = 0, high = tower.capacity
+    while high - low > 1 {
+      level = (low + high) / 2
+      status = view.status(holding(quiet, level)).join("\n")
+      if warned_hour(status) is none { high = level } else { low = level }
+    }
+
+    for level in [low / 2, low, high] { expect_day_as_foretold(holding(quiet, level)) }
+    expect_day_as_foretold(holding(troubled, low))
+  }
+}
+
+test "every reply that should warn gives the status's warning, in its place" (
+  midnight: Midnight,
+  sky: weather.Weather,
+  order: Order,
+) {
+  var state = midnight.game(sky)
+  _ = say(edit state, "reserve off")
+  flushed = answer(edit state, "flush tower 0").lines
+  if flushed[0].starts_with("The crew") {
+    expect warned_hour(flushed[flushed.size - 1]) == warned_hour(say(edit state, "status"))
+  }
+
+  pump_lines = answer(edit state, order.line()).lines
+  expect warned_hour(pump_lines.get(2) else "") == warned_hour(say(edit state, "status"))
+}
+
+test "a run of days never goes on into a day with a warning, even if that has a plan" (
+  seed: u32,
+  from: Hour,
+  hours: Few,
+) {
+  set_time_limit(120s)
+  var state = Game.new(seed)
+  _ = say(edit state, "pump {from}-{(from + hours) % 24}")
+  for sky in weather.Weather.all { _ = say(edit state, "fill 90 when {sky.name}") }
+  var hurried = copy state
+  _ = say(edit hurried, "next 6")
+  while state.day + 1 < hurried.day { expect warned_hour(say(edit state, "next")) is none }
+}
