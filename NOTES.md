@@ -15,6 +15,7 @@
 10. I pay for a flush just when it drew some water.
 11. No flush leaves the tower below the reserve.
 12. A day under a plan goes just as if I had typed its settings that midnight.
+13. If `status` warns me just before I run a day, some home with a main goes dry by that hour. If it doesn't, no home finds the tower empty on a day with no fire, leak or flush.
 
 ## Other rules
 The owner has settled the first four, on which the spec is silent.
@@ -30,7 +31,7 @@ The owner has settled the first four, on which the spec is silent.
 - A `when` plan applies on each day of its weather, and a `before` plan on a day of different weather if the next day has its weather. That includes day 42, by its forecast.
 - The pump's hours, the fill level and the reserve each hold from midnight to midnight. Each comes from the `before` plan that applies, if that sets it, else from the `when` plan, else from the usual. `off` is a setting like any other, and `reserve 0` is `reserve off`.
 - `plan` lists the usual settings and then each plan's own, by weather, `when` first. That's also the reply to any change of a plan. A plan is removed whole.
-- The Pump lines show the coming day's settings, and count only my hours. The Plan line names each plan that applies, `before` first, even one whose settings are all overridden.
+- The Pump lines show the coming day's settings. The second counts only my hours, and every home, with a main or without. The Plan line comes after any warning, and names each plan that applies, `before` first, even one whose settings are all overridden.
 - A weather that's cut short means the first that fits of mild, sunny, rainy, hot and stormy. `when`, `before` and `off` are written in full.
 - Each hour, the pump runs first. Then each tap gets all that it wants for the hour, or nothing.
 - Homes, hoses and leaks get water just as if no flush were asking. When there isn't enough for all, the one that's furthest short of pressure closes first, whatever it's for.
@@ -55,5 +56,5 @@ The owner has settled the first four, on which the spec is silent.
 - A fire's story gives each reason that its hoses went without, in the order they came: no main, a tower with less than a hose wanted after that hour's homes, hoses and leaks and before its flushes, or else low pressure.
 - A new street gets 8 families on days 7, 14, 21 and 28, with a main or without. Other homes are built only on settled streets with a main: each day, one for each 20 of trust, and up to three more.
 - Trust starts at 50, and stays between 0 and 100. A day with no complaints earns 1. Dry taps cost up to 15, stale water up to 8, each surfaced leak 1 and debt 3. A fire earns 5, or costs 4 or 12.
-- `next DAYS` stops after a fire, a dry tap, a new street or a loss of 3 or more trust, and before a storm or a heat wave that has neither kind of plan.
+- `next DAYS` stops after a fire, a dry tap, a new street or a loss of 3 or more trust. It stops before a day with a warning, and before a storm or a heat wave that has neither kind of plan. It always runs its first day, even after a warning.
 - The score is homes times trust, plus whole dollars, over ten. Any fraction is dropped once, at the end. The council's verdict improves at a trust of 1, 40, 70 and 90.

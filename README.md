@@ -31,7 +31,9 @@ A fair opening on seed 7:
 
 Commands, streets and weathers can be cut short, as in `n 3` or `lay h 6`. `tower` can be cut to `to`, but `t` is Tannery.
 
-`pump`, `fill` and `reserve` may end in `when WEATHER` or `before WEATHER`, as in `fill 80 before stormy`, which puts that one setting in that plan. The weathers are mild, sunny, rainy, hot and stormy. A `when` plan applies on each day of its weather, and a `before` plan on a day of different weather if the next day has its weather. Each of a day's settings comes from the `before` plan if that sets it, else from the `when` plan, else from the usual. `next DAYS` doesn't stop before a storm or a heat wave that has either kind of plan.
+`pump`, `fill` and `reserve` may end in `when WEATHER` or `before WEATHER`, as in `fill 80 before stormy`, which puts that one setting in that plan. The weathers are mild, sunny, rainy, hot and stormy. A `when` plan applies on each day of its weather, and a `before` plan on a day of different weather if the next day has its weather. Each of a day's settings comes from the `before` plan if that sets it, else from the `when` plan, else from the usual. A storm or a heat wave that has either kind of plan doesn't stop `next DAYS` by itself.
+
+If the coming day would empty the tower, a third Pump line names the first hour that's short: `Homes alone would empty the tower at 16:00.` The reply to `flush tower` ends with the same warning, and `next DAYS` stops before such a day, even if it has a plan. The warning starts from the tower's present level, and counts the day's pumping and all that homes with a main want. It leaves out fires, leaks, flushes and pressure, so homes can still go dry without one.
 
 A main's flush has from 00:00 to 03:00, and waits in any hour when it would take water or pressure that another tap needs, or leave less than the reserve. It costs $20 if it draws any water, and nothing otherwise. It looks only at its own hour, so it may still use water that a home or a hose would have wanted later. Homes, hoses, leaks and new mains may draw on the reserve, so a flush needs a tower that's been filled above it.
 

@@ -37,8 +37,10 @@ test "nothing is read after quit" with scenarios {
 
 test "a run of days stops when houses go dry" with scenarios {
   with_game(() => {
-    text = transcript("pump off\nnext 30\n")
+    // The first run stops for the warning. The pump then starts too late, but leaves day 4 enough.
+    text = transcript("pump off\nnext 30\npump 12-24\nnext 30\n")
     expect text.contains("=== Day 3") and not text.contains("=== Day 4")
+    expect text.cut_text("=== Day 3").1 is some(rest) and not rest.contains("Homes alone")
   })
 }
 

@@ -116,12 +116,20 @@ pub fn Schedule.run(self, edit network: Network, sky: Weather, day: Int, hour: H
   claim 0 <= result.top_up.cents <= result.cents and 0 <= result.top_up.gallons <= 8000
   claim if @reserve == 0 { result.top_up == TopUp {} }
 
-  if not sky.has_power(hour) { return Bill {} }
-  chosen = if @hours[hour] { gallons_at(@fill_to) } else { 0 }
-  asked = (chosen - network.tower.gallons).clamp(0, gallons_per_hour)
-  pumped = network.pump(gallons_per_hour, max(chosen, gallons_at(@reserve)), minute(day, hour))
+  level = network.tower.gallons
+  asked = Schedule { ..self, reserve: 0 }.gallons_pumped(sky, hour, level)
+  pumped = network.pump(@gallons_pumped(sky, hour, level), tower.capacity, minute(day, hour))
   cents = charge(pumped, sky, hour)
   Bill { cents, top_up: TopUp { gallons: pumped - asked, cents: cents - charge(asked, sky, hour) } }
+}
+
+// What an hour's pumping adds to a tower that holds `level`.
+pub fn Schedule.gallons_pumped(self, sky: Weather, hour: Hour, level: Int) -> Int {
+  claim result == @lift(sky, hour, level)
+
+  if not sky.has_power(hour) { return 0 }
+  aim = if @hours[hour] { max(@fill_to, @reserve) } else { @reserve }
+  (gallons_at(aim) - level).clamp(0, gallons_per_hour)
 }
 
 pub fn gallons_at(level: Percent) -> Int { tower.capacity * level / 100 }

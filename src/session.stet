@@ -8,6 +8,7 @@ import ./flushing
 import ./game { Game }
 import ./network { Network }
 import ./orders { Refusal }
+import ./outlook
 import ./plans
 import ./survey
 import ./view
@@ -144,7 +145,11 @@ fn obey(edit state: Game, command: Command) -> List<Text> {
     :flush_tower(level) => {
       gallons = orders.flush_tower(edit state, level).with_commas()
       left = state.network.tower.gallons.with_commas()
-      ["The crew lets {gallons} gal out of the tower, leaving {left}. {balance(state)}"]
+      var lines: List<Text> = [
+        "The crew lets {gallons} gal out of the tower, leaving {left}. {balance(state)}",
+      ]
+      if view.empty_tower_warning(state) is some(warning) { lines.push(warning) }
+      lines
     }
     :listen(street) => {
       rate = orders.listen(edit state, street)
@@ -164,8 +169,8 @@ fn obey(edit state: Game, command: Command) -> List<Text> {
   }
 }
 
-// Stops early after a day that the player should see, or before weather that calls for a plan and
-// has none.
+// Stops early after a day that the player should see, before weather that calls for a plan and has
+// none, or before a day when the homes would empty the tower.
 fn run_days(edit state: Game, days: Int) -> List<Text> {
   claim if days > 0 { 0 < state.day - old state.day <= days }
 
@@ -176,7 +181,7 @@ fn run_days(edit state: Game, days: Int) -> List<Text> {
     if council.is_over(state) { return lines + [""] + view.ending(state) }
     is_weather_turning = state.sky() != report.sky and state.sky() is :hot | :stormy
     is_unprepared = is_weather_turning and not state.plans.has_any_for(state.sky())
-    if report.is_eventful() or is_unprepared { break }
+    if report.is_eventful() or is_unprepared or outlook.empty_hour(state) is not none { break }
   }
 
   lines + [""] + view.status(state)

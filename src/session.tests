@@ -214,13 +214,13 @@ test "a fire that's short of water says why" {
 test "an empty tower shows no pressure" {
   var state = Game.new(1)
   _ = say(edit state, "pump off")
-  expect say(edit state, "next 3").contains("Gauges    tower empty, and no pressure")
+  expect say_all(edit state, ["next 2", "next"]).contains("Gauges    tower empty, and no pressure")
   expect say(edit state, "map").count(" 0 psi") == 8
 }
 
 test "a tower that's under 1% full still shows its pressure" {
   var state = Game.new(1)
-  for order in ["pump 22-24", "fill 1", "next 3"] { _ = say(edit state, order) }
+  for order in ["pump 22-24", "fill 1", "next 2", "next"] { _ = say(edit state, order) }
   expect say(edit state, "status").contains("] 0%, 1,216 gal")
   expect not say(edit state, "map").contains(" 0 psi")
 }
@@ -246,7 +246,7 @@ test "each refusal says why, and changes nothing" {
     ("lay depot 4", "It takes 718 gal to fill that main, and the tower has less."),
   )
   var state = Game.new(1)
-  for order in ["pump off", "next 3"] { _ = say(edit state, order) }
+  for order in ["pump off", "next 2", "next"] { _ = say(edit state, order) }
   state.cents = 1000 * 100
   before = copy state
   expect say(edit state, line) == reason
@@ -256,7 +256,10 @@ test "each refusal says why, and changes nothing" {
 test "the pump stops at the level that was typed, however low" {
   percent = each(0, 1, 5, 10)
   var state = Game.new(1)
-  for order in ["pump off", "next 3", "pump 0-3", "fill {percent}"] { _ = say(edit state, order) }
+  for order in ["pump off", "next 2", "next", "pump 0-3", "fill {percent}"] {
+    _ = say(edit state, order)
+  }
+
   before = state.network.meters.pumped
   dregs = state.network.tower.gallons
 
@@ -345,7 +348,9 @@ test "a run of days stops just when the rules say, and plays them as single days
     text = say(edit state, "next")
     trust =
       text.lines().first_where(line => line.starts_with("Trust")) else panic("a report has one")
-    must_stop = ["FIRE", "ran dry at", "first families"].any(news => text.contains(news))
+    must_stop = ["FIRE", "ran dry at", "first families", "Homes alone"].any(
+      news => text.contains(news)
+    )
       or figures(trust).sum() <= -3
       or (state.sky() is :hot | :stormy and state.sky() != sky)
     var expected = copy state
@@ -488,7 +493,7 @@ test "the last water goes to the flush that the status lists first, and only tha
 
 test "a short main is flushed after a long one has had to wait, and the news keeps their order" {
   var state = Game.new(1)
-  _ = say_all(edit state, ["pump off", "next 3", "pump 0-1", "fill 1"])
+  _ = say_all(edit state, ["pump off", "next 2", "next", "pump 0-1", "fill 1"])
   text = say_all(edit state, ["flush pond", "flush hill", "flush ferry", "next"])
   expect text.contains("flushed 514,") and text.contains("wages $140")
   expect text.contains("News      {not_flushed("Pond")}\n          {not_flushed("Ferry")}\n")
@@ -771,8 +776,11 @@ test "either kind of plan lets a run of days into its own weather, and no other"
 
 test "a plan leaves the other reasons to stop" {
   var state = Game.new(7)
-  text = say_all(edit state, ["pump off when mild", "fill 80 before stormy", "next 6"])
-  expect state.day == 4 and text.contains("ran dry")
+  warned = say_all(edit state, ["pump off when mild", "fill 80 before stormy", "next 6"])
+  expect state.day == 3 and warned_hour(warned) is not none
+
+  text = say_all(edit state, ["pump 0-24", "next 6"])
+  expect state.day == 4 and text.contains("ran dry") and warned_hour(text) is none
 }
 
 test "the help explains the reserve and plans" {

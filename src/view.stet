@@ -4,6 +4,7 @@ import ./council
 import ./day
 import ./flushing { Booking }
 import ./game { Game }
+import ./outlook
 import ./pipe { Minute }
 import ./plans { Occasion, Plan, Timing }
 import ./pressure
@@ -62,6 +63,7 @@ pub fn help() -> List<Text> {
     "  - Each setting holds from midnight to midnight. It comes from the `before`",
     "    plan if that sets it, else from the `when` plan, else from the usual.",
     "  - `next DAYS` stops before a storm or a heat wave, unless that has a plan.",
+    "    It always stops before a day when homes alone would empty the tower.",
     "",
     "Keep the town's trust for {council.term_days} days. It falls when taps run dry, water is",
     "over 4 days old, a leak surfaces, a fire is short of water or you're in debt.",
@@ -157,10 +159,15 @@ pub fn pump_lines(state: Game) -> List<Text> {
     labeled("Pump", schedule(today) + reserve),
     labeled("", "That's up to {most} gal{top_ups}, and homes will want {need}."),
   ]
+  if empty_tower_warning(state) is some(warning) { lines.push(labeled("", warning)) }
   names = state.plans.applying(state.sky(), state.next_sky())
     .map(occasion => "{occasion.timing.name} {occasion.sky.name}")
   if not names.is_empty() { lines.push(labeled("Plan", names.join(", "))) }
   lines
+}
+
+pub fn empty_tower_warning(state: Game) -> Text? {
+  "Homes alone would empty the tower at {clock(try outlook.empty_hour(state))}."
 }
 
 fn schedule(chosen: Schedule) -> Text {

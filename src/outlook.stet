@@ -1,0 +1,45 @@
+// Looks ahead through the coming day, with only the pump and the homes that have a main. It leaves
+// out fires, leaks, flushes and pressure.
+import ./game { Game }
+import ./pump { Schedule }
+import ./streets { Street }
+import ./town
+import ./weather { Hour, Weather }
+
+spec fn homes_with_a_main(state: Game) -> Int {
+  Street.all
+    .filter(street => state.network.bore(street) is not none)
+    .sum(street => state.town.homes_on(street))
+}
+
+// What the tower holds after the day's first `hours`, if those homes get all that they want. It's
+// negative if the last of those hours was short.
+spec fn left_after(state: Game, hours: Int) -> Int {
+  if not (0 < hours <= 24) { return state.network.tower.gallons }
+  hour = hours - 1
+  before = left_after(state, hour)
+  schedule = state.plans.call_for(state.schedule, state.sky(), state.next_sky())
+  before
+    + schedule.lift(state.sky(), hour, before)
+    - homes_with_a_main(state) * town.gallons_per_home(state.sky(), hour)
+}
+
+// The first hour in which the tower wouldn't have all that the homes want.
+pub fn empty_hour(state: Game) -> Hour? {
+  claim every hours in 0..=(result else 24) { left_after(state, hours) >= 0 }
+  claim if result is some(hour) { left_after(state, hour + 1) < 0 }
+
+  sky = state.sky()
+  schedule = state.todays_schedule()
+  homes = state.piped_streets().sum(street => state.town.homes_on(street))
+  var level = state.network.tower.gallons
+  for hour in 0..24 {
+    invariant level == left_after(state, hour)
+    invariant every hours in 0..=hour { left_after(state, hours) >= 0 }
+
+    level += schedule.gallons_pumped(sky, hour, level) - homes * town.gallons_per_home(sky, hour)
+    if level < 0 { return hour }
+  }
+
+  none
+}
