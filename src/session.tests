@@ -1044,3 +1044,27 @@ test "a run of days never goes on into a day with a warning, even if that has a 
   _ = say(edit hurried, "next 6")
   while state.day + 1 < hurried.day { expect warned_hour(say(edit state, "next")) is none }
 }
+
+test "a word that fits two commands or two weathers is refused, with its choices" {
+  (line, reply) = each(
+    ("p off when hot", "`p` could be pump or plan."),
+    ("f pond", "`f` could be fill or flush."),
+    ("l hill 6", "`l` could be lay, listen or look."),
+    ("re hill", "`re` could be repair or reserve."),
+    ("fill 90 before s", "`s` could be sunny or stormy."),
+  )
+  var state = Game.new(4)
+  _ = say(edit state, "fill 80 when hot")
+  before = copy state
+  expect say(edit state, line) == reply
+  expect state == before
+}
+
+test "a short form with one meaning is carried out" {
+  var state = Game.new(4)
+  usual = say(edit state, "plan")
+  expect say_all(edit state, ["fill 80 when hot", "pl off when h"]) == usual
+  expect say(edit state, "fi 90 before st") == "{usual}\nBefore stormy   fill 90%"
+  expect say(edit state, "fl t") == "The crew will flush Tannery tonight, for $20."
+  expect say(edit state, "s") == say(edit state, "status")
+}
