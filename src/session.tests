@@ -1068,3 +1068,55 @@ test "a short form with one meaning is carried out" {
   expect say(edit state, "fl t") == "The crew will flush Tannery tonight, for $20."
   expect say(edit state, "s") == say(edit state, "status")
 }
+
+// Expects `start` to do just what its full word does, or to be refused if it starts several. Each
+// line has a `_` where the word goes, and `words` are in the help's order.
+fn expect_no_guess(start: Str, words: [Text], lines: [Text]) {
+  var before = Game.new(1)
+  for sky in weather.Weather.all { _ = say(edit before, "fill 80 when {sky.name}") }
+  meanings = words.filter(word => word.starts_with(start.lower_ascii()))
+  for line in lines {
+    var state = copy before
+    reply = say(edit state, line.replace("_", start))
+    if meanings is [word] {
+      var in_full = copy before
+      expect reply == say(edit in_full, line.replace("_", word)) and state == in_full
+    } else {
+      expect reply.replace(" or ", ", ")
+        == "`{start.lower_ascii()}` could be {meanings.join(", ")}."
+      expect state == before
+    }
+  }
+}
+
+// Every start of these words, in lower case and in upper.
+fn starts_of(words: [Text]) -> Set<Text> {
+  var starts = Set<Text>()
+  for word in words {
+    for size in 1..=word.size {
+      starts.add(word.first_bytes(size))
+      starts.add(word.first_bytes(size).upper_ascii())
+    }
+  }
+
+  starts
+}
+
+test "no start of a command in the help is guessed at, whatever follows it" {
+  set_time_limit(120s)
+  var words = view.help()[..commands.Verb.all.size].map(line => "{line.trim().cut(' ').0}")
+  words.dedup()
+  lines = ["", "2", "22-6", "off", "off when hot", "50 when s", "hill", "hill 6", "tower 40"].map(
+    operands => "_ {operands}"
+  )
+  for start in starts_of(words) { expect_no_guess(start, words, lines) }
+}
+
+test "no start of a weather is guessed at, in any order that takes one" {
+  words = weather.Weather.all.map(sky => "{sky.name}")
+  timing = each("when", "before")
+  lines = ["pump 22-6", "pump off", "fill 50", "reserve 50", "reserve off", "plan off"].map(
+    order => "{order} {timing} _"
+  )
+  for start in starts_of(words) { expect_no_guess(start, words, lines) }
+}
