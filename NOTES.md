@@ -16,6 +16,7 @@
 11. No flush leaves the tower below the reserve.
 12. A day under a plan goes just as if I had typed its settings that midnight.
 13. If `status` warns me just before I run a day, some home with a main goes dry by that hour. If it doesn't, no home finds the tower empty on a day with no fire, leak or flush.
+14. A word that could mean two commands, or two weathers, changes nothing in the game.
 
 ## Other rules
 The owner has settled the first four, on which the spec is silent.
@@ -32,7 +33,7 @@ The owner has settled the first four, on which the spec is silent.
 - The pump's hours, the fill level and the reserve each hold from midnight to midnight. Each comes from the `before` plan that applies, if that sets it, else from the `when` plan, else from the usual. `off` is a setting like any other, and `reserve 0` is `reserve off`.
 - `plan` lists the usual settings and then each plan's own, by weather, `when` first. That's also the reply to any change of a plan. A plan is removed whole.
 - The Pump lines show the coming day's settings. The second counts only my hours, and every home, with a main or without. The Plan line comes after any warning, and names each plan that applies, `before` first, even one whose settings are all overridden.
-- A weather that's cut short means the first that fits of mild, sunny, rainy, hot and stormy. `when`, `before` and `off` are written in full.
+- A word that fits several commands is refused even if the rest of the line suits only one, and the reply quotes it in lower case. `when`, `before` and `off` are written in full.
 - Each hour, the pump runs first. Then each tap gets all that it wants for the hour, or nothing.
 - Homes, hoses and leaks get water just as if no flush were asking. When there isn't enough for all, the one that's furthest short of pressure closes first, whatever it's for.
 - Then each unfinished flush is tried, in the order that `status` lists tonight's. It runs if the tower would still hold the reserve after it, that hour's other taps and the earlier flushes, and it and every running tap have their pressure. Otherwise it waits for the next hour, and the next flush is still tried.

@@ -29,7 +29,7 @@ A fair opening on seed 7:
 | `map`, `look STREET` | Shows the pipes, the age of the water along them, pressures and prices |
 | `status`, `help`, `quit` | |
 
-Commands, streets and weathers can be cut short, as in `n 3` or `lay h 6`. `tower` can be cut to `to`, but `t` is Tannery.
+Commands, streets and weathers can be cut short, as in `n 3` or `lay h 6`. A word that fits more than one command or weather is refused, and the reply lists the choices: `p` could be `pump` or `plan`. `tower` can be cut to `to`, but `t` is Tannery.
 
 `pump`, `fill` and `reserve` may end in `when WEATHER` or `before WEATHER`, as in `fill 80 before stormy`, which puts that one setting in that plan. The weathers are mild, sunny, rainy, hot and stormy. A `when` plan applies on each day of its weather, and a `before` plan on a day of different weather if the next day has its weather. Each of a day's settings comes from the `before` plan if that sets it, else from the `when` plan, else from the usual. A storm or a heat wave that has either kind of plan doesn't stop `next DAYS` by itself.
 

@@ -21,8 +21,7 @@ pub type Command =
   | help
   | quit
 
-// A verb may be cut short, and then means the first one here whose usage starts that way. PLAN
-// stands for `when WEATHER` or `before WEATHER`.
+// These are in the help's order. PLAN stands for `when WEATHER` or `before WEATHER`.
 pub table Verb | usage: Str                   | purpose: Str {
   next         | "next [DAYS]"                | "run a day, or several until something needs you"
   pump         | "pump 22-6 10-14 [PLAN]"     | "set pump hours, or `pump off`"
@@ -41,7 +40,13 @@ pub table Verb | usage: Str                   | purpose: Str {
   quit         | "quit"                       | "leave the game"
 }
 
-pub type Mistake = unknown_verb | unknown_street | misused(Verb)
+fn Verb.word(self) -> Text { @usage.cut(' ').0 }
+
+pub type Mistake =
+  | unknown_verb
+  | unknown_street
+  | misused(Verb)
+  | ambiguous(word: Text, choices: List<Text>)
 
 // Returns none for a blank line.
 pub fn parse(line: Str) -> Command? {
@@ -53,8 +58,19 @@ pub fn parse(line: Str) -> Command? {
 }
 
 fn verb_of(first: Str, second: Str?) -> Verb? {
-  verb = try Verb.all.first_where(verb => verb.usage.starts_with(first))
+  verb = try Verb.from_name(try in_full(first, Verb.all.map(verb => verb.word())))
   if verb is :flush and second is some(word) and is_tower(word) { :flush_tower } else { verb }
+}
+
+// The one name that starts with `word`, or none if no name does. It fails if several do.
+fn in_full(word: Str, names: [Text]) -> Text? {
+  var choices = List<Text>()
+  for name in names {
+    if name.starts_with(word) { choices.push_unique(name) }
+  }
+
+  if choices.size > 1 { fail Mistake.ambiguous(word, choices) }
+  choices.pop()
 }
 
 // `tower` may be cut short, but `t` alone is Tannery.
@@ -98,11 +114,12 @@ fn setting_of(verb: Verb, operands: [Str]) -> Setting? {
   }
 }
 
-// A weather that's cut short means the first that starts that way.
+// A word is read as a weather only after `when` or `before`.
 fn occasion_of(words: [Str]) -> Occasion? {
-  [timing, name] = words else return none
-  sky = try Weather.all.first_where(sky => sky.name.starts_with(name))
-  Occasion { timing: try Timing.from_name(timing), sky }
+  [first, second] = words else return none
+  timing = try Timing.from_name(first)
+  name = try in_full(second, Weather.all.map(sky => "{sky.name}"))
+  Occasion { timing, sky: try Weather.from_name(name) }
 }
 
 // A street's name may be cut short too, and each has its own first letter.

@@ -6,7 +6,7 @@ expect parse("next 7") == :next(7)
 expect parse("next 1") == :next(1)
 expect parse("pump off") == :set(:pump([]), none)
 
-expect parse("p 22-6, 10-24")
+expect parse("pu 22-6, 10-24")
   == :set(:pump([Span { from: 22, to: 6 }, Span { from: 10, to: 24 }]), none)
 
 expect parse("fill 80%") == :set(:fill(80), none)
@@ -40,6 +40,7 @@ test "operands that make no sense are refused" {
     "fill 50 when",
     "fill 50 when foggy",
     "fill 50 w hot",
+    "fill 50 s",
     "fill 50 when hot before stormy",
     "fill when hot 50",
     "pump when hot",
@@ -106,13 +107,16 @@ test "any number of days is read as it's written" (days: Count) {
   expect parse("flush pond every {days}") == :flush(:pond, :repeating(days))
 }
 
-test "a short verb means the first one in the help that starts that way" {
-  expect parse("f 50") == :set(:fill(50), none) and parse("fl p") == :flush(:pond, :once)
-  expect parse("l h 6") == :lay(:hill, :six)
+test "a short verb means the only one that starts that way" {
+  expect parse("fi 50") == :set(:fill(50), none) and parse("fl p") == :flush(:pond, :once)
+  expect parse("la h 6") == :lay(:hill, :six)
   expect parse("li h") == :listen(:hill) and parse("lo h") == :look(:hill)
-  expect parse("r h") == :repair(:hill) and parse("re h") == :repair(:hill)
+  expect parse("rep h") == :repair(:hill)
   expect parse("res 5") == :set(:reserve(5), none)
-  expect parse("p off") == :set(:pump([]), none) and parse("pl") == :plans
+  expect parse("pu off") == :set(:pump([]), none) and parse("pl") == :plans
+  for line in ["f 50", "l h 6", "r h", "re h", "p off"] {
+    expect parse(line) fails :ambiguous(_, _)
+  }
 }
 
 test "each setting may end in any plan" {
@@ -126,15 +130,16 @@ test "each setting may end in any plan" {
   expect parse("plan off {ending}") == :remove_plan(occasion)
 }
 
-test "a short weather means the first that fits" {
-  expect ["m", "s", "r", "h", "st"].filter_map(name => occasion_of(["when", name])?.sky)
+test "a short weather means the only one that fits" {
+  expect ["m", "su", "r", "h", "st"].filter_map(name => occasion_of(["when", name])?.sky)
     == [:mild, :sunny, :rainy, :hot, :stormy]
+  expect occasion_of(["when", "s"]) fails :ambiguous(_, _)
 }
 
 test "`tower` can be cut short to `to`, and only `flush` takes it" {
   word = each("to", "tow", "towe", "tower", "Tower")
   expect parse("fl {word} 45") == :flush_tower(45)
-  expect parse("f {word} 45") fails :misused(:fill)
+  expect parse("fi {word} 45") fails :misused(:fill)
   for line in ["look {word}", "listen {word}", "repair {word}", "lay {word} 4"] {
     expect parse(line) fails :unknown_street
   }

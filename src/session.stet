@@ -195,6 +195,10 @@ fn explain(mistake: Mistake) -> Text {
       usage = verb.usage.replace("PLAN", "when|before WEATHER")
       "Write `{usage}` to {verb.purpose}."
     }
+    :ambiguous(word, choices) => {
+      last = choices.size - 1
+      "`{word}` could be {choices[..last].join(", ")} or {choices[last]}."
+    }
   }
 }
 

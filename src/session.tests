@@ -631,11 +631,11 @@ test "a bad percent, weather or ending gets the command's usage, and changes not
   expect say(edit state, "plan") == "Usual           pump 7-12, fill 100%, reserve off"
 }
 
-test "the old short forms keep their meanings beside the new ones" {
+test "a letter more tells apart the words that share a start" {
   var state = Game.new(1)
-  expect say(edit state, "p 22-6").starts_with("Pump      22-6, filling to 100%\n")
-  expect say(edit state, "re hill").starts_with("The crew digs up Hill")
-  expect say(edit state, "res 25% when s").ends_with("\nWhen sunny      reserve 25%")
+  expect say(edit state, "pu 22-6").starts_with("Pump      22-6, filling to 100%\n")
+  expect say(edit state, "rep hill").starts_with("The crew digs up Hill")
+  expect say(edit state, "res 25% when su").ends_with("\nWhen sunny      reserve 25%")
 }
 
 test "the Pump lines show the coming day's settings, and name the plans that apply" {
@@ -1067,6 +1067,7 @@ test "a short form with one meaning is carried out" {
   expect say(edit state, "fi 90 before st") == "{usual}\nBefore stormy   fill 90%"
   expect say(edit state, "fl t") == "The crew will flush Tannery tonight, for $20."
   expect say(edit state, "s") == say(edit state, "status")
+  expect say(edit state, "h").contains("A word that fits more than one command or weather")
 }
 
 // Expects `start` to do just what its full word does, or to be refused if it starts several. Each

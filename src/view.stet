@@ -54,6 +54,7 @@ pub fn welcome(seed: Int) -> List<Text> {
 pub fn help() -> List<Text> {
   Verb.all.map(verb => "  {verb.usage.pad_end(28)}{verb.purpose}") + [
     "Commands, streets and weathers can be cut short, as in `n 3` or `lay h 6`.",
+    "A word that fits more than one command or weather, such as `p`, is refused.",
     "",
     "PLAN is `when WEATHER` or `before WEATHER`, as in `fill 90 before stormy`, and",
     "puts that one setting in that plan. Without it, you change the usual setting.",
