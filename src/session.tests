@@ -1121,3 +1121,25 @@ test "no start of a weather is guessed at, in any order that takes one" {
   )
   for start in starts_of(words) { expect_no_guess(start, words, lines) }
 }
+
+// The map's Hoses for Broad, Market, Tannery, Ferry, Church, Hill, School and Pond.
+fn hoses_shown(edit state: Game) -> Text {
+  rows = answer(edit state, "map").lines
+  state.piped_streets().map(street => rows[Int(street) + 1].last_bytes(1)).join(" ")
+}
+
+test "the map doesn't promise a fourth hose that the morning's fire won't get" {
+  var state = Game.new(449)
+  _ = say_all(edit state, ["pump 22-6", "lay broad 4", "next", "next", "next", "next"])
+  expect hoses_shown(edit state) == "3 3 3 3 1 0 3 3"
+
+  text = say(edit state, "next")
+  expect text.contains("A house fire on Ferry") and text.contains("got 36,000 of 48,000 gal.")
+}
+
+test "the map's hoses share the mains and the tower with the showers" {
+  var state = Game.new(1)
+  expect hoses_shown(edit state) == "6 6 4 4 1 0 6 6"
+  _ = say(edit state, "flush tower 5")
+  expect hoses_shown(edit state) == "1 1 1 1 0 0 1 1"
+}
