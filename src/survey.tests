@@ -1,3 +1,4 @@
+import random
 import ./pressure { Tap }
 
 fn aged(gallons: Int, whole_days: Int) -> Slug {
@@ -71,4 +72,50 @@ test "the map gives each hydrant its own number of hoses" {
   // Tannery's has 109.6 feet to spare, and five hoses lose 107.3. Ferry's fifth needs 129 of 124.6.
   expect map(Game.new(1))[1..13].map(row => row.last_bytes(1)).join(" ")
     == "6 6 5 4 0 0 1 1 0 0 6 6"
+}
+
+type NewHomes = Int where 0 <= it <= 220
+type Level = Int where 0 <= it < 200_000
+type Hoses = Int where 1 <= it <= 6
+
+fn expect_hoses_as_mapped(take state: Game, level: Int) {
+  _ = state.network.pump(200_000, 200_000, state.now())
+  state.network.drain_tower(200_000 - level)
+  supply = state.network.supply()
+  showers = state.town.taps(state.sky(), 7).filter(tap => state.piped_streets().has(tap.street))
+  rows = map(state)
+  for street in Street.all {
+    shown = rows[Int(street) + 1].last_bytes(1).to_int() else panic("a row ends with its hoses")
+    hose = Tap { use: :fire, street, number: 0, height: 100 * street.foot, gallons: 3000 }
+    wanted = showers + List.filled(shown, hose)
+    if shown > 0 {
+      expect supply.serve(wanted).count(tap => tap == hose) == shown
+    }
+
+    has_room_for_another = wanted.sum(tap => tap.gallons) + 3000 <= level
+      and supply.grades(wanted + [hose])[Int(street)] is some(grade)
+      and grade - hose.height >= 20 * 231
+    expect shown == 6 or (shown < 6 and not has_room_for_another)
+  }
+}
+
+test "a fire at shower time gets every hose on the map, which leaves none out" (
+  seed: u32,
+  bores: [Bore?; 12],
+  built: NewHomes,
+  level: Level,
+  hoses: Hoses,
+) {
+  set_time_limit(120s)
+  var state = Game { ..Game.new(seed), day: 9 }, rng = random.new(seed)
+  for week in 1..=4 { _ = state.town.open_street(7 * week) }
+  for street in Street.all {
+    is_fed = street is not :union or state.network.bore(:depot) is not none
+    if is_fed and bores[Int(street)] is some(bore) { state.network.lay(street, bore) }
+  }
+
+  _ = state.town.grow(built, state.piped_streets(), edit rng)
+  homes = state.piped_streets().sum(street => state.town.homes_on(street))
+  just_enough = homes * town.gallons_per_home(state.sky(), 7) + 3000 * hoses
+  for gallons in [level, just_enough - 1, just_enough] { expect_hoses_as_mapped(state, gallons) }
 }
