@@ -41,6 +41,7 @@ The owner has settled the first four, on which the spec is silent.
 - A street complains once a day for each reason that its homes ran dry: no main, a tower with less than a home wanted after that hour's homes, hoses and leaks and before its flushes, or else low pressure. A home counts once against trust.
 - A report's lowest pressure is read at each street's top house with its tap open, even if that house went dry.
 - The map's pressures are for every house showering at once, with no leak, hose or flush. They read 0 if the tower hasn't one shower's worth.
+- The map's Hoses counts all of those showers, even one that the hoses would leave short of pressure. So a fire may get more hoses than the map gives.
 - Weather comes in spells of three days: 30% mild, 20% sunny, 20% hot and 30% rainy. Two rainy spells in three end in a storm. The first spell is mild, and the second has rain in place of heat.
 - A home uses 250 gallons on a mild day, 275 on a sunny one, 215 in rain or a storm and 337 in a heat wave. Water sells for $7.50 a thousand gallons, a hookup brings $25, and wages are $120 a day.
 - Money is kept in cents and shown in whole dollars, but a debt of under a dollar shows its cents.

@@ -35,6 +35,8 @@ Commands, streets and weathers can be cut short, as in `n 3` or `lay h 6`. A wor
 
 If the coming day would empty the tower, a third Pump line names the first hour that's short: `Homes alone would empty the tower at 16:00.` The reply to `flush tower` ends with the same warning, and `next DAYS` stops before such a day, even if it has a plan. The warning starts from the tower's present level, and counts the day's pumping and all that homes with a main want. It leaves out fires, leaks, flushes and pressure, so homes can still go dry without one.
 
+The map's Hoses is at shower time: the most, up to six, that have their 20 psi while every house showers, with an hour's water in the tower for both. Leaks or a falling tower can lower it.
+
 A main's flush has from 00:00 to 03:00, and waits in any hour when it would take water or pressure that another tap needs, or leave less than the reserve. It costs $20 if it draws any water, and nothing otherwise. It looks only at its own hour, so it may still use water that a home or a hose would have wanted later. Homes, hoses, leaks and new mains may draw on the reserve, so a flush needs a tower that's been filled above it.
 
 `flush tower` costs $20 then and there, even if that runs into debt, and is refused if there's nothing to let out. It stops at the coming day's reserve, which the Pump line shows, so lower that first to go further. The water goes down the tower's own drain, and counts as flushed in the next report. What's left is as old as before, until the pump mixes in fresh.

@@ -40,6 +40,11 @@ pub fn on_day(day: Int, homes: Town, edit rng: Rng) -> Fire? {
 }
 
 fn hoses(street: Street, count: Int) -> List<Tap> {
+  claim result.size == count
+  claim every tap in result {
+    tap == Tap { ..tap, use: :fire, street, height: 100 * street.foot, gallons: 3000 }
+  }
+
   height = street.foot * pressure.foot
   List.filled_by(count, number => Tap { use: :fire, street, number, height, gallons: hose_gallons })
 }
@@ -70,9 +75,17 @@ pub fn Fire.outcome(self) -> Outcome {
   if @drawn == @needed() { :saved } else if @drawn * 2 >= @needed() { :damaged } else { :lost }
 }
 
-// How many of the largest fire's hoses a street's hydrant could feed if nothing else were running.
-pub fn rating(supply: Supply, street: Street) -> Int {
-  supply.serve(hoses(street, Blaze.row.hoses)).size
+// How many of the largest fire's hoses a street's hydrant could feed while all the `others` run.
+pub fn rating(supply: Supply, street: Street, others: [Tap]) -> Int {
+  claim 0 <= result <= 6
+  claim result == 0 or pressure.has_room_beside(supply, hoses(street, result), others)
+  claim every more in result + 1..=6 {
+    not pressure.has_room_beside(supply, hoses(street, more), others)
+  }
+
+  var count = Blaze.row.hoses
+  while count > 0 and not supply.can_run_beside(hoses(street, count), others) { count -= 1 }
+  count
 }
 
 test "a fire is judged by how much of its water it got" {

@@ -58,6 +58,13 @@ pub spec fn can_all_run(supply: Supply, taps: [Tap]) -> Bool {
     and every tap in taps { is_reached(supply, tap, taps) }
 }
 
+// The tower has an hour's water for both lists, and `taps` have their pressure while both run. The
+// others count in full, even if they'd be short of pressure themselves.
+pub spec fn has_room_beside(supply: Supply, taps: [Tap], others: [Tap]) -> Bool {
+  (others + taps).sum(tap => tap.gallons) <= supply.gallons
+    and every tap in taps { is_reached(supply, tap, others + taps) }
+}
+
 // Every tap that's left out would fail, or make another fail, if it were opened too.
 pub spec fn leaves_none_needlessly_dry(supply: Supply, wanted: [Tap], running: [Tap]) -> Bool {
   every tap in wanted { running.has(tap) or not can_all_run(supply, running + [tap]) }
@@ -162,8 +169,19 @@ fn Tap.margin(self, grades: [Int?]) -> Int? { (try grades[Int(@street)]) - @heig
 fn Supply.can_run(self, taps: [Tap]) -> Bool {
   claim result == can_all_run(self, taps)
 
-  if taps.sum(tap => tap.gallons) > @gallons { return false }
-  grades = @grades(taps)
+  @can_feed(taps, running: taps)
+}
+
+pub fn Supply.can_run_beside(self, taps: [Tap], others: [Tap]) -> Bool {
+  claim result == has_room_beside(self, taps, others)
+
+  @can_feed(taps, running: others + taps)
+}
+
+// Whether there's water for all that's running, and pressure for those of them that are in `taps`.
+fn Supply.can_feed(self, taps: [Tap], running: [Tap]) -> Bool {
+  if running.sum(tap => tap.gallons) > @gallons { return false }
+  grades = @grades(running)
   taps.all(tap => tap.margin(grades) is some(margin) and margin >= 0)
 }
 

@@ -5,7 +5,7 @@ import ./fire
 import ./game { Game }
 import ./orders
 import ./pipe { Minute, Slug }
-import ./pressure
+import ./pressure { Tap }
 import ./streets { Bore, Street }
 import ./town
 import ./view { days, labeled }
@@ -17,7 +17,9 @@ pub fn map(state: Game) -> List<Text> {
   var rows: List<List<Text>> = [
     ["Tower", "Homes", "Height", "Main", "Age in days", "07:00", "Hoses"],
   ]
-  grades = shower_grades(state)
+  supply = state.network.supply()
+  showers = shower_taps(state)
+  grades = supply.grades(showers)
   is_empty = state.network.tower.gallons < town.gallons_per_home(state.sky(), shower_hour)
   for index, street in Street.all {
     homes = state.town.homes_on(street)
@@ -29,7 +31,7 @@ pub fn map(state: Game) -> List<Text> {
       state.network.bore(street).map(bore => "{bore.inches} in") else "none",
       age_strip(state.network.water(street), state.now()),
       grades[index].map(grade => view.psi(if is_empty { 0 } else { grade - top })) else "",
-      "{fire.rating(state.network.supply(), street)}",
+      "{fire.rating(supply, street, showers)}",
     ])
   }
 
@@ -37,15 +39,15 @@ pub fn map(state: Game) -> List<Text> {
   text.lines().map(line => "{line.trim_end()}") + [
     "Water flows left to right along each main, and is stale once past 4 days old.",
     "At the tower's present level, 07:00 is the top house's pressure at shower time",
-    "(it needs 20 psi), and Hoses is what the hydrant can feed (fires need 2 to 6).",
+    "(it needs 20 psi). Hoses is what the hydrant can feed at shower time (fires",
+    "need 2 to 6), and leaks or a falling tower can lower it.",
   ]
 }
 
-// The pressures if every house on a main showered at once.
-fn shower_grades(state: Game) -> List<Int?> {
-  taps = state.town.taps(state.sky(), shower_hour)
+// Every house on a main, showering at once.
+fn shower_taps(state: Game) -> List<Tap> {
+  state.town.taps(state.sky(), shower_hour)
     .filter(tap => state.network.bore(tap.street) is not none)
-  state.network.supply().grades(taps)
 }
 
 // The lines that join a street to its feeder.

@@ -1,5 +1,4 @@
 import random
-import ./pressure { Tap }
 
 fn aged(gallons: Int, whole_days: Int) -> Slug {
   Slug { gallons, pumped_at: -whole_days * day.minutes_per_day }
@@ -44,7 +43,7 @@ test "a street can be looked at, with a main or without" {
 
 test "the map gives the top house's height, and its pressure at shower time" {
   // The water stands at 175.8 feet, the house at 98.1, and showers lose 9.8 in the mains.
-  expect map(Game.new(1)).has("  | |-Hill     26/45   98 ft  3 in  111111111111  29 psi      1")
+  expect map(Game.new(1)).has("  | |-Hill     26/45   98 ft  3 in  111111111111  29 psi      0")
 }
 
 type Dregs = Int where 0 <= it <= 2500
@@ -69,9 +68,15 @@ test "the map shows no pressure just when a house couldn't shower" (seed: u32, i
 }
 
 test "the map gives each hydrant its own number of hoses" {
-  // Tannery's has 109.6 feet to spare, and five hoses lose 107.3. Ferry's fifth needs 129 of 124.6.
+  // Tannery's has 109.6 feet to spare, and five hoses lose 107.3 even before the showers.
   expect map(Game.new(1))[1..13].map(row => row.last_bytes(1)).join(" ")
-    == "6 6 5 4 0 0 1 1 0 0 6 6"
+    == "6 6 4 4 0 0 1 0 0 0 6 6"
+}
+
+test "the legend says when the hoses are counted, and what can lower them" {
+  legend = map(Game.new(1))[13..].join(" ")
+  expect legend.contains("Hoses is what the hydrant can feed at shower time")
+  expect legend.contains("leaks or a falling tower can lower it")
 }
 
 type NewHomes = Int where 0 <= it <= 220
