@@ -1143,3 +1143,22 @@ test "the map's hoses share the mains and the tower with the showers" {
   _ = say(edit state, "flush tower 5")
   expect hoses_shown(edit state) == "1 1 1 1 0 0 1 1"
 }
+
+test "the crew hears no leak once the tower has run dry" {
+  var state = Game.new(3)
+  _ = say_all(edit state, ["flush pond", "pump off", "next 3", "next"])
+  expect state.day == 4 and state.leaks.beyond(:broad) == 375
+  expect say(edit state, "listen broad") == "There's too little water in the tower to hear a leak."
+}
+
+test "listening takes 2,000 gallons in the tower, and a missing main is named first" {
+  var state = Game.new(1)
+  expect warned_hour(say(edit state, "flush tower 1")) == 5
+  expect say(edit state, "listen broad")
+    == "The crew hears nothing leaking from Broad or beyond it. You have $3,940."
+
+  expect warned_hour(say(edit state, "flush tower 0")) == 0
+  expect say(edit state, "listen broad") == "There's too little water in the tower to hear a leak."
+  expect say(edit state, "listen depot") == "That street has no main."
+  expect state.cents == 3920 * 100
+}
