@@ -27,6 +27,10 @@ pub spec fn can_lay(state: Game, street: Street, bore: Bore) -> Bool {
 
 pub spec fn has_main(state: Game, street: Street) -> Bool { state.network.bore(street) is not none }
 
+pub spec fn can_listen(state: Game, street: Street) -> Bool {
+  has_main(state, street) and state.network.tower.gallons >= 2000
+}
+
 spec fn is_mended(was: Leaks, now: Leaks, street: Street) -> Bool {
   every each: Street {
     now.rate(each) == if each == street { 0 } else { was.rate(each) }
@@ -114,7 +118,7 @@ pub fn flush_tower(edit state: Game, level: Percent) -> Int {
 
 // Returns the gallons an hour that leak from this main and those beyond it.
 pub fn listen(edit state: Game, street: Street) -> Int {
-  claim succeeds == has_main(old state, street)
+  claim succeeds == can_listen(old state, street)
   claim if fails { identical(state, old state) }
   claim if succeeds { state.cents == old state.cents - listen_price }
   claim if succeeds {

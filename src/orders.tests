@@ -58,3 +58,20 @@ test "the tower is let down to the higher of the level and the reserve" {
   expect flush_tower(edit state, 40) == 105_666 - left
   expect state.network.tower.gallons == left
 }
+
+type Dregs = Int where 0 <= it <= 4000
+type LeakRate = Int where 200 <= it <= 1400
+
+test "a leak that's heard has water to leak, and 2,000 gallons is enough to hear it" (
+  dregs: Dregs,
+  rate: LeakRate,
+) {
+  for level in [dregs, 1999, 2000] {
+    var state = Game.new(1)
+    state.network.drain_tower(state.network.tower.gallons - level)
+    state.leaks.spring(:hill, rate)
+    heard = listen(edit state, :broad) catch _ { 0 }
+    expect heard <= state.network.deliver(state.leaks.taps()).sum(each => each.tap.gallons)
+    expect (heard == rate) == (level >= 2000)
+  }
+}

@@ -25,7 +25,8 @@ spec fn takes_effect(state: Game, command: Command) -> Bool {
     :next(_) | :set(_, _) => true
     :remove_plan(occasion) => state.plans.get(occasion) is not none
     :lay(street, bore) => orders.can_lay(state, street, bore)
-    :flush(street, _) | :listen(street) | :repair(street) => orders.has_main(state, street)
+    :flush(street, _) | :repair(street) => orders.has_main(state, street)
+    :listen(street) => orders.can_listen(state, street)
     :flush_tower(level) => orders.can_flush_tower(state, level)
     :plans | :map | :look(_) | :status | :help | :quit => false
   }
