@@ -24,7 +24,7 @@ A fair opening on seed 7:
 | `lay STREET INCHES` | Lays or replaces a main, of 3, 4, 6 or 8 inches. A wide one keeps its pressure, but its water is older |
 | `flush STREET [every N\|off]` | Runs off a main's water tonight, or every N days |
 | `flush tower PERCENT` | Lets old water out of the tower at once, down to this level but not below the reserve |
-| `listen STREET` | Measures the leaks on a main and all those beyond it |
+| `listen STREET` | Measures the leaks on a main and all those beyond it, if the tower holds at least 2,000 gallons |
 | `repair STREET` | Digs up one main, and mends any leak in it |
 | `map`, `look STREET` | Shows the pipes, the age of the water along them, pressures and prices |
 | `status`, `help`, `quit` | |
@@ -69,7 +69,7 @@ The proofs start from a command that's been read, and stop before anything is pr
 
 **Orders, money and fires**
 - A refused order, a mistake, a blank line or a question such as `map` changes nothing in the game, money included.
-- An order to flush a main, listen or repair is refused just when the street has no main. One to lay is refused just when that main is there already, or there isn't the cash, the feeder or the water for it.
+- An order to flush a main or repair is refused just when the street has no main. One to listen is refused just when it has none, or the tower holds under 2,000 gallons. One to lay is refused just when that main is there already, or there isn't the cash, the feeder or the water for it.
 - Laying, listening and repairing each cost their price, once. A new main or a repair mends that street's leak and no other, and listening to a main measures just the leaks on it and beyond it.
 - `flush tower` leaves just the higher of the level asked for and the coming day's reserve, and is refused just when the tower holds no more than that. It costs $20, once, and changes no setting, plan or booked flush.
 - A main's flush is booked for the nights that were asked for, `off` cancels all of a street's flushes, and other streets keep theirs.

@@ -12,10 +12,16 @@ pub type Refusal =
   | already_laid
   | no_main
   | no_spare_water
+  | too_dry_to_listen
   | obstacle(Obstacle)
 
+// A visit may be had on credit. Otherwise a leak could run up a debt that kept it from being
+// mended.
 pub const listen_price = 40 * 100
 pub const repair_price = 200 * 100
+
+// What the tower has to hold for a leak to be heard.
+const gallons_to_listen = 2000
 
 pub fn main_price(street: Street, bore: Bore) -> Int { street.feet * bore.cents_per_foot }
 
@@ -87,7 +93,7 @@ pub fn flush(edit state: Game, street: Street, frequency: Frequency) {
   claim succeeds == has_main(old state, street)
   claim if fails { identical(state, old state) }
 
-  if state.network.bore(street) is none { fail Refusal.no_main }
+  check_main(state, street)
   state.flushes.book(street, frequency, state.day)
 }
 
@@ -129,7 +135,9 @@ pub fn listen(edit state: Game, street: Street) -> Int {
     })
   }
 
-  pay_for_visit(edit state, street, listen_price)
+  check_main(state, street)
+  if state.network.tower.gallons < gallons_to_listen { fail Refusal.too_dry_to_listen }
+  state.cents -= listen_price
   state.leaks.beyond(street)
 }
 
@@ -139,15 +147,13 @@ pub fn repair(edit state: Game, street: Street) -> Int {
   claim if fails { identical(state, old state) }
   claim if succeeds { is_repaired(old state, state, street) }
 
-  pay_for_visit(edit state, street, repair_price)
+  check_main(state, street)
+  state.cents -= repair_price
   rate = state.leaks.rate(street)
   state.leaks.mend(street)
   rate
 }
 
-// A visit may be had on credit. Otherwise a leak could run up a debt that kept it from being
-// mended.
-fn pay_for_visit(edit state: Game, street: Street, price: Int) {
+fn check_main(state: Game, street: Street) {
   if state.network.bore(street) is none { fail Refusal.no_main }
-  state.cents -= price
 }

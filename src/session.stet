@@ -210,6 +210,7 @@ fn refuse(refusal: Refusal, state: Game) -> Text {
     :too_costly(cents) => "That costs {view.dollars(cents)}. {balance(state)}"
     :no_main => "That street has no main."
     :no_spare_water => "The tower has no water to spare."
+    :too_dry_to_listen => "There's too little water in the tower to hear a leak."
     :already_laid => "That street has a main of that width already."
     :obstacle(:no_feeder(street)) => "{street.title} needs a main first."
     :obstacle(:too_little_water(gallons)) =>

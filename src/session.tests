@@ -239,6 +239,7 @@ test "each refusal says why, and changes nothing" {
     ("flush vista every 2", "That street has no main."),
     ("flush tower 1", "The tower has no water to spare."),
     ("listen vista", "That street has no main."),
+    ("listen broad", "There's too little water in the tower to hear a leak."),
     ("repair vista", "That street has no main."),
     ("lay hill 3", "That street has a main of that width already."),
     ("lay union 3", "Depot needs a main first."),
