@@ -1163,3 +1163,24 @@ test "listening takes 2,000 gallons in the tower, and a missing main is named fi
   expect say(edit state, "listen depot") == "That street has no main."
   expect state.cents == 3920 * 100
 }
+
+test "flushing the tower names the reserve that stopped it, before any warning" {
+  var state = Game.new(7)
+  _ = say_all(edit state, ["pump 22-6", "fill 65", "flush ferry every 1", "flush pond every 1"])
+  expect say_all(edit state, ["next 5", "reserve 5", "flush tower 0"]) == """
+    The crew lets 95,440 gal out of the tower, leaving 10,000. You have $4,895.
+    It stopped at the reserve of 5%.
+    Homes alone would empty the tower at 07:00.
+    """
+}
+
+test "a refusal to flush the tower names the reserve if nothing else is in the way" {
+  var state = Game.new(1)
+  expect say_all(edit state, ["reserve 50 when mild", "flush tower 40"]) == """
+    The crew lets 5,666 gal out of the tower, leaving 100,000. You have $3,980.
+    It stopped at the reserve of 50%.
+    """
+  expect say(edit state, "flush tower 40")
+    == "The tower has no water to spare above the reserve of 50%."
+  expect say(edit state, "flush tower 50") == "The tower has no water to spare."
+}
