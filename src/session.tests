@@ -1184,3 +1184,27 @@ test "a refusal to flush the tower names the reserve if nothing else is in the w
     == "The tower has no water to spare above the reserve of 50%."
   expect say(edit state, "flush tower 50") == "The tower has no water to spare."
 }
+
+test "`flush tower` names the day's reserve just when it would have gone further without one" (
+  level: pump.Percent,
+  reserve: pump.Percent,
+) {
+  ending = each("", "when mild")
+  for (asked, kept) in [(level, reserve), (reserve, level), (level, level)] {
+    for gallons in [0, 2000 * asked, 2000 * asked + 1, 2000 * kept, 2000 * kept + 1, 200_000] {
+      if gallons > tower.capacity { continue }
+      var unreserved = holding(Game.new(1), gallons)
+      var state = copy unreserved
+      _ = say(edit unreserved, "flush tower {asked}")
+      reply = say_all(edit state, ["reserve 30", "reserve {kept} {ending}", "flush tower {asked}"])
+      left = state.network.tower.gallons
+      if left == unreserved.network.tower.gallons {
+        expect not reply.contains("reserve")
+      } else if left == gallons {
+        expect reply == "The tower has no water to spare above the reserve of {kept}%."
+      } else {
+        expect reply.lines().get(1) == "It stopped at the reserve of {kept}%."
+      }
+    }
+  }
+}
