@@ -39,7 +39,7 @@ The map's Hoses is at shower time: the most, up to six, that have their 20 psi w
 
 A main's flush has from 00:00 to 03:00, and waits in any hour when it would take water or pressure that another tap needs, or leave less than the reserve. It costs $20 if it draws any water, and nothing otherwise. It looks only at its own hour, so it may still use water that a home or a hose would have wanted later. Homes, hoses, leaks and new mains may draw on the reserve, so a flush needs a tower that's been filled above it.
 
-`flush tower` costs $20 then and there, even if that runs into debt, and is refused if there's nothing to let out. It stops at the coming day's reserve, which the Pump line shows, so lower that first to go further. The water goes down the tower's own drain, and counts as flushed in the next report. What's left is as old as before, until the pump mixes in fresh.
+`flush tower` costs $20 then and there, even if that runs into debt, and is refused if there's nothing to let out. It stops at the coming day's reserve, and says so. Lower that first to go further. The water goes down the tower's own drain, and counts as flushed in the next report. What's left is as old as before, until the pump mixes in fresh.
 
 ## What's proved
 The proofs start from a command that's been read, and stop before anything is printed. Most are about one order, one hour or one day. The next section lists the joins between them that are only tested.

@@ -12,6 +12,7 @@ pub type Refusal =
   | already_laid
   | no_main
   | no_spare_water
+  | only_reserve_left(Percent)
   | too_dry_to_listen
   | obstacle(Obstacle)
 
@@ -114,9 +115,10 @@ pub fn flush_tower(edit state: Game, level: Percent) -> Int {
   claim fails or state.network.tower.gallons >= 2000 * state.todays_schedule().reserve
   claim fails or state.network.tower.gallons >= 2000 * level
 
-  kept = pump.gallons_at(max(level, state.todays_schedule().reserve))
-  spare = state.network.tower.gallons - kept
-  if spare <= 0 { fail Refusal.no_spare_water }
+  reserve = state.todays_schedule().reserve
+  if state.network.tower.gallons <= pump.gallons_at(level) { fail Refusal.no_spare_water }
+  spare = state.network.tower.gallons - pump.gallons_at(max(level, reserve))
+  if spare <= 0 { fail Refusal.only_reserve_left(reserve) }
   state.network.drain_tower(spare)
   state.cents -= flushing.price
   spare

@@ -10,6 +10,7 @@ import ./network { Network }
 import ./orders { Refusal }
 import ./outlook
 import ./plans
+import ./pump { Percent }
 import ./survey
 import ./view
 
@@ -143,15 +144,7 @@ fn obey(edit state: Game, command: Command) -> List<Text> {
         },
       ]
     }
-    :flush_tower(level) => {
-      gallons = orders.flush_tower(edit state, level).with_commas()
-      left = state.network.tower.gallons.with_commas()
-      var lines: List<Text> = [
-        "The crew lets {gallons} gal out of the tower, leaving {left}. {balance(state)}",
-      ]
-      if view.empty_tower_warning(state) is some(warning) { lines.push(warning) }
-      lines
-    }
+    :flush_tower(level) => flush_tower(edit state, level)
     :listen(street) => {
       rate = orders.listen(edit state, street)
       heard = if rate == 0 { "nothing" } else { "{rate.with_commas()} gal/h" }
@@ -168,6 +161,17 @@ fn obey(edit state: Game, command: Command) -> List<Text> {
     :help => view.help()
     :quit => ["You hang the valve key back on its nail."]
   }
+}
+
+fn flush_tower(edit state: Game, level: Percent) -> List<Text> {
+  gallons = orders.flush_tower(edit state, level).with_commas()
+  left = state.network.tower.gallons.with_commas()
+  var lines = List<Text>()
+  lines.push("The crew lets {gallons} gal out of the tower, leaving {left}. {balance(state)}")
+  reserve = state.todays_schedule().reserve
+  if reserve > level { lines.push("It stopped at the reserve of {reserve}%.") }
+  if view.empty_tower_warning(state) is some(warning) { lines.push(warning) }
+  lines
 }
 
 // Stops early after a day that the player should see, before weather that calls for a plan and has
@@ -210,6 +214,7 @@ fn refuse(refusal: Refusal, state: Game) -> Text {
     :too_costly(cents) => "That costs {view.dollars(cents)}. {balance(state)}"
     :no_main => "That street has no main."
     :no_spare_water => "The tower has no water to spare."
+    :only_reserve_left(level) => "The tower has no water to spare above the reserve of {level}%."
     :too_dry_to_listen => "There's too little water in the tower to hear a leak."
     :already_laid => "That street has a main of that width already."
     :obstacle(:no_feeder(street)) => "{street.title} needs a main first."

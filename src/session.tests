@@ -880,12 +880,16 @@ test "the help lists `flush tower`, `t` is still Tannery, and the tower is no st
 
 test "flushing the tower stops at the reserve, and is refused at or below it" {
   var state = Game.new(1)
-  expect say_all(edit state, ["reserve 50", "flush tower 40"])
-    == "The crew lets 5,666 gal out of the tower, leaving 100,000. You have $3,980."
+  expect say_all(edit state, ["reserve 50", "flush tower 40"]) == """
+    The crew lets 5,666 gal out of the tower, leaving 100,000. You have $3,980.
+    It stopped at the reserve of 50%.
+    """
 
-  _ = say(edit state, "reserve {each(50, 60)}")
+  reserve = each(50, 60)
+  _ = say(edit state, "reserve {reserve}")
   before = copy state
-  expect say(edit state, "flush tower 0") == "The tower has no water to spare."
+  expect say(edit state, "flush tower 0")
+    == "The tower has no water to spare above the reserve of {reserve}%."
   expect state == before
 }
 
