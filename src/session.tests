@@ -718,7 +718,8 @@ test "a day under a plan goes just as if its settings had been typed that midnig
       if timing is :before and is_coming { _ = say(edit typed, order.line()) }
     }
 
-    expect view.pump_lines(planned)[..2] == view.pump_lines(typed)
+    expect view.pump_lines(planned).filter(line => not line.starts_with("Plan"))
+      == view.pump_lines(typed)
     if tower_levels[today - 8] is some(level) {
       expect say(edit planned, "flush tower {level}") == say(edit typed, "flush tower {level}")
     }
@@ -947,6 +948,16 @@ test "flushing the tower too far gets a warning, which follows the pump's settin
     """
   expect warned_hour(say(edit state, "pump 22-6")) is none
   expect warned_hour(say(edit state, "fill 0")) == 6
+}
+
+test "the warning counts the day's plans, and comes before the Plan line" {
+  var state = Game.new(1)
+  expect say_all(edit state, ["flush tower 3", "pump off when mild", "pump 0-24"]) == """
+    Pump      off
+              That's up to 0 gal, and homes will want 44,750.
+              Homes alone would empty the tower at 06:00.
+    Plan      when mild
+    """
 }
 
 fn holding(take state: Game, gallons: Int) -> Game {
