@@ -1,6 +1,11 @@
 # Notes
 ## Open questions about the spec
-- Should `flush tower` be able to go below the reserve? The ticket says "down to that level", but doesn't name rule 11, so the order stops at the reserve (seed 1: `reserve 50`, `flush tower 40` leaves 100,000 gallons, not 80,000). To go lower, lower the reserve first.
+- Should `repair` give a leak's rate when the tower is empty? The ticket names only `listen`, so it still does (seed 3: `flush pond`, `pump off`, `next 3`, `next`, and then `repair church` "stops 375 gal/h").
+
+The owner has settled the earlier questions, with no change:
+- `flush tower` doesn't go below the reserve.
+- A new street's first 8 families pay no hookup.
+- The reasons given for dry homes stay as they are.
 
 ## Rules that must always hold
 1. Every gallon pumped is stored, used, flushed or leaked.
@@ -52,7 +57,7 @@ The owner has settled the first four, on which the spec is silent.
 - That water passes through no main, and counts as flushed, once, in the next report and the closing account. What's left keeps its age.
 - The tower is flushed between days, and not in any hour, so rule 8 doesn't hold it back. With no reserve, `flush tower 0` empties it, and homes go dry until the pump runs.
 - After `flush`, any start of `tower` from `to` on means the tower, and `t` means Tannery.
-- A leak starts about every fifth day, grows by a tenth a day, and surfaces at 1,000 gallons an hour. Digging where there's none costs the same. `repair` mends a leak and gives its rate even when the tower is empty.
+- A leak starts about every fifth day, grows by a tenth a day, and surfaces at 1,000 gallons an hour. Digging where there's none costs the same.
 - The flow at 03:00 is what homes and leaks drew. It leaves out hoses, so that a fire doesn't look like a leak.
 - From day 5 there's a fire about every sixth day, and the largest kind only from day 15. A building is saved with all the water that its hoses need, damaged with at least half, and otherwise lost. Its home stays on the map.
 - A fire's story gives each reason that its hoses went without, in the order they came: no main, a tower with less than a hose wanted after that hour's homes, hoses and leaks and before its flushes, or else low pressure.

@@ -59,12 +59,14 @@ The proofs start from a command that's been read, and stop before anything is pr
 - No home, hose or leak is held back for that hour's flushes, or to keep the reserve.
 - Flushes then take turns. Each runs just when it can without cutting off another tap, earlier flushes included, or leaving less than the reserve. That the turns are in the order that `status` lists is only tested.
 - An hour in which a flush draws water ends with at least that day's reserve in the tower.
+- A hydrant's count of hoses is the most, up to six, that have their 20 psi beside the other taps that are counted, with an hour's water for all. That the map counts every house's shower is only tested.
 - The tower's water rises evenly from 160 feet to 190. Every house asks for water in every hour, at its own height, and every other tap is at the foot of its street.
 
 **The pump**
 - In each of a day's 24 hours, it lifts nothing without power. Otherwise it aims for the reserve, or in a chosen hour for the higher of that and the fill level. It lifts 8,000 gallons, or just enough to get there.
 - Each hour is charged for just what it lifted. The reserve's share is just the gallons and cents beyond what the chosen hours and fill level asked for.
 - A whole day runs by the same pump hours, fill level and reserve. Each comes from the `before` plan if that sets it, else the `when` plan, else the usual. That the day then goes as if they had been typed is only tested.
+- The look ahead finds the first hour that's short, and nothing if none is. It goes from the tower's present level, by the pump's rule and the coming day's settings, and counts just the homes with a main. That the real day bears out a warning, or the lack of one, is only tested.
 - `pump`, `fill` and `reserve` set just what was asked for, as the usual setting or in the one plan that was named. `plan off` removes just that plan, and changes nothing if there's none. No other command changes a setting or a plan. No command starts the pump except by running a day.
 
 **Orders, money and fires**
@@ -80,7 +82,7 @@ The proofs start from a command that's been read, and stop before anything is pr
 
 **What the proofs take for granted**
 - They take the map, the pipe widths, the formula for pipe losses and the prices of mains and power as given, along with simple lookups such as a street's number of homes. They rely on the claims of Stet's libraries.
-- They don't rule out a crash. They say what's true when a step finishes, and a few assume that sharing out an hour's water, and looking up the weather and the day's settings, do finish.
+- They don't rule out a crash. They say what's true when a step finishes, and a few assume that sharing out an hour's water, listing a fire's hoses, and looking up the weather and the day's settings, do finish.
 
 The compiler checks that a game uses no clock, file or fresh luck, so its replies depend only on the seed and the lines typed. Replaying the built program is tested.
 
@@ -89,10 +91,10 @@ The compiler checks that a game uses no clock, file or fresh luck, so its replie
   - An hour opens all of its hoses and leaks, and nothing else in a day moves a main's water.
   - A day's power bill, and the reserve's share of the pumping, are the sums of its hours.
   - `next` changes no money, water or reading except by running its days.
-- Reading commands, including every level, span of hours, street, width and plan.
+- Reading commands, including every level, span of hours, street, width and plan, and refusing each short form that has two meanings.
 - What's printed, in replies and in reports. Each meter appears under its own name, and a term's daily reports add up to its closing account.
 - The gallons that a home uses in each hour and weather, the gauges, and the complaints of dry homes.
-- The reason that's given for a dry home or hose, or for an unfinished flush.
+- The reason that's given for a dry home or hose, an unfinished flush, or a flush of the tower that's stopped or refused.
 - Trust, the score, when `next` stops, growth, leaks, the weather, and the rest of a fire.
 - Simulated players play whole terms. A careful one does well, and neglecting any one part of the job lowers the score on the seed that's tried.
 

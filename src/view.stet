@@ -64,7 +64,7 @@ pub fn help() -> List<Text> {
     "  - Each setting holds from midnight to midnight. It comes from the `before`",
     "    plan if that sets it, else from the `when` plan, else from the usual.",
     "  - `next DAYS` stops before a storm or a heat wave, unless that has a plan.",
-    "    It always stops before a day when homes alone would empty the tower.",
+    "    Plan or not, it stops before a day when homes alone would empty the tower.",
     "",
     "Keep the town's trust for {council.term_days} days. It falls when taps run dry, water is",
     "over 4 days old, a leak surfaces, a fire is short of water or you're in debt.",
