@@ -1,12 +1,4 @@
 # Notes
-## Open questions about the spec
-- Should `repair` give a leak's rate when the tower is empty? The ticket names only `listen`, so it still does (seed 3: `flush pond`, `pump off`, `next 3`, `next`, and then `repair church` "stops 375 gal/h").
-
-The owner has settled the earlier questions, with no change:
-- `flush tower` doesn't go below the reserve.
-- A new street's first 8 families pay no hookup.
-- The reasons given for dry homes stay as they are.
-
 ## Rules that must always hold
 1. Every gallon pumped is stored, used, flushed or leaked.
 2. Water leaves a pipe in the order it entered.
@@ -24,7 +16,6 @@ The owner has settled the earlier questions, with no change:
 14. A word that could mean two commands, or two weathers, changes nothing in the game.
 
 ## Other rules
-The owner has settled the first four, on which the spec is silent.
 - The player serves a term of six weeks, and is dismissed early if the town's trust runs out.
 - The fire brigade's water counts as used. The water in a main that's replaced counts as flushed.
 - The tower is well mixed, so all of its water has one average age.
@@ -57,11 +48,11 @@ The owner has settled the first four, on which the spec is silent.
 - That water passes through no main, and counts as flushed, once, in the next report and the closing account. What's left keeps its age.
 - The tower is flushed between days, and not in any hour, so rule 8 doesn't hold it back. With no reserve, `flush tower 0` empties it, and homes go dry until the pump runs.
 - After `flush`, any start of `tower` from `to` on means the tower, and `t` means Tannery.
-- A leak starts about every fifth day, grows by a tenth a day, and surfaces at 1,000 gallons an hour. Digging where there's none costs the same.
+- A leak starts about every fifth day, grows by a tenth a day, and surfaces at 1,000 gallons an hour. Digging where there's none costs the same. `repair` gives the leak's rate even when the tower is empty.
 - The flow at 03:00 is what homes and leaks drew. It leaves out hoses, so that a fire doesn't look like a leak.
 - From day 5 there's a fire about every sixth day, and the largest kind only from day 15. A building is saved with all the water that its hoses need, damaged with at least half, and otherwise lost. Its home stays on the map.
 - A fire's story gives each reason that its hoses went without, in the order they came: no main, a tower with less than a hose wanted after that hour's homes, hoses and leaks and before its flushes, or else low pressure.
-- A new street gets 8 families on days 7, 14, 21 and 28, with a main or without. Other homes are built only on settled streets with a main: each day, one for each 20 of trust, and up to three more.
+- A new street gets 8 families on days 7, 14, 21 and 28, with a main or without, and they pay no hookup. Other homes are built only on settled streets with a main: each day, one for each 20 of trust, and up to three more.
 - Trust starts at 50, and stays between 0 and 100. A day with no complaints earns 1. Dry taps cost up to 15, stale water up to 8, each surfaced leak 1 and debt 3. A fire earns 5, or costs 4 or 12.
 - `next DAYS` stops after a fire, a dry tap, a new street or a loss of 3 or more trust. It stops before a day with a warning, and before a storm or a heat wave that has neither kind of plan. It always runs its first day, even after a warning.
 - The score is homes times trust, plus whole dollars, over ten. Any fraction is dropped once, at the end. The council's verdict improves at a trust of 1, 40, 70 and 90.
