@@ -1,4 +1,7 @@
 // These tests play whole games, through the commands that a player types.
+import ./play/player {
+  SettingOrder, figures, left_alone_until, readme_opening, say, say_all, warned_hour,
+}
 import ./pump
 import ./streets { Bore, Street }
 import ./tower
@@ -13,8 +16,6 @@ data Habits {
   mends_leaks: Bool = true,
   flushes: Bool = true,
 }
-
-fn say(edit state: Game, line: Str) -> Text { answer(edit state, line).lines.join("\n") }
 
 // Pumps enough for the day and to refill the tower, but a shortfall can wait for a cheap hour.
 fn schedule_pump(edit state: Game, habits: Habits) {
@@ -117,10 +118,9 @@ type Few = Int where 1 <= it <= 4
 
 type Move =
   | next(Few)
-  | pump(Hour, Hour)
-  | fill(pump.Percent)
-  | reserve(pump.Percent)
-  | plan(Order, plans.Timing, weather.Weather)
+  | set(SettingOrder)
+  | empty_span(Hour)
+  | plan(SettingOrder, plans.Timing, weather.Weather)
   | remove_plan(plans.Timing, weather.Weather)
   | lay(Street, Bore)
   | flush(Street, Few?)
@@ -135,9 +135,8 @@ type Move =
 fn Move.line(self) -> Text {
   match self {
     :next(days) => "next {days}"
-    :pump(from, to) => "pump {from}-{to}"
-    :fill(percent) => "fill {percent}"
-    :reserve(percent) => "reserve {percent}"
+    :set(order) => order.line()
+    :empty_span(hour) => "pump {hour}-{hour}"
     :plan(order, timing, sky) => "{order.line()} {timing.name} {sky.name}"
     :remove_plan(timing, sky) => "plan off {timing.name} {sky.name}"
     :lay(street, bore) => "lay {street.name} {bore.inches}"
@@ -151,10 +150,6 @@ fn Move.line(self) -> Text {
     :map => "map"
     :help => "help"
   }
-}
-
-fn figures(line: Str) -> List<Int> {
-  line.replace(",", "").words().filter_map(word => word.to_int())
 }
 
 // Checks that each day's printed readings balance, and returns what they say went into storage.
@@ -220,15 +215,15 @@ test "an empty tower shows no pressure" {
 
 test "a tower that's under 1% full still shows its pressure" {
   var state = Game.new(1)
-  for order in ["pump 22-24", "fill 1", "next 2", "next"] { _ = say(edit state, order) }
+  _ = say_all(edit state, ["pump 22-24", "fill 1", "next 2", "next"])
   expect say(edit state, "status").contains("] 0%, 1,216 gal")
   expect not say(edit state, "map").contains(" 0 psi")
 }
 
 test "a debt of under a dollar is shown, since it costs trust" {
   var state = Game.new(1)
-  for order in ["pump 7-8", "lay depot 4", "lay church 8"] { _ = say(edit state, order) }
-  for _ in 0..3 { _ = say(edit state, "repair hill") }
+  _ = say_all(edit state, ["pump 7-8", "lay depot 4", "lay church 8"])
+  _ = say_all(edit state, ["repair hill"; 3])
   text = say(edit state, "next")
   expect text.contains("-3 debt") and text.contains("184 homes, -$0.38, trust 48")
 }
@@ -247,7 +242,7 @@ test "each refusal says why, and changes nothing" {
     ("lay depot 4", "It takes 718 gal to fill that main, and the tower has less."),
   )
   var state = Game.new(1)
-  for order in ["pump off", "next 2", "next"] { _ = say(edit state, order) }
+  _ = say_all(edit state, ["pump off", "next 2", "next"])
   state.cents = 1000 * 100
   before = copy state
   expect say(edit state, line) == reason
@@ -257,10 +252,7 @@ test "each refusal says why, and changes nothing" {
 test "the pump stops at the level that was typed, however low" {
   percent = each(0, 1, 5, 10)
   var state = Game.new(1)
-  for order in ["pump off", "next 2", "next", "pump 0-3", "fill {percent}"] {
-    _ = say(edit state, order)
-  }
-
+  _ = say_all(edit state, ["pump off", "next 2", "next", "pump 0-3", "fill {percent}"])
   before = state.network.meters.pumped
   dregs = state.network.tower.gallons
 
@@ -275,7 +267,7 @@ test "the pump stops at the level that was typed, however low" {
 // The gallons flushed on each of the first four nights, after these orders.
 fn flushed_after(lines: [Str]) -> List<Int> {
   var state = Game.new(1), nights = List<Int>()
-  for line in lines { _ = say(edit state, line) }
+  _ = say_all(edit state, lines)
   for _ in 0..4 {
     _ = say(edit state, "next")
     nights.push(state.network.meters.flushed - nights.sum())
@@ -366,32 +358,29 @@ test "a run of days stops just when the rules say, and plays them as single days
   expect 0 < quiet_days < 40
 }
 
-// What's said of the fire on a game's last day, after one order at the start.
-fn fire_on_day(last: Int, seed: Int, order: Str) -> Text {
-  var state = Game.new(seed)
-  _ = say(edit state, order)
-  while state.day < last { _ = say(edit state, "next") }
+// Runs a day, and returns what's said of its fire.
+fn fire_story(take state: Game) -> Text {
   (_, some(rest)) = say(edit state, "next").cut_text("FIRE") else panic("the day has a fire")
   rest.cut_text("Calls").0
 }
 
 test "a fire on a street with no main says so" {
-  story = fire_on_day(7, seed: 69, order: "pump 22-6")
+  story = fire_story(left_alone_until(7, seed: 69, orders: ["pump 22-6"]))
   expect story.contains("A house fire on Orchard at 05:00!")
   expect story.contains("There's no main.") and not story.contains("pressure")
 }
 
 test "a fire that's short of pressure says so, even if the tower runs dry later" {
   // Church's main feeds one hose of the four, for three hours, and then the tower is empty.
-  story = fire_on_day(5, seed: 1090, order: "pump 0-3")
+  story = fire_story(left_alone_until(5, seed: 1090, orders: ["pump 0-3"]))
   expect story.contains("Its 4 hoses got 9,000 of 48,000 gal.")
   expect story.contains("The pressure fell short. The tower ran dry.")
 }
 
 test "topping up the tower every hour doesn't make its water stale early" {
   var state = Game.new(19)
-  for order in ["pump 0-24", "fill 95"] { _ = say(edit state, order) }
-  for _ in 0..7 { _ = say(edit state, "next") }
+  _ = say_all(edit state, ["pump 0-24", "fill 95"])
+  _ = say_all(edit state, ["next"; 7])
 
   // School's oldest water on day 8 is just short of four days old.
   text = say(edit state, "next")
@@ -400,27 +389,13 @@ test "topping up the tower every hour doesn't make its water stale early" {
 
 test "the gauge doesn't show enough pressure at a home that ran dry for want of it" {
   var state = Game.new(25)
-  for order in ["pump 22-7", "fill 45", "fl f every 1", "fl p every 1", "lay d 3", "lay o 4"] {
-    _ = say(edit state, order)
-  }
-
-  for _ in 0..6 { _ = say(edit state, "next") }
+  _ = say_all(edit state, [
+    "pump 22-7", "fill 45", "fl f every 1", "fl p every 1", "lay d 3", "lay o 4",
+  ])
+  _ = say_all(edit state, ["next"; 6])
   text = say(edit state, "next")
   expect text.contains("Hill: 1 home ran dry at 07:00. The pressure was too low.")
   expect text.contains("lowest pressure 19 psi on Hill")
-}
-
-// The reply to the last of these lines.
-fn say_all(edit state: Game, lines: [Str]) -> Text {
-  var reply = ""
-  for line in lines { reply = say(edit state, line) }
-  reply
-}
-
-fn left_alone_until(day_number: Int, seed: Int) -> Game {
-  var state = Game.new(seed)
-  while state.day < day_number { _ = say(edit state, "next") }
-  state
 }
 
 test "flushes take turns, and leave the hill its pressure" {
@@ -440,8 +415,7 @@ test "a flush waits for a hose, and finishes after the fire" {
 }
 
 test "flushes that have room run every night, as in the README's opening" {
-  var state = Game.new(7)
-  _ = say_all(edit state, ["pump 22-6", "fill 65", "flush ferry every 1", "flush pond every 1"])
+  var state = readme_opening()
   text = say_all(edit state, ["next"; 5])
   expect text.contains("flushed 5,874,") and text.contains("wages $160")
   expect text.contains("198 homes, $4,915, trust 55")
@@ -591,8 +565,7 @@ test "a flush that waits for the reserve and then finishes isn't news" {
 }
 
 fn planned_for_a_storm() -> Game {
-  var state = Game.new(7)
-  _ = say_all(edit state, ["pump 22-6", "fill 65", "flush ferry every 1", "flush pond every 1"])
+  var state = readme_opening()
   _ = say_all(edit state, ["fill 80 before stormy", "pump 10-16 when st", "fill 55 when rainy"])
   _ = say(edit state, "pump 0-6 10-16 when rainy")
   state
@@ -673,23 +646,11 @@ test "a `before` plan is for the day before its weather begins, and `off` overri
   expect fourth.contains("tower down to 35%") and not fourth.contains("The reserve")
 }
 
-type Order = pump(Hour, Few) | pump_off | fill(pump.Percent) | reserve(pump.Percent) | reserve_off
-
-fn Order.line(self) -> Text {
-  match self {
-    :pump(from, length) => "pump {from}-{(from + 3 * length) % 24}"
-    :pump_off => "pump off"
-    :fill(percent) => "fill {percent}"
-    :reserve(percent) => "reserve {percent}"
-    :reserve_off => "reserve off"
-  }
-}
-
 fn day_report(reply: Str) -> Text { reply.cut_text("--- Before").0 }
 
 test "a day under a plan goes just as if its settings had been typed that midnight" (
   seed: u32,
-  orders: [(Order, plans.Timing, weather.Weather); 16],
+  orders: [(SettingOrder, plans.Timing, weather.Weather); 16],
   tower_levels: [pump.Percent?; 3],
 ) {
   set_time_limit(120s)
@@ -920,12 +881,6 @@ test "the closing account counts the tower's flush, once" {
   expect text.count("flushed 25,666,") == 1 and text.contains("\nFlushed      25,666 gal\n")
 }
 
-// The hour that a reply warns of, if it has a warning.
-fn warned_hour(reply: Str) -> Int? {
-  rest = try reply.cut_text("Homes alone would empty the tower at ").1
-  rest.cut_text(":00.").0.to_int() else panic("a warning names an hour")
-}
-
 test "a run of days stops before the homes empty the tower, and the Pump lines say when" {
   var state = Game.new(1)
   for line in ["pump 22-6", "fill 15"] { expect warned_hour(say(edit state, line)) is none }
@@ -971,7 +926,7 @@ fn holding(take state: Game, gallons: Int) -> Game {
 data Midnight {
   seed: u32,
   schedule: pump.Schedule,
-  plans: [(Order, plans.Timing); 2],
+  plans: [(SettingOrder, plans.Timing); 2],
   is_new_street_piped: Bool,
 }
 
@@ -1034,7 +989,7 @@ test "a warning comes true by its hour, and homes alone never empty the tower wi
 test "every reply that should warn gives the status's warning, in its place" (
   midnight: Midnight,
   sky: weather.Weather,
-  order: Order,
+  order: SettingOrder,
 ) {
   var state = midnight.game(sky)
   _ = say(edit state, "reserve off")
@@ -1180,8 +1135,7 @@ test "listening takes 2,000 gallons in the tower, and a missing main is named fi
 }
 
 test "flushing the tower names the reserve that stopped it, before any warning" {
-  var state = Game.new(7)
-  _ = say_all(edit state, ["pump 22-6", "fill 65", "flush ferry every 1", "flush pond every 1"])
+  var state = readme_opening()
   expect say_all(edit state, ["next 5", "reserve 5", "flush tower 0"]) == """
     The crew lets 95,440 gal out of the tower, leaving 10,000. You have $4,895.
     It stopped at the reserve of 5%.
