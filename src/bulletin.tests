@@ -1,5 +1,6 @@
 import random
 import ./council { Mark }
+import ./fixtures { set_tower }
 import ./game { Game }
 import ./leaks { Leaks }
 import ./pressure { Tap }
@@ -11,9 +12,7 @@ fn crowded_town(in_tower: Int) -> Game {
   var state = Game.new(1), rng = random.new(1)
   _ = state.town.grow(100, [:church, :hill], edit rng)
   state.schedule.hours = [false; 24]
-  gallons = state.network.tower.gallons - in_tower
-  _ = state.network.deliver([Tap { use: :flush, street: :broad, number: 0, height: 0, gallons }])
-  expect state.network.tower.gallons == in_tower
+  set_tower(edit state, in_tower)
   state
 }
 

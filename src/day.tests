@@ -1,5 +1,6 @@
 import random
 import ./bulletin
+import ./fixtures { set_tower }
 import ./pressure { Tap }
 import ./pump { Percent, Schedule, Span }
 import ./streets { Bore }
@@ -116,13 +117,11 @@ fn burn(edit state: Game, blaze: fire.Blaze, street: Street) -> Fire {
   report.fire else panic("the report keeps its fire")
 }
 
-test "a large fire is put out from the reserve, and lost without one" {
-  var full = Game.new(1), low = Game.new(1)
-  _ = low.network.deliver([
-    Tap { use: :flush, street: :broad, number: 0, height: 0, gallons: 60_000 },
-  ])
-  expect burn(edit full, :row, :market).outcome() == :saved
-  expect full.network.meters.fires == 90_000
+test "a large fire is put out from a tower that's half full, and lost from a lower one" {
+  var half_full = Game.new(1), low = Game.new(1)
+  set_tower(edit low, half_full.network.tower.gallons - 60_000)
+  expect burn(edit half_full, :row, :market).outcome() == :saved
+  expect half_full.network.meters.fires == 90_000
 
   lost = burn(edit low, :row, :market)
   expect lost.outcome() == :lost and lost.causes == [:empty_tower]
@@ -174,8 +173,7 @@ test "a fire's story gives every reason that its hoses went without, and no othe
   var state = Game.new(1)
   state.schedule.hours = [false; 24]
   state.network.lay(:church, bore)
-  gallons = state.network.tower.gallons - in_tower * 1000
-  _ = state.network.deliver([Tap { use: :flush, street: :broad, number: 0, height: 0, gallons }])
+  set_tower(edit state, in_tower * 1000)
 
   // These have a wide main, one of any width, a narrow one and none. Orchard has no homes yet, so
   // only a fire can say that it has no main.
@@ -205,12 +203,7 @@ test "once the hill is built up, morning showers dry its top houses" {
 type NewHomes = Int where 0 <= it <= 90
 
 fn after_showers(take state: Game, take report: Report, in_tower: Int) -> Report {
-  // Only a very deep drain has the pressure to take most of the tower in an hour.
-  gallons = state.network.tower.gallons - in_tower
-  _ = state.network.deliver([
-    Tap { use: :flush, street: :broad, number: 0, height: -100_000, gallons },
-  ])
-  expect state.network.tower.gallons == in_tower
+  set_tower(edit state, in_tower)
   run_hour(edit state, edit report, 7, state.schedule)
   report
 }
@@ -237,7 +230,7 @@ test "the gauge is under 20 psi just when a home goes dry, at any level" (
   }
 
   _ = state.town.grow(built, [:church, :hill, :vista, :orchard], edit rng)
-  _ = state.network.pump(200_000, 200_000, state.now())
+  set_tower(edit state, 200_000)
 
   // Closes in on the level at which the first home goes dry, to the gallon.
   var low = 20_000, high = 200_000
@@ -470,12 +463,7 @@ test "flushes go as the model says, on a night with a fire or little water" (
 ) {
   set_time_limit(120s)
   var state = Game.new(1)
-  if dregs is some(left) {
-    drain = at_foot(:leak, :broad, state.network.tower.gallons - left)
-    _ = state.network.deliver([Tap { ..drain, height: -100_000 }])
-    expect state.network.tower.gallons == left
-  }
-
+  if dregs is some(left) { set_tower(edit state, left) }
   state.leaks.spring(:tannery, 300)
   flushed = Set.of(flushes).keys().filter(street => state.piped_streets().has(street))
   for street in flushed { state.flushes.book(street, :once, state.day) }
@@ -497,10 +485,10 @@ test "flushes go as the model says, on a night when the tower is near its reserv
   var state = Game.new(1)
   state.schedule.reserve = reserve
   for hour, is_on in is_pumping { state.schedule.hours[hour] = is_on }
-  _ = state.network.pump(200_000, 200_000, 0)
-  gallons = 200_000 - (2000 * reserve + spare).clamp(0, 199_999)
-  _ = state.network.deliver([Tap { ..at_foot(:leak, :broad, gallons), height: -1_000_000 }])
-  expect state.network.tower.gallons == 200_000 - gallons
+
+  // Filling it first makes the tower's water fresher than the mains', whatever level it's left at.
+  set_tower(edit state, 200_000)
+  set_tower(edit state, (2000 * reserve + spare).clamp(0, 200_000))
 
   flushed = Set.of(flushes).keys().filter(street => state.piped_streets().has(street))
   for street in flushed { state.flushes.book(street, :once, state.day) }
@@ -523,8 +511,7 @@ test "a flush that takes the tower's last gallon isn't why a home went without" 
   for day in [7, 14, 21, 28] { _ = state.town.open_street(day) }
   state.network.lay(:vista, :three)
   _ = state.town.grow(30, [:vista], edit rng)
-  drain = at_foot(:leak, :broad, state.network.tower.gallons - 2000)
-  _ = state.network.deliver([Tap { ..drain, height: -100_000 }])
+  set_tower(edit state, 2000)
 
   // A tower this low doesn't reach the top of Vista. The flush wants all that the other taps leave.
   var unflushed = copy state, its_report = copy report

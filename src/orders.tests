@@ -1,3 +1,5 @@
+import ./fixtures { set_tower }
+
 test "a main is paid for by the foot" {
   var state = Game.new(1)
   lay(edit state, :depot, :six)
@@ -47,7 +49,7 @@ test "the tower is let down to a level for $20, even on credit, and only once" {
 
 test "a single gallon is enough to let out" {
   var state = Game.new(1)
-  _ = state.network.pump(8000, 106_001, state.now())
+  set_tower(edit state, 106_001)
   expect flush_tower(edit state, 53) == 1
 }
 
@@ -68,7 +70,7 @@ test "a leak that's heard has water to leak, and 2,000 gallons is enough to hear
 ) {
   for level in [dregs, 1999, 2000] {
     var state = Game.new(1)
-    state.network.drain_tower(state.network.tower.gallons - level)
+    set_tower(edit state, level)
     state.leaks.spring(:hill, rate)
     heard = listen(edit state, :broad) catch _ { 0 }
     expect heard <= state.network.deliver(state.leaks.taps()).sum(each => each.tap.gallons)

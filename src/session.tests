@@ -1,4 +1,5 @@
 // These tests play whole games, through the commands that a player types.
+import ./fixtures { set_tower }
 import ./play/player {
   SettingOrder, figures, left_alone_until, readme_opening, say, say_all, warned_hour,
 }
@@ -915,13 +916,6 @@ test "the warning counts the day's plans, and comes before the Plan line" {
     """
 }
 
-fn holding(take state: Game, gallons: Int) -> Game {
-  _ = state.network.pump(tower.capacity, gallons, state.now())
-  extra = state.network.tower.gallons - gallons
-  if extra > 0 { state.network.drain_tower(extra) }
-  state
-}
-
 // A game in any weather, with any settings and plans, and a new street with a main or without.
 data Midnight {
   seed: u32,
@@ -945,8 +939,14 @@ fn Midnight.game(self, sky: weather.Weather) -> Game {
   state
 }
 
+fn is_warned(take state: Game, in_tower: Int) -> Bool {
+  set_tower(edit state, in_tower)
+  warned_hour(say(edit state, "status")) is not none
+}
+
 // Holds the status against the day that follows it.
-fn expect_day_as_foretold(take state: Game) {
+fn expect_day_as_foretold(take state: Game, in_tower: Int) {
+  set_tower(edit state, in_tower)
   warning = warned_hour(say(edit state, "status"))
   is_leaking = state.leaks.beyond(:broad) > 0
   report = day.run(edit state)
@@ -976,13 +976,12 @@ test "a warning comes true by its hour, and homes alone never empty the tower wi
     // Closes in on the level at which the warning stops, to the gallon.
     var low = 0, high = tower.capacity
     while high - low > 1 {
-      level = (low + high) / 2
-      status = view.status(holding(quiet, level)).join("\n")
-      if warned_hour(status) is none { high = level } else { low = level }
+      middle = (low + high) / 2
+      if is_warned(quiet, middle) { low = middle } else { high = middle }
     }
 
-    for level in [low / 2, low, high] { expect_day_as_foretold(holding(quiet, level)) }
-    expect_day_as_foretold(holding(troubled, low))
+    for in_tower in [low / 2, low, high] { expect_day_as_foretold(quiet, in_tower) }
+    expect_day_as_foretold(troubled, low)
   }
 }
 
@@ -1162,7 +1161,8 @@ test "`flush tower` names the day's reserve just when it would have gone further
   for (asked, kept) in [(level, reserve), (reserve, level), (level, level)] {
     for gallons in [0, 2000 * asked, 2000 * asked + 1, 2000 * kept, 2000 * kept + 1, 200_000] {
       if gallons > tower.capacity { continue }
-      var unreserved = holding(Game.new(1), gallons)
+      var unreserved = Game.new(1)
+      set_tower(edit unreserved, gallons)
       var state = copy unreserved
       _ = say(edit unreserved, "flush tower {asked}")
       reply = say_all(edit state, ["reserve 30", "reserve {kept} {ending}", "flush tower {asked}"])

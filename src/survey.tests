@@ -1,4 +1,5 @@
 import random
+import ./fixtures { set_tower }
 
 fn aged(gallons: Int, whole_days: Int) -> Slug {
   Slug { gallons, pumped_at: -whole_days * day.minutes_per_day }
@@ -50,8 +51,7 @@ type Dregs = Int where 0 <= it <= 2500
 
 // Leaves this much in the tower, and tries a shower in each street's top house.
 fn expect_map_matches_showers(take state: Game, in_tower: Int) {
-  gallons = state.network.tower.gallons - in_tower
-  _ = state.network.deliver([Tap { use: :flush, street: :broad, number: 0, height: 0, gallons }])
+  set_tower(edit state, in_tower)
   rows = map(state)
   showers = state.town.taps(state.sky(), 7)
   for street in state.piped_streets() {
@@ -80,12 +80,11 @@ test "the legend says when the hoses are counted, and what can lower them" {
 }
 
 type NewHomes = Int where 0 <= it <= 220
-type Level = Int where 0 <= it < 200_000
+type Level = Int where 0 <= it <= 200_000
 type Hoses = Int where 1 <= it <= 6
 
 fn expect_hoses_as_mapped(take state: Game, level: Int) {
-  _ = state.network.pump(200_000, 200_000, state.now())
-  state.network.drain_tower(200_000 - level)
+  set_tower(edit state, level)
   supply = state.network.supply()
   showers = state.town.taps(state.sky(), 7).filter(tap => state.piped_streets().has(tap.street))
   rows = map(state)
