@@ -394,7 +394,13 @@ fn houses(report: Report, numbers: fn(Service) -> List<Int>) -> Set<(Street, Int
   Set.of(Street.all.flat_map(street => numbers(on(report, street)).map(each => (street, each))))
 }
 
-fn expect_day_as_modeled(edit state: Game, flushed: [Street], outbreak: Fire?) {
+// Books a flush of each of these streets that has a main, and runs a day in both the game and the
+// model. `blaze` has the kind, the street and the first hour of any fire.
+fn expect_day_as_modeled(edit state: Game, flushes: [Street], blaze: (fire.Blaze, Street, Int)?) {
+  flushed = Set.of(flushes).keys().filter(street => state.piped_streets().has(street))
+  for street in flushed { state.flushes.book(street, :once, state.day) }
+  outbreak = blaze.map(((kind, street, start)) => Fire { blaze: kind, street, start })
+
   was = copy state
   var model = Model { network: was.network }
   for street in flushed {
@@ -444,12 +450,8 @@ test "two days go as the model says, whatever the weather and the trouble" (
     if piped.has(street) { state.leaks.spring(street, rate) }
   }
 
-  flushed = Set.of(flushes).keys().filter(street => piped.has(street))
-  for street in flushed { state.flushes.book(street, :once, state.day) }
   _ = state.town.open_street(7)
-
-  outbreak = blaze.map(((kind, street, start)) => Fire { blaze: kind, street, start })
-  expect_day_as_modeled(edit state, flushed, outbreak)
+  expect_day_as_modeled(edit state, flushes, blaze)
   expect_day_as_modeled(edit state, [], none)
 }
 
@@ -465,11 +467,7 @@ test "flushes go as the model says, on a night with a fire or little water" (
   var state = Game.new(1)
   if dregs is some(left) { set_tower(edit state, left) }
   state.leaks.spring(:tannery, 300)
-  flushed = Set.of(flushes).keys().filter(street => state.piped_streets().has(street))
-  for street in flushed { state.flushes.book(street, :once, state.day) }
-
-  outbreak = blaze.map(((kind, street, start)) => Fire { blaze: kind, street, start })
-  expect_day_as_modeled(edit state, flushed, outbreak)
+  expect_day_as_modeled(edit state, flushes, blaze)
 }
 
 type Spare = Int where -3000 <= it <= 12_000
@@ -490,11 +488,7 @@ test "flushes go as the model says, on a night when the tower is near its reserv
   set_tower(edit state, 200_000)
   set_tower(edit state, (2000 * reserve + spare).clamp(0, 200_000))
 
-  flushed = Set.of(flushes).keys().filter(street => state.piped_streets().has(street))
-  for street in flushed { state.flushes.book(street, :once, state.day) }
-
-  outbreak = blaze.map(((kind, street, start)) => Fire { blaze: kind, street, start })
-  expect_day_as_modeled(edit state, flushed, outbreak)
+  expect_day_as_modeled(edit state, flushes, blaze)
 }
 
 test "debt is judged after the day's hookups are paid" {
