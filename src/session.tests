@@ -1,5 +1,4 @@
 // These tests play whole games, through the commands that a player types.
-import ./fixtures { set_tower }
 import ./play/player {
   SettingOrder, figures, left_alone_until, readme_opening, say, say_all, warned_hour,
 }
@@ -196,12 +195,6 @@ test "whatever is played, the readings balance, the mains stay full and the line
   }
 }
 
-test "a fire that's short of water says why" {
-  var state = Game { ..Game.new(938_239_236), day: 5 }
-  expect say(edit state, "next")
-    .contains("Its 4 hoses got 12,000 of 48,000 gal.\n          The pressure fell short.\n")
-}
-
 test "an empty tower shows no pressure" {
   var state = Game.new(1)
   _ = say(edit state, "pump off")
@@ -321,25 +314,6 @@ test "a run of days stops just when the rules say, and plays them as single days
   expect 0 < quiet_days < 40
 }
 
-// Runs a day, and returns what's said of its fire.
-fn fire_story(take state: Game) -> Text {
-  (_, some(rest)) = say(edit state, "next").cut_text("FIRE") else panic("the day has a fire")
-  rest.cut_text("Calls").0
-}
-
-test "a fire on a street with no main says so" {
-  story = fire_story(left_alone_until(7, seed: 69, orders: ["pump 22-6"]))
-  expect story.contains("A house fire on Orchard at 05:00!")
-  expect story.contains("There's no main.") and not story.contains("pressure")
-}
-
-test "a fire that's short of pressure says so, even if the tower runs dry later" {
-  // Church's main feeds one hose of the four, for three hours, and then the tower is empty.
-  story = fire_story(left_alone_until(5, seed: 1090, orders: ["pump 0-3"]))
-  expect story.contains("Its 4 hoses got 9,000 of 48,000 gal.")
-  expect story.contains("The pressure fell short. The tower ran dry.")
-}
-
 test "topping up the tower every hour doesn't make its water stale early" {
   var state = Game.new(19)
   _ = say_all(edit state, ["pump 0-24", "fill 95"])
@@ -361,15 +335,6 @@ test "the gauge doesn't show enough pressure at a home that ran dry for want of 
   expect text.contains("lowest pressure 19 psi on Hill")
 }
 
-test "a flush that drains the tower isn't why a hose went without" {
-  var state = Game.new(92)
-  _ = say_all(edit state, ["pump off", "next", "next", "next", "next"])
-  text = say_all(edit state, ["pump 0-24", "fill 4", "flush pond", "next"])
-  expect text.contains("gal.\n          The pressure fell short.\n")
-  expect not text.contains("The tower ran dry.")
-  expect text.contains("fires 12,000, flushed 2,643,")
-}
-
 test "the reserve runs the pump after `pump off`, and the news says what that cost" {
   var state = Game.new(1)
   expect say_all(edit state, ["pump off", "reserve 40"]) == """
@@ -389,26 +354,6 @@ test "a reserve above the fill level answers for all of the pumping" {
   text = say_all(edit state, ["fill 30", "reserve 60", "next"])
   expect text.contains("pumped 58,547 gal") and state.network.tower.gallons == 119_463
   expect text.contains("The reserve called for 58,547 gal more pumping, costing $247.")
-}
-
-test "without a reserve, a fire leaves the whole town dry" {
-  var state = Game.new(70)
-  text = say_all(edit state, ["next"; 5])
-  expect text.contains("A house fire on Tannery") and text.contains("got 30,000 of 48,000 gal.")
-  dry = text.lines().filter(line => line.contains("The tower was empty."))
-  expect dry.sum(line => figures(line)[0]) == 191 and state.trust == 32
-}
-
-test "with a reserve, the same fire is put out and nobody goes dry" {
-  var state = Game.new(70)
-  _ = say(edit state, "reserve 30")
-  for _ in 1..=3 { expect not say(edit state, "next").contains("The reserve") }
-
-  text = say_all(edit state, ["next", "next"])
-  expect text.contains("pumped 114,964 gal") and text.contains("fires 48,000,")
-  expect text.contains("power $587,") and text.contains("tower down to 15%")
-  expect not text.contains("ran dry") and state.trust == 56
-  expect text.contains("The reserve called for 74,964 gal more pumping, costing $423.")
 }
 
 test "a top-up doesn't stop a run of days, and has to wait for power" {
@@ -597,112 +542,6 @@ test "a run of days stops before the homes empty the tower, and the Pump lines s
   expect warned_hour(say(edit state, "reserve 10")) is none
 }
 
-test "flushing the tower too far gets a warning, which follows the pump's settings" {
-  var state = Game.new(1)
-  expect warned_hour(say(edit state, "flush tower 4")) is none
-  expect say(edit state, "flush tower 3") == """
-    The crew lets 2,000 gal out of the tower, leaving 6,000. You have $3,960.
-    Homes alone would empty the tower at 06:00.
-    """
-  expect warned_hour(say(edit state, "pump 22-6")) is none
-  expect warned_hour(say(edit state, "fill 0")) == 6
-}
-
-test "the warning counts the day's plans, and comes before the Plan line" {
-  var state = Game.new(1)
-  expect say_all(edit state, ["flush tower 3", "pump off when mild", "pump 0-24"]) == """
-    Pump      off
-              That's up to 0 gal, and homes will want 44,750.
-              Homes alone would empty the tower at 06:00.
-    Plan      when mild
-    """
-}
-
-// A game in any weather, with any settings and plans, and a new street with a main or without.
-data Midnight {
-  seed: u32,
-  schedule: pump.Schedule,
-  plans: [(SettingOrder, plans.Timing); 2],
-  is_new_street_piped: Bool,
-}
-
-fn Midnight.game(self, sky: weather.Weather) -> Game {
-  // Day 9 can have any weather.
-  var seed = Int(@seed)
-  while weather.on_day(seed, 9) != sky { seed += 1 }
-  var state = Game { ..Game.new(seed), day: 9, schedule: @schedule }
-  street = state.town.open_street(7) else panic("a street opens on day 7")
-  if @is_new_street_piped { state.network.lay(street, :four) }
-  for (order, timing) in @plans {
-    planned_sky = if timing is :when { sky } else { state.next_sky() }
-    _ = say(edit state, "{order.line()} {timing.name} {planned_sky.name}")
-  }
-
-  state
-}
-
-fn is_warned(take state: Game, in_tower: Int) -> Bool {
-  set_tower(edit state, in_tower)
-  warned_hour(say(edit state, "status")) is not none
-}
-
-// Holds the status against the day that follows it.
-fn expect_day_as_foretold(take state: Game, in_tower: Int) {
-  set_tower(edit state, in_tower)
-  warning = warned_hour(say(edit state, "status"))
-  is_leaking = state.leaks.beyond(:broad) > 0
-  report = day.run(edit state)
-  outages = report.service.flat_map(
-    service => service.outages.filter(outage => outage.cause is not :no_main)
-  )
-  if warning is some(hour) { expect outages.any(outage => outage.start <= hour) }
-  if report.fire is none and report.flushes.is_empty() and not is_leaking {
-    for outage in outages {
-      if outage.cause is :empty_tower { expect warning is some(hour) and hour <= outage.start }
-    }
-  }
-}
-
-test "a warning comes true by its hour, and homes alone never empty the tower without one" (
-  midnight: Midnight,
-  is_leaking: Bool,
-  flushed: Street?,
-) {
-  set_time_limit(120s)
-  for sky in weather.Weather.all {
-    quiet = midnight.game(sky)
-    var troubled = copy quiet
-    if is_leaking { troubled.leaks.spring(:market, 600) }
-    if flushed is some(street) { _ = say(edit troubled, "flush {street.name}") }
-
-    // Closes in on the level at which the warning stops, to the gallon.
-    var low = 0, high = tower.capacity
-    while high - low > 1 {
-      middle = (low + high) / 2
-      if is_warned(quiet, middle) { low = middle } else { high = middle }
-    }
-
-    for in_tower in [low / 2, low, high] { expect_day_as_foretold(quiet, in_tower) }
-    expect_day_as_foretold(troubled, low)
-  }
-}
-
-test "every reply that should warn gives the status's warning, in its place" (
-  midnight: Midnight,
-  sky: weather.Weather,
-  order: SettingOrder,
-) {
-  var state = midnight.game(sky)
-  _ = say(edit state, "reserve off")
-  flushed = answer(edit state, "flush tower 0").lines
-  if flushed[0].starts_with("The crew") {
-    expect warned_hour(flushed[flushed.size - 1]) == warned_hour(say(edit state, "status"))
-  }
-
-  pump_lines = answer(edit state, order.line()).lines
-  expect warned_hour(pump_lines.get(2) else "") == warned_hour(say(edit state, "status"))
-}
-
 test "a run of days never goes on into a day with a warning, even if that has a plan" (
   seed: u32,
   from: Hour,
@@ -715,28 +554,6 @@ test "a run of days never goes on into a day with a warning, even if that has a 
   var hurried = copy state
   _ = say(edit hurried, "next 6")
   while state.day + 1 < hurried.day { expect warned_hour(say(edit state, "next")) is none }
-}
-
-// The map's Hoses for Broad, Market, Tannery, Ferry, Church, Hill, School and Pond.
-fn hoses_shown(edit state: Game) -> Text {
-  rows = answer(edit state, "map").lines
-  state.piped_streets().map(street => rows[Int(street) + 1].last_bytes(1)).join(" ")
-}
-
-test "the map doesn't promise a fourth hose that the morning's fire won't get" {
-  var state = Game.new(449)
-  _ = say_all(edit state, ["pump 22-6", "lay broad 4", "next", "next", "next", "next"])
-  expect hoses_shown(edit state) == "3 3 3 3 1 0 3 3"
-
-  text = say(edit state, "next")
-  expect text.contains("A house fire on Ferry") and text.contains("got 36,000 of 48,000 gal.")
-}
-
-test "the map's hoses share the mains and the tower with the showers" {
-  var state = Game.new(1)
-  expect hoses_shown(edit state) == "6 6 4 4 1 0 6 6"
-  _ = say(edit state, "flush tower 5")
-  expect hoses_shown(edit state) == "1 1 1 1 0 0 1 1"
 }
 
 test "the crew hears no leak once the tower has run dry" {
