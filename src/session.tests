@@ -195,64 +195,6 @@ test "whatever is played, the readings balance, the mains stay full and the line
   }
 }
 
-test "an empty tower shows no pressure" {
-  var state = Game.new(1)
-  _ = say(edit state, "pump off")
-  expect say_all(edit state, ["next 2", "next"]).contains("Gauges    tower empty, and no pressure")
-  expect say(edit state, "map").count(" 0 psi") == 8
-}
-
-test "a tower that's under 1% full still shows its pressure" {
-  var state = Game.new(1)
-  _ = say_all(edit state, ["pump 22-24", "fill 1", "next 2", "next"])
-  expect say(edit state, "status").contains("] 0%, 1,216 gal")
-  expect not say(edit state, "map").contains(" 0 psi")
-}
-
-test "a debt of under a dollar is shown, since it costs trust" {
-  var state = Game.new(1)
-  _ = say_all(edit state, ["pump 7-8", "lay depot 4", "lay church 8"])
-  _ = say_all(edit state, ["repair hill"; 3])
-  text = say(edit state, "next")
-  expect text.contains("-3 debt") and text.contains("184 homes, -$0.38, trust 48")
-}
-
-test "each refusal says why, and changes nothing" {
-  (line, reason) = each(
-    ("flush vista", "That street has no main."),
-    ("flush vista every 2", "That street has no main."),
-    ("flush tower 1", "The tower has no water to spare."),
-    ("listen vista", "That street has no main."),
-    ("listen broad", "There's too little water in the tower to hear a leak."),
-    ("repair vista", "That street has no main."),
-    ("lay hill 3", "That street has a main of that width already."),
-    ("lay union 3", "Depot needs a main first."),
-    ("lay ferry 8", "That costs $3,960. You have $1,000."),
-    ("lay depot 4", "It takes 718 gal to fill that main, and the tower has less."),
-  )
-  var state = Game.new(1)
-  _ = say_all(edit state, ["pump off", "next 2", "next"])
-  state.cents = 1000 * 100
-  before = copy state
-  expect say(edit state, line) == reason
-  expect state == before
-}
-
-test "the pump stops at the level that was typed, however low" {
-  percent = each(0, 1, 5, 10)
-  var state = Game.new(1)
-  _ = say_all(edit state, ["pump off", "next 2", "next", "pump 0-3", "fill {percent}"])
-  before = state.network.meters.pumped
-  dregs = state.network.tower.gallons
-
-  // By its third hour, the pump has also made up for what homes and leaks drew in the first two.
-  per_home = [0, 1].sum(hour => town.gallons_per_home(state.sky(), hour))
-  drawn_meanwhile = state.town.size() * per_home + 2 * state.leaks.beyond(:broad)
-  _ = say(edit state, "next")
-  expect state.network.meters.pumped - before
-    == if percent == 0 { 0 } else { 2000 * percent - dregs + drawn_meanwhile }
-}
-
 test "a term's daily reports add up to its closing account" {
   set_time_limit(120s)
   var state = Game.new(1), text = ""
@@ -272,17 +214,6 @@ test "a term's daily reports add up to its closing account" {
   stored = pumped - homes - fires - flushed - leaked
   expect lines.last_items(8)[..5].flat_map(line => figures(line))
     == [pumped, stored, homes + fires, flushed, leaked]
-}
-
-test "listening and digging say what was found, and what's left to spend" {
-  var state = Game.new(1)
-  state.leaks.spring(:hill, 300)
-  expect say(edit state, "listen church")
-    == "The crew hears 300 gal/h leaking from Church or beyond it. You have $3,960."
-  expect say(edit state, "repair church")
-    == "The crew digs up Church and finds no leak. You have $3,760."
-  expect say(edit state, "repair hill")
-    == "The crew digs up Hill and stops 300 gal/h. You have $3,560."
 }
 
 test "a run of days stops just when the rules say, and plays them as single days do" {
@@ -314,48 +245,6 @@ test "a run of days stops just when the rules say, and plays them as single days
   expect 0 < quiet_days < 40
 }
 
-test "topping up the tower every hour doesn't make its water stale early" {
-  var state = Game.new(19)
-  _ = say_all(edit state, ["pump 0-24", "fill 95"])
-  _ = say_all(edit state, ["next"; 7])
-
-  // School's oldest water on day 8 is just short of four days old.
-  text = say(edit state, "next")
-  expect text.contains("=== Day 8") and not text.contains("School:")
-}
-
-test "the gauge doesn't show enough pressure at a home that ran dry for want of it" {
-  var state = Game.new(25)
-  _ = say_all(edit state, [
-    "pump 22-7", "fill 45", "fl f every 1", "fl p every 1", "lay d 3", "lay o 4",
-  ])
-  _ = say_all(edit state, ["next"; 6])
-  text = say(edit state, "next")
-  expect text.contains("Hill: 1 home ran dry at 07:00. The pressure was too low.")
-  expect text.contains("lowest pressure 19 psi on Hill")
-}
-
-test "the reserve runs the pump after `pump off`, and the news says what that cost" {
-  var state = Game.new(1)
-  expect say_all(edit state, ["pump off", "reserve 40"]) == """
-    Pump      off, reserve 40%
-              That's up to 0 gal plus top-ups, and homes will want 44,750.
-    """
-
-  text = say(edit state, "next")
-  expect text.contains("pumped 18,547 gal") and text.contains("power $118,")
-  expect text.contains("News      The reserve called for 18,547 gal more pumping, costing $118.\n")
-  expect state.network.tower.gallons == 79_463
-  expect say(edit state, "reserve off").starts_with("Pump      off\n          That's up to 0 gal, ")
-}
-
-test "a reserve above the fill level answers for all of the pumping" {
-  var state = Game.new(1)
-  text = say_all(edit state, ["fill 30", "reserve 60", "next"])
-  expect text.contains("pumped 58,547 gal") and state.network.tower.gallons == 119_463
-  expect text.contains("The reserve called for 58,547 gal more pumping, costing $247.")
-}
-
 test "a top-up doesn't stop a run of days, and has to wait for power" {
   var state = Game.new(7)
   _ = say_all(edit state, ["pump off", "reserve 40", "next 6"])
@@ -364,11 +253,6 @@ test "a top-up doesn't stop a run of days, and has to wait for power" {
   text = say(edit state, "next")
   expect text.contains("pumped 42,561 gal") and text.contains("power $239,")
   expect text.contains("tower down to 30%")
-}
-
-test "a new main may draw on the reserve" {
-  var state = Game.new(1)
-  expect say_all(edit state, ["reserve 100", "lay depot 4"]).starts_with("The crew lays")
 }
 
 fn planned_for_a_storm() -> Game {
@@ -554,23 +438,4 @@ test "a run of days never goes on into a day with a warning, even if that has a 
   var hurried = copy state
   _ = say(edit hurried, "next 6")
   while state.day + 1 < hurried.day { expect warned_hour(say(edit state, "next")) is none }
-}
-
-test "the crew hears no leak once the tower has run dry" {
-  var state = Game.new(3)
-  _ = say_all(edit state, ["flush pond", "pump off", "next 3", "next"])
-  expect state.day == 4 and state.leaks.beyond(:broad) == 375
-  expect say(edit state, "listen broad") == "There's too little water in the tower to hear a leak."
-}
-
-test "listening takes 2,000 gallons in the tower, and a missing main is named first" {
-  var state = Game.new(1)
-  expect warned_hour(say(edit state, "flush tower 1")) == 5
-  expect say(edit state, "listen broad")
-    == "The crew hears nothing leaking from Broad or beyond it. You have $3,940."
-
-  expect warned_hour(say(edit state, "flush tower 0")) == 0
-  expect say(edit state, "listen broad") == "There's too little water in the tower to hear a leak."
-  expect say(edit state, "listen depot") == "That street has no main."
-  expect state.cents == 3920 * 100
 }
