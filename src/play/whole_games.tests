@@ -131,7 +131,7 @@ test "a term's daily reports add up to its closing account" {
     == [pumped, stored, homes + fires, flushed, leaked]
 }
 
-pub type Few = Int where 1 <= it <= 4
+type Few = Int where 1 <= it <= 4
 
 type Move =
   | next(Few)
