@@ -23,6 +23,12 @@ test "each refusal says why, and changes nothing" {
   expect state == before
 }
 
+test "laying a main says what it cost, and its width may have an inch mark" {
+  var state = Game.new(1)
+  expect say(edit state, `lay hill 6"`)
+    == "The crew lays 6-inch pipe along Hill for $1,680. You have $2,320."
+}
+
 test "a new main may draw on the reserve" {
   var state = Game.new(1)
   expect say_all(edit state, ["reserve 100", "lay depot 4"]).starts_with("The crew lays")
@@ -51,9 +57,13 @@ test "listening takes 2,000 gallons in the tower, and a missing main is named fi
   expect state.cents == 3920 * 100
 }
 
-test "the crew hears no leak once the tower has run dry" {
+test "once the tower has run dry, the crew hears no leak, but a repair still gives its rate" {
   var state = Game.new(3)
   _ = say_all(edit state, ["flush pond", "pump off", "next 3", "next"])
   expect state.day == 4 and state.leaks.beyond(:broad) == 375
   expect say(edit state, "listen broad") == "There's too little water in the tower to hear a leak."
+  expect say(edit state, "repair church")
+    == "The crew digs up Church and stops 375 gal/h. You have $4,447."
+  expect say(edit state, "repair church")
+    == "The crew digs up Church and finds no leak. You have $4,247."
 }

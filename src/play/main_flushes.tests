@@ -35,6 +35,19 @@ test "the replies and the status say what the crew will flush" {
   expect not say(edit state, "status").contains("Flushing")
 }
 
+test "a street's new order is listed last, and a single flush is extra to a standing order" {
+  var state = Game.new(1)
+  expect say_all(edit state, ["flush pond every 3", "flush ferry", "flush pond every 2", "status"])
+    .contains("Flushing  Ferry, tonight\n          Pond, every 2 days, including tonight\n")
+  first = say(edit state, "next")
+  expect first.contains("flushed 5,874,") and first.contains("wages $160")
+
+  expect say_all(edit state, ["flush pond", "status"])
+    .contains("Flushing  Pond, every 2 days\n          Pond, tonight\n")
+  second = say(edit state, "next")
+  expect second.contains("flushed 2,643,") and second.contains("wages $140")
+}
+
 test "flushes that have room run every night, as in the README's opening" {
   var state = readme_opening()
   text = say_all(edit state, ["next"; 5])

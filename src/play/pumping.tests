@@ -3,6 +3,13 @@ import ../game { Game }
 import ../town
 import ./player { say, say_all }
 
+test "the pump's hours are shown as the fewest spans, and midnight ends one as 24" {
+  (typed, shown, most) = each(("22-0", "22-24", "16,000"), ("0-12 12-24", "0-24", "192,000"))
+  var state = Game.new(1)
+  expect say(edit state, "pump {typed}")
+    .starts_with("Pump      {shown}, filling to 100%\n          That's up to {most} gal,")
+}
+
 test "the pump stops at the level that was typed, however low" {
   percent = each(0, 1, 5, 10)
   var state = Game.new(1)

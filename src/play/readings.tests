@@ -1,4 +1,4 @@
-// The pressures and the balance that are shown, where a figure could mislead.
+// What the gauges, the map, `look` and the balance show.
 import ../game { Game }
 import ./player { say, say_all }
 
@@ -33,4 +33,10 @@ test "a debt of under a dollar is shown, since it costs trust" {
   _ = say_all(edit state, ["repair hill"; 3])
   text = say(edit state, "next")
   expect text.contains("-3 debt") and text.contains("184 homes, -$0.38, trust 48")
+}
+
+test "the first street is fed by the tower" {
+  var state = Game.new(1)
+  expect say(edit state, "look broad")
+    .starts_with("--- Broad: 1,000 ft long, fed by the tower ---\n")
 }

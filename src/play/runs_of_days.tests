@@ -107,6 +107,17 @@ test "a run of days stops before the homes empty the tower, and the Pump lines s
   expect warned_hour(say(edit state, "reserve 10")) is none
 }
 
+test "a run of days always runs its first, even after a warning" {
+  var state = Game.new(1)
+  expect warned_hour(say(edit state, "flush tower 0")) == 0
+
+  text = say(edit state, "next 5")
+  expect state.day == 2 and text.contains("homes 37,948,")
+  dry = text.lines().filter(line => line.contains("ran dry at 00:00."))
+  expect dry.sum(line => figures(line)[0]) == 179 and state.trust == 35
+  expect state.network.tower.gallons == 2052 and warned_hour(text) == 5
+}
+
 type FewHours = Int where 1 <= it <= 4
 
 test "a run of days never goes on into a day with a warning, even if that has a plan" (

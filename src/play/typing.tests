@@ -138,3 +138,9 @@ test "the help lists `flush tower`, `t` is still Tannery, and the tower is no st
     == "Write `flush STREET [every N|off]` to flush a main tonight, or every N days ($20)."
   expect say(edit state, "look tower") == "There's no such street. Type `map` to see them all."
 }
+
+test "`help` ignores what follows it, and `quit` says goodbye" {
+  var state = Game.new(1)
+  expect say(edit state, "help me") == say(edit state, "help")
+  expect say(edit state, "quit") == "You hang the valve key back on its nail."
+}

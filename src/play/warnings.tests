@@ -31,6 +31,15 @@ test "the warning counts the day's plans, and comes before the Plan line" {
     """
 }
 
+test "the warning goes and comes back with a plan, though the list of plans never has it" {
+  var state = Game.new(1)
+  expect warned_hour(say(edit state, "flush tower 3")) == 6
+  expect warned_hour(say_all(edit state, ["pump 22-6 when mild", "status"])) is none
+  expect say(edit state, "plan off when mild")
+    == "Usual           pump 7-12, fill 100%, reserve off"
+  expect warned_hour(say(edit state, "status")) == 6
+}
+
 // A game in any weather, with any settings and plans, and a new street with a main or without.
 data Midnight {
   seed: u32,

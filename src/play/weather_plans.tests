@@ -38,6 +38,11 @@ test "a plan keeps the last of each setting, and lists one that's off" {
     .ends_with("\nWhen hot        pump off, fill 0%, reserve off")
 }
 
+test "a plan's spans are joined where they overlap" {
+  var state = Game.new(1)
+  expect say(edit state, "pump 3-5 4-8 when hot").ends_with("\nWhen hot        pump 3-8")
+}
+
 test "a plan is removed once, and the others stay" {
   var state = planned_for_rain()
   expect say_all(edit state, ["next", "next", "next", "next", "plan off when rainy"]) == """
