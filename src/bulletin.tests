@@ -11,7 +11,7 @@ fn printed_day(edit state: Game) -> Text { lines(day.run(edit state)).join("\n")
 fn crowded_town(in_tower: Int) -> Game {
   var state = Game.new(1), rng = random.new(1)
   _ = state.town.grow(100, [:church, :hill], edit rng)
-  state.schedule.hours = [false; 24]
+  state.usual_settings.hours = [false; 24]
   set_tower(edit state, in_tower)
   state
 }

@@ -6,7 +6,7 @@ import ./game { Game, Reading }
 import ./network { Cause, Delivery, Network, Use }
 import ./pipe { Minute }
 import ./pressure { Supply, Tap }
-import ./pump { Schedule, TopUp }
+import ./pump { Settings, TopUp }
 import ./streets { Street }
 import ./town
 import ./weather { Hour, Weather }
@@ -81,18 +81,18 @@ spec fn are_as_last_hour_left(flushes: [Flush]) -> Bool {
 pub fn run(edit state: Game) -> Report {
   // Each hour is run once and in order, with the day's settings and the weather that was forecast.
   claim run_hour.calls.size == 24
-  claim before run_hour(_, so_far, hour, schedule) {
+  claim before run_hour(_, so_far, hour, settings) {
     hour == run_hour.calls.size
       and so_far.sky == weather.on_day(old state.seed, old state.day)
-      and schedule == (old state.plans).call_for(
-        old state.schedule,
+      and settings == (old state.plans).call_for(
+        old state.usual_settings,
         so_far.sky,
         weather.on_day(old state.seed, old state.day + 1),
       )
   }
 
   claim never uses Network.pump except [run_hour]
-  claim state.schedule == old state.schedule and state.flushes == old state.flushes
+  claim state.usual_settings == old state.usual_settings and state.flushes == old state.flushes
   claim identical(state.plans, old state.plans)
   claim result.day == old state.day and state.day == old state.day + 1
 
@@ -144,8 +144,8 @@ fn run_with(edit state: Game, outbreak: Fire?) -> Report {
       .map(street => Flush { street, wanted: pipe.volume(state.network.water(street)) }),
   }
 
-  schedule = state.todays_schedule()
-  for hour in 0..24 { run_hour(edit state, edit report, hour, schedule) }
+  settings = state.todays_settings()
+  for hour in 0..24 { run_hour(edit state, edit report, hour, settings) }
 
   report.closing = game.take_reading(state.network)
   state.last_reading = report.closing
@@ -170,12 +170,12 @@ fn grow(edit state: Game, edit report: Report) {
   state.cents += report.new_homes * hookup_fee
 }
 
-fn run_hour(edit state: Game, edit report: Report, hour: Hour, schedule: Schedule) {
-  // The pump does just what the day's schedule says for this hour.
+fn run_hour(edit state: Game, edit report: Report, hour: Hour, settings: Settings) {
+  // The pump does just what the day's settings say for this hour.
   claim state.network.meters.pumped
     == old state.network.meters.pumped
-      + schedule.lift(old report.sky, hour, old state.network.tower.gallons)
-  claim state.schedule == old state.schedule and report.sky == old report.sky
+      + settings.lift(old report.sky, hour, old state.network.tower.gallons)
+  claim state.usual_settings == old state.usual_settings and report.sky == old report.sky
 
   // The bill grows by just this hour's charge.
   claim report.power
@@ -187,12 +187,12 @@ fn run_hour(edit state: Game, edit report: Report, hour: Hour, schedule: Schedul
   claim report.top_up.gallons
     == old report.top_up.gallons
       + (state.network.meters.pumped - old state.network.meters.pumped)
-      - schedule.asks_for(report.sky, hour, old state.network.tower.gallons)
+      - settings.asks_for(report.sky, hour, old state.network.tower.gallons)
   claim report.top_up.cents
     == old report.top_up.cents
       + (report.power - old report.power)
       - pump.cost_of(
-        schedule.asks_for(report.sky, hour, old state.network.tower.gallons),
+        settings.asks_for(report.sky, hour, old state.network.tower.gallons),
         report.sky,
         hour,
       )
@@ -228,9 +228,9 @@ fn run_hour(edit state: Game, edit report: Report, hour: Hour, schedule: Schedul
   }
 
   // They're held to the day's reserve, and none leaves the tower below it.
-  claim before Network.deliver(_, _, reserve) { reserve == 2000 * schedule.reserve }
+  claim before Network.deliver(_, _, reserve) { reserve == 2000 * settings.reserve }
   claim state.network.meters.flushed == old state.network.meters.flushed
-    or state.network.tower.gallons >= 2000 * schedule.reserve
+    or state.network.tower.gallons >= 2000 * settings.reserve
 
   // A flush counts just the water that was flushed from its own street.
   claim last Network.deliver returned delivered and every at, flush in report.flushes {
@@ -242,7 +242,7 @@ fn run_hour(edit state: Game, edit report: Report, hour: Hour, schedule: Schedul
   // Water's age is judged at this very hour.
   claim before Service.note_ages(_, _, now) { now == 1440 * (old state.day - 1) + 60 * hour }
 
-  bill = schedule.run(edit state.network, report.sky, state.day, hour)
+  bill = settings.run(edit state.network, report.sky, state.day, hour)
   report.power += bill.cents
   report.top_up.gallons += bill.top_up.gallons
   report.top_up.cents += bill.top_up.cents
@@ -253,7 +253,7 @@ fn run_hour(edit state: Game, edit report: Report, hour: Hour, schedule: Schedul
     + (report.fire.map(burning => burning.taps(hour)) else [])
     + flushes
   supply = state.network.supply()
-  deliveries = state.network.deliver(wanted, pump.gallons_at(schedule.reserve))
+  deliveries = state.network.deliver(wanted, pump.gallons_at(settings.reserve))
   report.lowest_tower = min(report.lowest_tower, state.network.tower.gallons)
   held = supply.held_for_reserve(flushes, deliveries.map(delivery => delivery.tap))
   for edit flush in report.flushes { flush.note(deliveries, held) }

@@ -2,13 +2,13 @@ import random
 import ./bulletin
 import ./fixtures { set_tower }
 import ./pressure { Tap }
-import ./pump { Percent, Schedule, Span }
+import ./pump { Percent, Settings, Span }
 import ./streets { Bore }
 
 fn on(report: Report, street: Street) -> Service { report.service[Int(street)] }
 
 fn pump_between(edit state: Game, from: Hour, to: Hour) {
-  state.schedule.hours = pump.hours_in([Span { from, to }])
+  state.usual_settings.hours = pump.hours_in([Span { from, to }])
 }
 
 fn run_days(edit state: Game, days: Int) -> Report {
@@ -42,7 +42,7 @@ test "a lower tower gives fresher water, and less pressure" {
   var full = Game.new(1)
   pump_between(edit full, 22, 6)
   var low = copy full
-  low.schedule.fill_to = 50
+  low.usual_settings.fill_to = 50
   when_full = on(run_days(edit full, 5), :hill)
   when_low = on(run_days(edit low, 5), :hill)
   expect when_low.oldest < when_full.oldest
@@ -53,7 +53,7 @@ test "a lower tower gives fresher water, and less pressure" {
 
 test "with the pump off, the town runs dry" {
   var state = Game.new(1)
-  state.schedule.hours = [false; 24]
+  state.usual_settings.hours = [false; 24]
   _ = run_days(edit state, 3)
   homes = state.town.homes_on(:hill)
   report = run(edit state)
@@ -146,7 +146,7 @@ fn troubles_seen(take state: Game, take report: Report, outbreak: Fire) -> Set<T
   report.fire = outbreak
   for hour in 0..outbreak.start + outbreak.blaze.hours {
     before = state.network.meters.fires
-    run_hour(edit state, edit report, hour, state.schedule)
+    run_hour(edit state, edit report, hour, state.usual_settings)
     drawn = state.network.meters.fires - before
     if hour < outbreak.start or drawn == outbreak.blaze.hoses * 3000 { continue }
     seen.add(
@@ -171,7 +171,7 @@ test "a fire's story gives every reason that its hoses went without, and no othe
 ) {
   set_time_limit(120s)
   var state = Game.new(1)
-  state.schedule.hours = [false; 24]
+  state.usual_settings.hours = [false; 24]
   state.network.lay(:church, bore)
   set_tower(edit state, in_tower * 1000)
 
@@ -204,7 +204,7 @@ type NewHomes = Int where 0 <= it <= 90
 
 fn after_showers(take state: Game, take report: Report, in_tower: Int) -> Report {
   set_tower(edit state, in_tower)
-  run_hour(edit state, edit report, 7, state.schedule)
+  run_hour(edit state, edit report, 7, state.usual_settings)
   report
 }
 
@@ -223,7 +223,7 @@ test "the gauge is under 20 psi just when a home goes dry, at any level" (
   set_time_limit(120s)
   var state = Game.new(seed), rng = random.new(seed)
   blank = Report { ..run(edit state), sky, service: List.filled(Street.all.size, Service {}) }
-  state.schedule.hours = [false; 24]
+  state.usual_settings.hours = [false; 24]
   for day in [7, 14, 21, 28] {
     street = state.town.open_street(day) else panic("a street opens each week")
     state.network.lay(street, bore)
@@ -259,7 +259,7 @@ fn with_water_aged(minutes: Int) -> Game {
   _ = state.network.pump(150_000, 150_000, 23 * 60 - minutes)
   for (street, _, bore) in town.founded { state.network.lay(street, bore) }
   state.last_reading = game.take_reading(state.network)
-  state.schedule.hours = [false; 24]
+  state.usual_settings.hours = [false; 24]
   state
 }
 
@@ -347,7 +347,7 @@ fn Model.running_taps(edit self, others: [Tap], hour: Hour, reserve: Percent) ->
 fn Model.pass_hour(edit self, state: Game, outbreak: Fire?, hour: Hour) {
   sky = weather.on_day(state.seed, state.day)
   now = (state.day - 1) * 1440 + hour * 60
-  Schedule { hours, fill_to, reserve } = state.schedule
+  Settings { hours, fill_to, reserve } = state.usual_settings
   if not (sky is :stormy and hour < 10) {
     var unreserved = copy @network
     asked = if hours[hour] { unreserved.pump(8000, 2000 * fill_to, now) } else { 0 }
@@ -443,7 +443,7 @@ test "two days go as the model says, whatever the weather and the trouble" (
 
   // The water turns stale on day 4, and day 9 can have any weather.
   var state = Game { ..Game.new(seed), day: each(4, 9), trust, cents: -200 * 100 }
-  state.schedule = Schedule { hours, fill_to, reserve: reserve else 0 }
+  state.usual_settings = Settings { hours, fill_to, reserve: reserve else 0 }
   for street in state.piped_streets() { state.network.lay(street, bores[Int(street)]) }
   piped = state.piped_streets()
   for (street, rate) in leaks {
@@ -481,8 +481,8 @@ test "flushes go as the model says, on a night when the tower is near its reserv
 ) {
   set_time_limit(120s)
   var state = Game.new(1)
-  state.schedule.reserve = reserve
-  for hour, is_on in is_pumping { state.schedule.hours[hour] = is_on }
+  state.usual_settings.reserve = reserve
+  for hour, is_on in is_pumping { state.usual_settings.hours[hour] = is_on }
 
   // Filling it first makes the tower's water fresher than the mains', whatever level it's left at.
   set_tower(edit state, 200_000)
@@ -509,9 +509,9 @@ test "a flush that takes the tower's last gallon isn't why a home went without" 
 
   // A tower this low doesn't reach the top of Vista. The flush wants all that the other taps leave.
   var unflushed = copy state, its_report = copy report
-  run_hour(edit unflushed, edit its_report, 0, state.schedule)
+  run_hour(edit unflushed, edit its_report, 0, state.usual_settings)
   report.flushes = [Flush { street: :broad, wanted: unflushed.network.tower.gallons }]
-  run_hour(edit state, edit report, 0, state.schedule)
+  run_hour(edit state, edit report, 0, state.usual_settings)
   expect state.network.tower.gallons == 0
   expect on(report, :vista).outages.map(outage => outage.cause) == [:low_pressure]
 }

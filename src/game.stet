@@ -5,7 +5,7 @@ import ./leaks { Leaks }
 import ./network { Meters, Network }
 import ./pipe { Minute }
 import ./plans { Plans }
-import ./pump { Percent, Schedule, Span }
+import ./pump { Percent, Settings, Span }
 import ./streets { Street }
 import ./tower
 import ./town { Town }
@@ -18,7 +18,7 @@ pub data Game {
   trust: Percent,
   network: Network,
   town: Town,
-  schedule: Schedule,  // The usual settings, for which a plan may stand in.
+  usual_settings: Settings,  // A plan may stand in for these, so a day runs by `todays_settings`.
   plans: Plans,
   flushes: Roster,
   leaks: Leaks,
@@ -60,7 +60,7 @@ pub fn Game.new(seed: Int) -> Game uses nothing {
     last_reading: take_reading(network),
     network,
     town: Town.new(edit rng),
-    schedule: Schedule { hours: pump.hours_in([Span { from: 7, to: 12 }]), fill_to: 100 },
+    usual_settings: Settings { hours: pump.hours_in([Span { from: 7, to: 12 }]), fill_to: 100 },
     plans: Plans.new(),
     flushes: Roster.new(),
     leaks: Leaks.none_yet(),
@@ -72,7 +72,9 @@ pub fn Game.sky(self) -> Weather { weather.on_day(@seed, @day) }
 pub fn Game.next_sky(self) -> Weather { weather.on_day(@seed, @day + 1) }
 
 // The settings for the day that's about to begin.
-pub fn Game.todays_schedule(self) -> Schedule { @plans.schedule(@schedule, @sky(), @next_sky()) }
+pub fn Game.todays_settings(self) -> Settings {
+  @plans.settings_for_day(@usual_settings, @sky(), @next_sky())
+}
 
 pub fn Game.now(self) -> Minute { pump.minute(@day, 0) }
 

@@ -61,7 +61,7 @@ pub spec fn is_repaired(was: Game, now: Game, street: Street) -> Bool {
 
 // The gallons of the coming day's reserve, which a plan may have set.
 spec fn reserved(state: Game) -> Int {
-  2000 * state.plans.call_for(state.schedule, state.sky(), state.next_sky()).reserve
+  2000 * state.plans.call_for(state.usual_settings, state.sky(), state.next_sky()).reserve
 }
 
 pub spec fn can_flush_tower(state: Game, level: Percent) -> Bool {
@@ -112,10 +112,10 @@ pub fn flush_tower(edit state: Game, level: Percent) -> Int {
 
   // It never takes water that the pump would have to put back for the reserve, or that I asked to
   // keep.
-  claim fails or state.network.tower.gallons >= 2000 * state.todays_schedule().reserve
+  claim fails or state.network.tower.gallons >= 2000 * state.todays_settings().reserve
   claim fails or state.network.tower.gallons >= 2000 * level
 
-  reserve = state.todays_schedule().reserve
+  reserve = state.todays_settings().reserve
   if state.network.tower.gallons <= pump.gallons_at(level) { fail Refusal.no_spare_water }
   spare = state.network.tower.gallons - pump.gallons_at(max(level, reserve))
   if spare <= 0 { fail Refusal.only_reserve_left(reserve) }

@@ -56,7 +56,7 @@ test "a single gallon is enough to let out" {
 test "the tower is let down to the higher of the level and the reserve" {
   (reserve, left) = each((0, 80_000), (39, 80_000), (40, 80_000), (41, 82_000))
   var state = Game.new(1)
-  state.schedule.reserve = reserve
+  state.usual_settings.reserve = reserve
   expect flush_tower(edit state, 40) == 105_666 - left
   expect state.network.tower.gallons == left
 }

@@ -1,7 +1,7 @@
 // Looks ahead through the coming day, with only the pump and the homes that have a main. It leaves
 // out fires, leaks, flushes and pressure.
 import ./game { Game }
-import ./pump { Schedule }
+import ./pump { Settings }
 import ./streets { Street }
 import ./town
 import ./weather { Hour, Weather }
@@ -18,9 +18,9 @@ spec fn left_after(state: Game, hours: Int) -> Int {
   if not (0 < hours <= 24) { return state.network.tower.gallons }
   hour = hours - 1
   before = left_after(state, hour)
-  schedule = state.plans.call_for(state.schedule, state.sky(), state.next_sky())
+  settings = state.plans.call_for(state.usual_settings, state.sky(), state.next_sky())
   before
-    + schedule.lift(state.sky(), hour, before)
+    + settings.lift(state.sky(), hour, before)
     - homes_with_a_main(state) * town.gallons_per_home(state.sky(), hour)
 }
 
@@ -30,14 +30,14 @@ pub fn empty_hour(state: Game) -> Hour? {
   claim if result is some(hour) { left_after(state, hour + 1) < 0 }
 
   sky = state.sky()
-  schedule = state.todays_schedule()
+  settings = state.todays_settings()
   homes = state.piped_streets().sum(street => state.town.homes_on(street))
   var level = state.network.tower.gallons
   for hour in 0..24 {
     invariant level == left_after(state, hour)
     invariant every hours in 0..=hour { left_after(state, hours) >= 0 }
 
-    level += schedule.gallons_pumped(sky, hour, level) - homes * town.gallons_per_home(sky, hour)
+    level += settings.gallons_pumped(sky, hour, level) - homes * town.gallons_per_home(sky, hour)
     if level < 0 { return hour }
   }
 

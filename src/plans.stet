@@ -1,8 +1,8 @@
 // Plans for the weather, whose settings stand in for the usual ones on the days that they apply.
-import ./pump { Percent, Schedule, Span }
+import ./pump { Percent, Settings, Span }
 import ./weather { Weather }
 
-// One of a schedule's three settings.
+// A new value for one of the three settings.
 pub type Setting = pump(List<Span>) | fill(Percent) | reserve(Percent)
 
 pub table Timing | title: Str {
@@ -24,7 +24,7 @@ fn Plan.set(edit self, setting: Setting) {
   }
 }
 
-pub fn set_usual(edit usual: Schedule, setting: Setting) {
+pub fn set_usual(edit usual: Settings, setting: Setting) {
   match setting {
     :pump(spans) => usual.hours = pump.hours_in(spans)
     :fill(percent) => usual.fill_to = percent
@@ -87,10 +87,10 @@ pub fn Plans.applying(self, today: Weather, tomorrow: Weather) -> List<Occasion>
 }
 
 // The rule for a day's settings, in the words of NOTES.md.
-pub spec fn Plans.call_for(self, usual: Schedule, today: Weather, tomorrow: Weather) -> Schedule {
+pub spec fn Plans.call_for(self, usual: Settings, today: Weather, tomorrow: Weather) -> Settings {
   on_eve = if tomorrow == today { none } else { @get(Occasion { timing: :before, sky: tomorrow }) }
   on_day = @get(Occasion { timing: :when, sky: today })
-  Schedule {
+  Settings {
     hours: on_eve?.hours else on_day?.hours else usual.hours,
     fill_to: on_eve?.fill_to else on_day?.fill_to else usual.fill_to,
     reserve: on_eve?.reserve else on_day?.reserve else usual.reserve,
@@ -98,7 +98,12 @@ pub spec fn Plans.call_for(self, usual: Schedule, today: Weather, tomorrow: Weat
 }
 
 // A day's settings, each from the first plan that applies and sets it, or else from the usual.
-pub fn Plans.schedule(self, usual: Schedule, today: Weather, tomorrow: Weather) -> Schedule {
+pub fn Plans.settings_for_day(
+  self,
+  usual: Settings,
+  today: Weather,
+  tomorrow: Weather,
+) -> Settings {
   claim result == @call_for(usual, today, tomorrow)
 
   // A plan for other weather never touches a day.
@@ -110,7 +115,7 @@ pub fn Plans.schedule(self, usual: Schedule, today: Weather, tomorrow: Weather) 
   }
 
   chosen = @applying(today, tomorrow).filter_map(occasion => @get(occasion))
-  Schedule {
+  Settings {
     hours: chosen.filter_map(plan => plan.hours).first() else usual.hours,
     fill_to: chosen.filter_map(plan => plan.fill_to).first() else usual.fill_to,
     reserve: chosen.filter_map(plan => plan.reserve).first() else usual.reserve,

@@ -1,4 +1,4 @@
-// The pump, and the schedule that the player sets for it.
+// The pump, and the settings that the player gives it.
 import ./network { Network }
 import ./tower
 import ./weather { Hour, Weather }
@@ -9,7 +9,7 @@ pub type Percent = Int where 0 <= it <= 100
 
 // A float switch stops the pump when the tower is `fill_to` percent full. Below `reserve` percent,
 // the pump runs whatever the hour.
-pub data Schedule { hours: [Bool; 24], fill_to: Percent, reserve: Percent = 0 }
+pub data Settings { hours: [Bool; 24], fill_to: Percent, reserve: Percent = 0 }
 
 // From the start of one hour to the start of another, which may be past midnight.
 pub data Span { from: Hour, to: Int } where 0 <= to <= 24 and from != to
@@ -54,13 +54,13 @@ pub fn spans_of(hours: [Bool; 24]) -> List<Span> {
 
 // The gallons that my hours and fill level ask an hour to add to a tower that holds `level`. The
 // figures here are the rules' own, and aren't taken from the code.
-pub spec fn Schedule.asks_for(self, sky: Weather, hour: Hour, level: Int) -> Int {
+pub spec fn Settings.asks_for(self, sky: Weather, hour: Hour, level: Int) -> Int {
   is_cut = sky is :stormy and hour < 10
   if @hours[hour] and not is_cut { max(min(8000, 2000 * @fill_to - level), 0) } else { 0 }
 }
 
 // The gallons that the hour should add, which are more if the reserve calls for more.
-pub spec fn Schedule.lift(self, sky: Weather, hour: Hour, level: Int) -> Int {
+pub spec fn Settings.lift(self, sky: Weather, hour: Hour, level: Int) -> Int {
   is_cut = sky is :stormy and hour < 10
   if is_cut {
     0
@@ -79,8 +79,8 @@ pub data TopUp { gallons: Int = 0, cents: Int = 0 }
 // An hour's power. `cents` is for all of it, including the top-up.
 pub data Bill { cents: Int = 0, top_up: TopUp = TopUp {} }
 
-// Pumps for one hour if the schedule says to. The bill is only for the time that the pump ran.
-pub fn Schedule.run(self, edit network: Network, sky: Weather, day: Int, hour: Hour) -> Bill {
+// Pumps for one hour if the settings say to. The bill is only for the time that the pump ran.
+pub fn Settings.run(self, edit network: Network, sky: Weather, day: Int, hour: Hour) -> Bill {
   // The pump runs only in the chosen hours or to restore the reserve, and never past the level that
   // called for it.
   claim if not @hours[hour] and old network.tower.gallons >= 2000 * @reserve {
@@ -117,14 +117,14 @@ pub fn Schedule.run(self, edit network: Network, sky: Weather, day: Int, hour: H
   claim if @reserve == 0 { result.top_up == TopUp {} }
 
   level = network.tower.gallons
-  asked = Schedule { ..self, reserve: 0 }.gallons_pumped(sky, hour, level)
+  asked = Settings { ..self, reserve: 0 }.gallons_pumped(sky, hour, level)
   pumped = network.pump(@gallons_pumped(sky, hour, level), tower.capacity, minute(day, hour))
   cents = charge(pumped, sky, hour)
   Bill { cents, top_up: TopUp { gallons: pumped - asked, cents: cents - charge(asked, sky, hour) } }
 }
 
 // What an hour's pumping adds to a tower that holds `level`.
-pub fn Schedule.gallons_pumped(self, sky: Weather, hour: Hour, level: Int) -> Int {
+pub fn Settings.gallons_pumped(self, sky: Weather, hour: Hour, level: Int) -> Int {
   claim result == @lift(sky, hour, level)
 
   if not sky.has_power(hour) { return 0 }
@@ -139,7 +139,7 @@ fn charge(gallons: Int, sky: Weather, hour: Hour) -> Int {
 }
 
 // What the chosen hours' pumping comes to if the float switch never stops it.
-pub fn Schedule.most_gallons(self, sky: Weather) -> Int {
+pub fn Settings.most_gallons(self, sky: Weather) -> Int {
   var hours = 0
   for hour in 0..24 {
     if @hours[hour] and sky.has_power(hour) { hours += 1 }

@@ -1,5 +1,5 @@
-fn nights(fill_to: Percent) -> Schedule {
-  Schedule { hours: hours_in([Span { from: 22, to: 6 }]), fill_to }
+fn nights(fill_to: Percent) -> Settings {
+  Settings { hours: hours_in([Span { from: 22, to: 6 }]), fill_to }
 }
 
 test "a span runs past midnight, and stops as its last hour begins" {
@@ -26,8 +26,8 @@ test "the float switch stops the pump, and the bill with it" {
 
 test "nothing is pumped in a power cut" {
   var network = Network.empty()
-  schedule = Schedule { ..nights(100), reserve: each(0, 50) }
-  expect schedule.run(edit network, :stormy, 1, 3) == Bill {}
+  settings = Settings { ..nights(100), reserve: each(0, 50) }
+  expect settings.run(edit network, :stormy, 1, 3) == Bill {}
   expect network.tower.gallons == 0
 }
 
@@ -41,7 +41,7 @@ test "water is dated from the start of the hour when it's pumped" {
 fn hour_from(level: Int, fill_to: Percent, reserve: Percent, hour: Hour) -> (Int, Int, Int, Int) {
   var network = Network.empty()
   _ = network.pump(level, level, 0)
-  bill = Schedule { ..nights(fill_to), reserve }.run(edit network, :mild, 1, hour)
+  bill = Settings { ..nights(fill_to), reserve }.run(edit network, :mild, 1, hour)
   (network.tower.gallons - level, bill.cents, bill.top_up.gallons, bill.top_up.cents)
 }
 

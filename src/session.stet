@@ -39,7 +39,7 @@ spec fn is_carried_out(was: Game, now: Game, command: Command) -> Bool {
     :next(days) => now.flushes == was.flushes
       and identical(now.plans, was.plans)
       and if days > 0 { 0 < now.day - was.day <= days }
-    :set(_, none) => identical(now, Game { ..was, schedule: now.schedule })
+    :set(_, none) => identical(now, Game { ..was, usual_settings: now.usual_settings })
     :set(setting, some(occasion)) => identical(now, Game { ..was, plans: now.plans })
       and plans.is_set(was.plans, now.plans, occasion, setting)
     :remove_plan(occasion) => identical(now, Game { ..was, plans: now.plans })
@@ -67,29 +67,29 @@ pub fn answer(edit state: Game, line: Str) -> Reply uses nothing {
     is_carried_out(old state, state, order)
   }
 
-  // The usual schedule is what I last asked for, and nothing else changes it or runs the pump.
+  // The usual settings are what I last asked for, and nothing else changes them or runs the pump.
   claim if last commands.parse returned some(:set(:pump(spans), none)) {
     every hour in 0..24 {
-      state.schedule.hours[hour] == spans.any(span => span.covers(hour))
+      state.usual_settings.hours[hour] == spans.any(span => span.covers(hour))
     }
   } else {
-    state.schedule.hours == old state.schedule.hours
+    state.usual_settings.hours == old state.usual_settings.hours
   }
 
   claim if last commands.parse returned some(:set(:fill(percent), none)) {
-    state.schedule.fill_to == percent
+    state.usual_settings.fill_to == percent
   } else {
-    state.schedule.fill_to == old state.schedule.fill_to
+    state.usual_settings.fill_to == old state.usual_settings.fill_to
   }
 
   claim if last commands.parse returned some(:set(:reserve(percent), none)) {
-    state.schedule.reserve == percent
+    state.usual_settings.reserve == percent
   } else {
-    state.schedule.reserve == old state.schedule.reserve
+    state.usual_settings.reserve == old state.usual_settings.reserve
   }
 
   claim before day.run(now) {
-    now.schedule == old state.schedule and identical(now.plans, old state.plans)
+    now.usual_settings == old state.usual_settings and identical(now.plans, old state.plans)
   }
 
   claim never uses Network.pump except [day.run]
@@ -114,7 +114,7 @@ fn obey(edit state: Game, command: Command) -> List<Text> {
   match command {
     :next(days) => run_days(edit state, days)
     :set(setting, none) => {
-      plans.set_usual(edit state.schedule, setting)
+      plans.set_usual(edit state.usual_settings, setting)
       view.pump_lines(state)
     }
     :set(setting, some(occasion)) => {
@@ -168,7 +168,7 @@ fn flush_tower(edit state: Game, level: Percent) -> List<Text> {
   left = state.network.tower.gallons.with_commas()
   var lines = List<Text>()
   lines.push("The crew lets {gallons} gal out of the tower, leaving {left}. {balance(state)}")
-  reserve = state.todays_schedule().reserve
+  reserve = state.todays_settings().reserve
   if reserve > level { lines.push("It stopped at the reserve of {reserve}%.") }
   if view.empty_tower_warning(state) is some(warning) { lines.push(warning) }
   lines

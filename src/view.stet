@@ -8,7 +8,7 @@ import ./outlook
 import ./pipe { Minute }
 import ./plans { Occasion, Plan, Timing }
 import ./pressure
-import ./pump { Schedule }
+import ./pump { Settings }
 import ./streets { Street }
 import ./tower
 import ./weather { Band, Weather }
@@ -151,13 +151,13 @@ fn prices(sky: Weather) -> Text {
 
 // The coming day's settings, set against what it will need, and the plans that they come from.
 pub fn pump_lines(state: Game) -> List<Text> {
-  today = state.todays_schedule()
+  today = state.todays_settings()
   most = today.most_gallons(state.sky()).with_commas()
   need = state.town.daily_need(state.sky()).with_commas()
   reserve = if today.reserve > 0 { ", reserve {today.reserve}%" } else { "" }
   top_ups = if today.reserve > 0 { " plus top-ups" } else { "" }
   var lines: List<Text> = [
-    labeled("Pump", schedule(today) + reserve),
+    labeled("Pump", describe_pumping(today) + reserve),
     labeled("", "That's up to {most} gal{top_ups}, and homes will want {need}."),
   ]
   if empty_tower_warning(state) is some(warning) { lines.push(labeled("", warning)) }
@@ -171,19 +171,19 @@ pub fn empty_tower_warning(state: Game) -> Text? {
   "Homes alone would empty the tower at {clock(try outlook.empty_hour(state))}."
 }
 
-fn schedule(chosen: Schedule) -> Text {
+fn describe_pumping(chosen: Settings) -> Text {
   if not chosen.hours.has(true) { return "off" }
-  "{spans(chosen.hours)}, filling to {chosen.fill_to}%"
+  "{describe_hours(chosen.hours)}, filling to {chosen.fill_to}%"
 }
 
-fn spans(hours: [Bool; 24]) -> Text {
+fn describe_hours(hours: [Bool; 24]) -> Text {
   all = pump.spans_of(hours).map(span => "{span.from}-{span.to}")
   if all.is_empty() { "off" } else { all.join(" ") }
 }
 
 // The usual settings, and then each plan's own.
 pub fn plan_list(state: Game) -> List<Text> {
-  Schedule { hours, fill_to, reserve } = state.schedule
+  Settings { hours, fill_to, reserve } = state.usual_settings
   var lines: List<Text> = [plan_line("Usual", Plan { hours, fill_to, reserve })]
   for sky in Weather.all {
     for timing in Timing.all {
@@ -197,7 +197,7 @@ pub fn plan_list(state: Game) -> List<Text> {
 
 fn plan_line(label: Str, plan: Plan) -> Text {
   var settings = List<Text>()
-  if plan.hours is some(hours) { settings.push("pump {spans(hours)}") }
+  if plan.hours is some(hours) { settings.push("pump {describe_hours(hours)}") }
   if plan.fill_to is some(level) { settings.push("fill {level}%") }
   if plan.reserve is some(level) {
     settings.push(if level == 0 { "reserve off" } else { "reserve {level}%" })

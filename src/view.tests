@@ -22,7 +22,7 @@ test "the closing account puts each gallon under its own heading" {
 
 test "the status gives the tower, two days' weather, the plan and the next street" {
   var state = Game { ..Game.new(7), day: 6 }
-  state.schedule.hours = [true; 24]
+  state.usual_settings.hours = [true; 24]
   expect status(state) == [
     "--- Before day 6 of 42: 179 homes, $4,000, trust 50 ---",
     "Tower     [##########..........] 52%, 105,666 gal, 6.0 days old",

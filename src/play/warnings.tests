@@ -3,7 +3,7 @@ import ../day
 import ../fixtures { set_tower }
 import ../game { Game }
 import ../plans { Timing }
-import ../pump { Schedule }
+import ../pump { Settings }
 import ../session { answer }
 import ../streets { Street }
 import ../tower
@@ -43,7 +43,7 @@ test "the warning goes and comes back with a plan, though the list of plans neve
 // A game in any weather, with any settings and plans, and a new street with a main or without.
 data Midnight {
   seed: u32,
-  schedule: Schedule,
+  usual_settings: Settings,
   plans: [(SettingOrder, Timing); 2],
   is_new_street_piped: Bool,
 }
@@ -52,7 +52,7 @@ fn Midnight.game(self, sky: Weather) -> Game {
   // Day 9 can have any weather.
   var seed = Int(@seed)
   while weather.on_day(seed, 9) != sky { seed += 1 }
-  var state = Game { ..Game.new(seed), day: 9, schedule: @schedule }
+  var state = Game { ..Game.new(seed), day: 9, usual_settings: @usual_settings }
   street = state.town.open_street(7) else panic("a street opens on day 7")
   if @is_new_street_piped { state.network.lay(street, :four) }
   for (order, timing) in @plans {

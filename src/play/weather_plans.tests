@@ -125,6 +125,6 @@ test "a day under a plan goes just as if its settings had been typed that midnig
     }
 
     expect day_report(say(edit planned, "next")) == day_report(say(edit typed, "next"))
-    expect Game { ..planned, schedule: typed.schedule, plans: typed.plans } == typed
+    expect Game { ..planned, usual_settings: typed.usual_settings, plans: typed.plans } == typed
   }
 }
