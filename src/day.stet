@@ -228,7 +228,7 @@ fn run_hour(edit state: Game, edit report: Report, hour: Hour, settings: Setting
   }
 
   // They're held to the day's reserve, and none leaves the tower below it.
-  claim before Network.deliver(_, _, reserve) { reserve == 2000 * settings.reserve }
+  claim before Network.deliver(_, _, reserve_gallons) { reserve_gallons == 2000 * settings.reserve }
   claim state.network.meters.flushed == old state.network.meters.flushed
     or state.network.tower.gallons >= 2000 * settings.reserve
 

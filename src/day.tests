@@ -235,11 +235,11 @@ test "the gauge is under 20 psi just when a home goes dry, at any level" (
   // Closes in on the level at which the first home goes dry, to the gallon.
   var low = 20_000, high = 200_000
   while high - low > 1 {
-    level = (low + high) / 2
-    report = after_showers(state, blank, level)
+    in_tower = (low + high) / 2
+    report = after_showers(state, blank, in_tower)
     is_any_dry = report.service.any(service => not service.dry.is_empty())
     expect (printed_psi(report) < 20) == is_any_dry
-    if is_any_dry { low = level } else { high = level }
+    if is_any_dry { low = in_tower } else { high = in_tower }
   }
 }
 

@@ -189,10 +189,10 @@ spec fn is_as_last_drawn(began: Network, now: Network) -> Bool {
 }
 
 // Gives an hour's water to each tap that the pressure reaches. No tap gets water in any other way.
-// `reserve` is the gallons that a flush has to leave in the tower.
-pub fn Network.deliver(edit self, wanted: [Tap], reserve: Int = 0) -> List<Delivery> {
+// A flush has to leave `reserve_gallons` in the tower.
+pub fn Network.deliver(edit self, wanted: [Tap], reserve_gallons: Int = 0) -> List<Delivery> {
   claim pressure.can_all_run((old self).supply(), taps_of(result))
-  claim if pressure.can_all_run((old self).supply().above(reserve), wanted) {
+  claim if pressure.can_all_run((old self).supply().above(reserve_gallons), wanted) {
     taps_of(result) == wanted
   }
 
@@ -203,20 +203,20 @@ pub fn Network.deliver(edit self, wanted: [Tap], reserve: Int = 0) -> List<Deliv
     taps_of(result),
   )
   claim pressure.leaves_none_needlessly_dry(
-    (old self).supply().above(reserve),
+    (old self).supply().above(reserve_gallons),
     pressure.flushes_in(wanted),
     taps_of(result),
   )
   claim @tower.gallons == old @tower.gallons - result.sum(delivery => delivery.tap.gallons)
 
   // No flush leaves the tower below the reserve.
-  claim @meters.flushed == old @meters.flushed or @tower.gallons >= reserve
+  claim @meters.flushed == old @meters.flushed or @tower.gallons >= reserve_gallons
 
   // The taps that get water are just those that `serve` chose, so a flush waits its turn here too.
   claim last Supply.serve(supply, asked, kept) returned chosen
     and supply == (old self).supply()
     and asked == wanted
-    and kept == reserve
+    and kept == reserve_gallons
     and taps_of(result) == chosen
 
   // Each gallon goes on the meter for its use, and on no other.
@@ -246,7 +246,7 @@ pub fn Network.deliver(edit self, wanted: [Tap], reserve: Int = 0) -> List<Deliv
   claim is_as_last_drawn(old self, self)
 
   var deliveries = List<Delivery>()
-  running = @supply().serve(wanted, reserve)
+  running = @supply().serve(wanted, reserve_gallons)
   for at, tap in running {
     // Without this, the proof takes a long search.
     invariant taps_of(deliveries) == running[..at]

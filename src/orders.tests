@@ -68,12 +68,12 @@ test "a leak that's heard has water to leak, and 2,000 gallons is enough to hear
   dregs: Dregs,
   rate: LeakRate,
 ) {
-  for level in [dregs, 1999, 2000] {
+  for in_tower in [dregs, 1999, 2000] {
     var state = Game.new(1)
-    set_tower(edit state, level)
+    set_tower(edit state, in_tower)
     state.leaks.spring(:hill, rate)
     heard = listen(edit state, :broad) catch _ { 0 }
     expect heard <= state.network.deliver(state.leaks.taps()).sum(each => each.tap.gallons)
-    expect (heard == rate) == (level >= 2000)
+    expect (heard == rate) == (in_tower >= 2000)
   }
 }

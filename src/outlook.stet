@@ -32,13 +32,14 @@ pub fn empty_hour(state: Game) -> Hour? {
   sky = state.sky()
   settings = state.todays_settings()
   homes = state.piped_streets().sum(street => state.town.homes_on(street))
-  var level = state.network.tower.gallons
+  var in_tower = state.network.tower.gallons
   for hour in 0..24 {
-    invariant level == left_after(state, hour)
+    invariant in_tower == left_after(state, hour)
     invariant every hours in 0..=hour { left_after(state, hours) >= 0 }
 
-    level += settings.gallons_pumped(sky, hour, level) - homes * town.gallons_per_home(sky, hour)
-    if level < 0 { return hour }
+    in_tower += settings.gallons_pumped(sky, hour, in_tower)
+      - homes * town.gallons_per_home(sky, hour)
+    if in_tower < 0 { return hour }
   }
 
   none

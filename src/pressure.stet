@@ -186,37 +186,41 @@ fn Supply.can_feed(self, taps: [Tap], running: [Tap]) -> Bool {
 }
 
 // What the flushes may draw on: the same pressure, but only the gallons above the reserve.
-pub fn Supply.above(self, reserve: Int) -> Supply { Supply { ..self, gallons: @gallons - reserve } }
-
-// Taps can run above the reserve just when they can run, and would leave at least the reserve.
-pub proof fn above_keeps_the_reserve(supply: Supply, reserve: Int, taps: [Tap]) {
-  require supply.gallons >= 0, reserve >= 0
-  claim can_all_run(supply.above(reserve), taps)
-    == (can_all_run(supply, taps) and supply.gallons - taps.sum(tap => tap.gallons) >= reserve)
+pub fn Supply.above(self, reserve_gallons: Int) -> Supply {
+  Supply { ..self, gallons: @gallons - reserve_gallons }
 }
 
-// Returns the taps that get water. Each gets all that it wants for the hour, or nothing. `reserve`
-// is the gallons that a flush has to leave in the tower.
-pub fn Supply.serve(self, wanted: [Tap], reserve: Int = 0) -> List<Tap> {
-  require @gallons >= 0, reserve >= 0
+// Taps can run above the reserve just when they can run, and would leave at least the reserve.
+pub proof fn above_keeps_the_reserve(supply: Supply, reserve_gallons: Int, taps: [Tap]) {
+  require supply.gallons >= 0, reserve_gallons >= 0
+  claim can_all_run(supply.above(reserve_gallons), taps)
+    == (can_all_run(supply, taps)
+      and supply.gallons - taps.sum(tap => tap.gallons) >= reserve_gallons)
+}
+
+// Returns the taps that get water. Each gets all that it wants for the hour, or nothing. A flush
+// has to leave `reserve_gallons` in the tower.
+pub fn Supply.serve(self, wanted: [Tap], reserve_gallons: Int = 0) -> List<Tap> {
+  require @gallons >= 0, reserve_gallons >= 0
 
   // The tower has the water, and every tap has the pressure while all the others run too.
   claim can_all_run(self, result)
-  claim if can_all_run(@above(reserve), wanted) { result == wanted }
+  claim if can_all_run(@above(reserve_gallons), wanted) { result == wanted }
   claim every tap in result { wanted.has(tap) }
   claim every tap: Tap { result.count_of(tap) <= wanted.count_of(tap) }
   claim leaves_none_needlessly_dry(self, without_flushes(wanted), result)
 
   // No flush leaves the tower below the reserve, and none waits needlessly.
-  claim flushes_in(result).is_empty() or @gallons - result.sum(tap => tap.gallons) >= reserve
-  claim leaves_none_needlessly_dry(@above(reserve), flushes_in(wanted), result)
+  claim flushes_in(result).is_empty()
+    or @gallons - result.sum(tap => tap.gallons) >= reserve_gallons
+  claim leaves_none_needlessly_dry(@above(reserve_gallons), flushes_in(wanted), result)
 
   // When there isn't room for all, the flushes take turns after the rest, in the order they asked.
-  claim can_all_run(@above(reserve), wanted)
-    or result == after_turns(@above(reserve), without_flushes(result), flushes_in(wanted))
+  claim can_all_run(@above(reserve_gallons), wanted)
+    or result == after_turns(@above(reserve_gallons), without_flushes(result), flushes_in(wanted))
 
-  spare = @above(reserve)
-  proof above_keeps_the_reserve(self, reserve, wanted)
+  spare = @above(reserve_gallons)
+  proof above_keeps_the_reserve(self, reserve_gallons, wanted)
   if spare.can_run(wanted) { return wanted }
 
   // A flush can wait, so it gets only what the other taps and the reserve leave.
@@ -234,11 +238,12 @@ pub fn Supply.serve(self, wanted: [Tap], reserve: Int = 0) -> List<Tap> {
 }
 
 // The homes, hoses and leaks that get water are just those that would with no flush and no reserve.
-pub proof fn flushes_rob_nobody(supply: Supply, wanted: List<Tap>, reserve: Int) {
-  require supply.gallons >= 0, reserve >= 0
-  claim without_flushes(supply.serve(wanted, reserve)) == supply.serve(without_flushes(wanted))
+pub proof fn flushes_rob_nobody(supply: Supply, wanted: List<Tap>, reserve_gallons: Int) {
+  require supply.gallons >= 0, reserve_gallons >= 0
+  claim without_flushes(supply.serve(wanted, reserve_gallons))
+    == supply.serve(without_flushes(wanted))
 
-  above_keeps_the_reserve(supply, reserve, wanted)
+  above_keeps_the_reserve(supply, reserve_gallons, wanted)
   fewer_can_run(supply, without_flushes(wanted), wanted)
 }
 

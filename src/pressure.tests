@@ -144,16 +144,16 @@ test "a flush may leave just the reserve, and the other taps may draw on it" {
   other = hydrant(each(Use.home, Use.fire, Use.leak), :hill, 30)
   flush = hydrant(:flush, :ferry, 2000)
   supply = uniform(:six, gallons: 10_000)
-  expect supply.serve([other, flush], reserve: 7970) == [other, flush]
-  expect supply.serve([other, flush], reserve: 7971) == [other]
-  expect supply.serve([other, flush], reserve: 50_000) == [other]
+  expect supply.serve([other, flush], reserve_gallons: 7970) == [other, flush]
+  expect supply.serve([other, flush], reserve_gallons: 7971) == [other]
+  expect supply.serve([other, flush], reserve_gallons: 50_000) == [other]
 }
 
 test "the reserve is blamed only for a flush that had the water and the pressure at its turn" {
   ferry = hydrant(:flush, :ferry, 2000)
   pond = hydrant(:flush, :pond, 643)
   supply = uniform(:six, gallons: 2500)
-  expect supply.serve([ferry, pond], reserve: 1000) == [pond]
+  expect supply.serve([ferry, pond], reserve_gallons: 1000) == [pond]
   expect supply.held_for_reserve([ferry, pond], served: [pond]) == [ferry]
   expect supply.held_for_reserve([pond, ferry], served: [pond]) == []
 

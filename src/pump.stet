@@ -1,4 +1,5 @@
-// The pump, and the settings that the player gives it.
+// The pump, and the settings that the player gives it. Here and elsewhere, a `level` or a `reserve`
+// is a percent of the tower, while `in_tower` and `reserve_gallons` are gallons.
 import ./network { Network }
 import ./tower
 import ./weather { Hour, Weather }
@@ -52,20 +53,20 @@ pub fn spans_of(hours: [Bool; 24]) -> List<Span> {
   spans
 }
 
-// The gallons that my hours and fill level ask an hour to add to a tower that holds `level`. The
+// The gallons that my hours and fill level ask an hour to add to a tower that holds `in_tower`. The
 // figures here are the rules' own, and aren't taken from the code.
-pub spec fn Settings.asks_for(self, sky: Weather, hour: Hour, level: Int) -> Int {
+pub spec fn Settings.asks_for(self, sky: Weather, hour: Hour, in_tower: Int) -> Int {
   is_cut = sky is :stormy and hour < 10
-  if @hours[hour] and not is_cut { max(min(8000, 2000 * @fill_to - level), 0) } else { 0 }
+  if @hours[hour] and not is_cut { max(min(8000, 2000 * @fill_to - in_tower), 0) } else { 0 }
 }
 
 // The gallons that the hour should add, which are more if the reserve calls for more.
-pub spec fn Settings.lift(self, sky: Weather, hour: Hour, level: Int) -> Int {
+pub spec fn Settings.lift(self, sky: Weather, hour: Hour, in_tower: Int) -> Int {
   is_cut = sky is :stormy and hour < 10
   if is_cut {
     0
   } else {
-    max(@asks_for(sky, hour, level), min(8000, 2000 * @reserve - level))
+    max(@asks_for(sky, hour, in_tower), min(8000, 2000 * @reserve - in_tower))
   }
 }
 
@@ -116,20 +117,20 @@ pub fn Settings.run(self, edit network: Network, sky: Weather, day: Int, hour: H
   claim 0 <= result.top_up.cents <= result.cents and 0 <= result.top_up.gallons <= 8000
   claim if @reserve == 0 { result.top_up == TopUp {} }
 
-  level = network.tower.gallons
-  asked = Settings { ..self, reserve: 0 }.gallons_pumped(sky, hour, level)
-  pumped = network.pump(@gallons_pumped(sky, hour, level), tower.capacity, minute(day, hour))
+  in_tower = network.tower.gallons
+  asked = Settings { ..self, reserve: 0 }.gallons_pumped(sky, hour, in_tower)
+  pumped = network.pump(@gallons_pumped(sky, hour, in_tower), tower.capacity, minute(day, hour))
   cents = charge(pumped, sky, hour)
   Bill { cents, top_up: TopUp { gallons: pumped - asked, cents: cents - charge(asked, sky, hour) } }
 }
 
-// What an hour's pumping adds to a tower that holds `level`.
-pub fn Settings.gallons_pumped(self, sky: Weather, hour: Hour, level: Int) -> Int {
-  claim result == @lift(sky, hour, level)
+// What an hour's pumping adds to a tower that holds `in_tower`.
+pub fn Settings.gallons_pumped(self, sky: Weather, hour: Hour, in_tower: Int) -> Int {
+  claim result == @lift(sky, hour, in_tower)
 
   if not sky.has_power(hour) { return 0 }
   aim = if @hours[hour] { max(@fill_to, @reserve) } else { @reserve }
-  (gallons_at(aim) - level).clamp(0, gallons_per_hour)
+  (gallons_at(aim) - in_tower).clamp(0, gallons_per_hour)
 }
 
 pub fn gallons_at(level: Percent) -> Int { tower.capacity * level / 100 }

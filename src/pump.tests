@@ -38,11 +38,16 @@ test "water is dated from the start of the hour when it's pumped" {
 }
 
 // An hour's gallons and cents, and then the reserve's share of each.
-fn hour_from(level: Int, fill_to: Percent, reserve: Percent, hour: Hour) -> (Int, Int, Int, Int) {
+fn hour_from(
+  in_tower: Int,
+  fill_to: Percent,
+  reserve: Percent,
+  hour: Hour,
+) -> (Int, Int, Int, Int) {
   var network = Network.empty()
-  _ = network.pump(level, level, 0)
+  _ = network.pump(in_tower, in_tower, 0)
   bill = Settings { ..nights(fill_to), reserve }.run(edit network, :mild, 1, hour)
-  (network.tower.gallons - level, bill.cents, bill.top_up.gallons, bill.top_up.cents)
+  (network.tower.gallons - in_tower, bill.cents, bill.top_up.gallons, bill.top_up.cents)
 }
 
 test "outside my hours, the pump aims for the reserve alone" {

@@ -64,7 +64,7 @@ fn expect_map_matches_showers(take state: Game, in_tower: Int) {
 test "the map shows no pressure just when a house couldn't shower" (seed: u32, in_tower: Dregs) {
   state = Game { ..Game.new(seed), day: 8 }
   shower = town.gallons_per_home(state.sky(), 7)
-  for level in [in_tower, shower - 1, shower] { expect_map_matches_showers(state, level) }
+  for gallons in [in_tower, shower - 1, shower] { expect_map_matches_showers(state, gallons) }
 }
 
 test "the map gives each hydrant its own number of hoses" {
@@ -80,11 +80,11 @@ test "the legend says when the hoses are counted, and what can lower them" {
 }
 
 type NewHomes = Int where 0 <= it <= 220
-type Level = Int where 0 <= it <= 200_000
+type TowerGallons = Int where 0 <= it <= 200_000
 type Hoses = Int where 1 <= it <= 6
 
-fn expect_hoses_as_mapped(take state: Game, level: Int) {
-  set_tower(edit state, level)
+fn expect_hoses_as_mapped(take state: Game, in_tower: Int) {
+  set_tower(edit state, in_tower)
   supply = state.network.supply()
   showers = state.town.taps(state.sky(), 7).filter(tap => state.piped_streets().has(tap.street))
   rows = map(state)
@@ -96,7 +96,7 @@ fn expect_hoses_as_mapped(take state: Game, level: Int) {
       expect supply.serve(wanted).count(tap => tap == hose) == shown
     }
 
-    has_room_for_another = wanted.sum(tap => tap.gallons) + 3000 <= level
+    has_room_for_another = wanted.sum(tap => tap.gallons) + 3000 <= in_tower
       and supply.grades(wanted + [hose])[Int(street)] is some(grade)
       and grade - hose.height >= 20 * 231
     expect shown == 6 or (shown < 6 and not has_room_for_another)
@@ -107,7 +107,7 @@ test "a fire at shower time gets every hose on the map, which leaves none out" (
   seed: u32,
   bores: [Bore?; 12],
   built: NewHomes,
-  level: Level,
+  in_tower: TowerGallons,
   hoses: Hoses,
 ) {
   set_time_limit(120s)
@@ -121,5 +121,5 @@ test "a fire at shower time gets every hose on the map, which leaves none out" (
   _ = state.town.grow(built, state.piped_streets(), edit rng)
   homes = state.piped_streets().sum(street => state.town.homes_on(street))
   just_enough = homes * town.gallons_per_home(state.sky(), 7) + 3000 * hoses
-  for gallons in [level, just_enough - 1, just_enough] { expect_hoses_as_mapped(state, gallons) }
+  for gallons in [in_tower, just_enough - 1, just_enough] { expect_hoses_as_mapped(state, gallons) }
 }

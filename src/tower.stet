@@ -77,10 +77,10 @@ test "fresh water lowers the average age, and stops at the limit" {
   expect tower.release(10) == Slug { gallons: 10, pumped_at: 200 }
 }
 
-type Level = Int where 20_000 <= it <= capacity
+type Limit = Int where 20_000 <= it <= capacity
 type Draw = Int where 1 <= it <= 8000
 
-test "the age stays the true average through a whole term" (limit: Level, draws: [Draw; 24]) {
+test "the age stays the true average through a whole term" (limit: Limit, draws: [Draw; 24]) {
   var tower = Tower.empty(), exact = 0.0
   for hour in 0..42 * 24 {
     held = F64(tower.gallons)
