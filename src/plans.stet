@@ -24,12 +24,19 @@ fn Plan.set(edit self, setting: Setting) {
   }
 }
 
-pub fn set_usual(edit usual: Settings, setting: Setting) {
-  match setting {
-    :pump(spans) => usual.hours = pump.hours_in(spans)
-    :fill(percent) => usual.fill_to = percent
-    :reserve(percent) => usual.reserve = percent
+// Each setting comes from the plan if it has one, and otherwise from `base`.
+fn Plan.applied_to(self, base: Settings) -> Settings {
+  Settings {
+    hours: @hours else base.hours,
+    fill_to: @fill_to else base.fill_to,
+    reserve: @reserve else base.reserve,
   }
+}
+
+pub fn Setting.applied_to(self, base: Settings) -> Settings {
+  var change = Plan {}
+  change.set(self)
+  change.applied_to(base)
 }
 
 pub type Plans { by_occasion: Map<Occasion, Plan> }
@@ -115,9 +122,15 @@ pub fn Plans.settings_for_day(
   }
 
   chosen = @applying(today, tomorrow).filter_map(occasion => @get(occasion))
-  Settings {
-    hours: chosen.filter_map(plan => plan.hours).first() else usual.hours,
-    fill_to: chosen.filter_map(plan => plan.fill_to).first() else usual.fill_to,
-    reserve: chosen.filter_map(plan => plan.reserve).first() else usual.reserve,
+  var settings = usual
+  for at, plan in reverse chosen {
+    // No more than two plans apply.
+    invariant settings == (chosen.get(at) else Plan {}).applied_to(
+      (chosen.get(at + 1) else Plan {}).applied_to(usual)
+    )
+
+    settings = plan.applied_to(settings)
   }
+
+  settings
 }

@@ -114,7 +114,7 @@ fn obey(edit state: Game, command: Command) -> List<Text> {
   match command {
     :next(days) => run_days(edit state, days)
     :set(setting, none) => {
-      plans.set_usual(edit state.usual_settings, setting)
+      state.usual_settings = setting.applied_to(state.usual_settings)
       view.pump_lines(state)
     }
     :set(setting, some(occasion)) => {
