@@ -1,8 +1,8 @@
 // Words a day's report.
 import ./day { Report }
 import ./fire { Fire }
+import ./flow { Cause }
 import ./flushing { Flush }
-import ./network { Cause }
 import ./streets { Street }
 import ./view { clock, days, dollars, labeled, percent_full }
 

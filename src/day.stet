@@ -1,11 +1,12 @@
 // Runs one day, an hour at a time, and gathers its report.
 import ./council { Mark }
 import ./fire { Fire }
+import ./flow { Cause, Flow }
 import ./flushing { Flush }
 import ./game { Game, Reading }
-import ./network { Cause, Delivery, Network, Use }
+import ./network { Delivery, Network }
 import ./pipe { Minute }
-import ./pressure { Supply, Tap }
+import ./pressure { Tap }
 import ./pump { Settings, TopUp }
 import ./streets { Street }
 import ./town
@@ -253,46 +254,28 @@ fn run_hour(edit state: Game, edit report: Report, hour: Hour, settings: Setting
     + (report.fire.map(burning => burning.taps(hour)) else [])
     + flushes
   supply = state.network.supply()
-  deliveries = state.network.deliver(wanted, pump.gallons_at(settings.reserve))
+  flow = Flow.new(supply, state.network.deliver(wanted, pump.gallons_at(settings.reserve)))
   report.lowest_tower = min(report.lowest_tower, state.network.tower.gallons)
-  held = supply.held_for_reserve(flushes, deliveries.map(delivery => delivery.tap))
-  for edit flush in report.flushes { flush.note(deliveries, held) }
-  if edit report.fire is some(burning) {
-    burning.note(
-      hour,
-      gallons_for(:fire, deliveries),
-      state.network,
-      gallons_for(:flush, deliveries),
-    )
-  }
-
+  held = flow.held_for_reserve(flushes)
+  for edit flush in report.flushes { flush.note(flow.deliveries, held) }
+  if edit report.fire is some(burning) { burning.note(hour, flow) }
   if hour == quiet_hour {
-    report.night_use = gallons_for(:home, deliveries)
-    report.night_flow = report.night_use + gallons_for(:leak, deliveries)
+    report.night_use = flow.gallons_for(:home)
+    report.night_flow = report.night_use + flow.gallons_for(:leak)
   }
 
-  note_service(state, edit report, hour, supply, deliveries)
+  note_service(state, edit report, hour, flow)
 }
 
-// `supply` is what the hour began with.
-fn note_service(
-  state: Game,
-  edit report: Report,
-  hour: Hour,
-  supply: Supply,
-  deliveries: [Delivery],
-) {
-  running = deliveries.map(delivery => delivery.tap)
-  grades = supply.grades(running)
+fn note_service(state: Game, edit report: Report, hour: Hour, flow: Flow) {
   per_home = town.gallons_per_home(report.sky, hour)
   for index, street in Street.all {
     homes = state.town.homes_on(street)
     edit service = report.service[index]
-    served = deliveries.filter(each => each.tap.use is :home and each.tap.street == street)
+    served = flow.to_homes_on(street)
     service.note_ages(served, pump.minute(state.day, hour))
     if served.size < homes {
-      cause = state.network.cause_of_dry(street, per_home, gallons_for(:flush, deliveries))
-      service.note_dry(homes, served, hour, cause)
+      service.note_dry(homes, served, hour, flow.cause_of_dry(street, per_home))
     }
 
     if homes == 0 { continue }
@@ -300,21 +283,10 @@ fn note_service(
     // The gauge is read with the top house's tap open, even if that went dry.
     height = town.house_height(street, homes)
     top = Tap { use: :home, street, number: homes, height, gallons: per_home }
-    when_open = if running.has(top) {
-      grades[index]
-    } else {
-      supply.grades(copy running + [top])[index]
-    }
-
-    if when_open is some(grade) {
-      left = grade - height
+    if flow.pressure_at(top) is some(left) {
       service.lowest_pressure = min(service.lowest_pressure else left, left)
     }
   }
-}
-
-fn gallons_for(use: Use, deliveries: [Delivery]) -> Int {
-  deliveries.sum(delivery => if delivery.tap.use == use { delivery.tap.gallons } else { 0 })
 }
 
 fn Service.note_ages(edit self, served: [Delivery], now: Minute) {

@@ -1,7 +1,8 @@
 import random
 import ./bulletin
 import ./fixtures { set_tower }
-import ./pressure { Tap }
+import ./network { Use }
+import ./pressure { Supply, Tap }
 import ./pump { Percent, Settings, Span }
 import ./streets { Bore }
 

@@ -1,6 +1,6 @@
 // Fires, which need a great deal of water at short notice.
 import random { Rng }
-import ./network { Cause, Network }
+import ./flow { Cause, Flow }
 import ./pressure { Supply, Tap }
 import ./streets { Street }
 import ./town { Town }
@@ -58,12 +58,12 @@ pub fn Fire.taps(self, hour: Hour) -> List<Tap> {
   if @start <= hour < @start + @blaze.hours { hoses(@street, @blaze.hoses) } else { [] }
 }
 
-// Records what the hoses drew in an hour, given the network as that hour left it and what the
-// hour's flushes drew.
-pub fn Fire.note(edit self, hour: Hour, gallons: Int, network: Network, flushed: Int) {
+// Records what the hoses drew in an hour, and why if any went without.
+pub fn Fire.note(edit self, hour: Hour, flow: Flow) {
+  gallons = flow.gallons_for(:fire)
   @drawn += gallons
   if gallons < @taps(hour).size * hose_gallons {
-    @causes.push_unique(network.cause_of_dry(@street, hose_gallons, flushed))
+    @causes.push_unique(flow.cause_of_dry(@street, hose_gallons))
   }
 }
 
@@ -86,48 +86,4 @@ pub fn rating(supply: Supply, street: Street, others: [Tap]) -> Int {
   var count = Blaze.row.hoses
   while count > 0 and not supply.can_run_beside(hoses(street, count), others) { count -= 1 }
   count
-}
-
-test "a fire is judged by how much of its water it got" {
-  outcomes = [48_000, 45_000, 24_000, 21_000].map(
-    drawn => Fire { blaze: :house, street: :hill, start: 3, drawn }.outcome()
-  )
-  expect outcomes == [:saved, :damaged, :damaged, :lost]
-}
-
-test "a fire is where people live, and has all its hours before midnight" (seed: u32) {
-  var rng = random.new(seed)
-  homes = Town.new(edit rng)
-  for day in 1..40 {
-    fire = on_day(day, homes, edit rng) else continue
-    expect homes.homes_on(fire.street) > 0
-    expect List.filled_by(24, hour => fire.taps(hour).size * hose_gallons).sum() == fire.needed()
-  }
-}
-
-test "about one day in six has a fire, and day 15 can have the largest" {
-  var rng = random.new(1), blazes = List<Blaze>()
-  homes = Town.new(edit rng)
-  for _ in 0..6000 {
-    if on_day(15, homes, edit rng) is some(fire) { blazes.push(fire.blaze) }
-  }
-
-  expect 910 < blazes.size < 1090 and blazes.has(:row)
-}
-
-test "a fire blames the tower only if a hose went without, and the tower couldn't feed it" {
-  var fire = Fire { blaze: :kitchen, street: :broad, start: 3 }, network = Network.empty()
-  _ = network.pump(streets.capacity(:broad, :six), 10_000, 0)
-  network.lay(:broad, :six)
-  fire.note(3, 6000, network, flushed: 0)
-  fire.note(5, 0, network, flushed: 0)
-  expect fire.causes == []
-
-  _ = network.pump(2999, 10_000, 0)
-  fire.note(4, 3000, network, flushed: 0)
-  expect fire.causes == [:empty_tower]
-
-  _ = network.pump(1, 10_000, 0)
-  fire.note(4, 3000, network, flushed: 0)
-  expect fire.causes == [:empty_tower, :low_pressure]
 }

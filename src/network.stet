@@ -259,16 +259,6 @@ pub fn Network.deliver(edit self, wanted: [Tap], reserve_gallons: Int = 0) -> Li
   deliveries
 }
 
-// Why a tap got no water.
-pub type Cause = no_main | empty_tower | low_pressure
-
-// Explains a tap that `deliver` has just left out, which wanted this many gallons on this street.
-// The flushes came after it, so the tower is judged with what they `flushed` in that hour put back.
-pub fn Network.cause_of_dry(self, street: Street, gallons: Int, flushed: Int) -> Cause {
-  if @bore(street) is none { return :no_main }
-  if @tower.gallons + flushed < gallons { :empty_tower } else { :low_pressure }
-}
-
 // Takes water from the end of a street's main.
 fn Network.draw(edit self, street: Street, gallons: Int, use: Use) -> List<Slug> {
   require 0 < gallons <= @tower.gallons

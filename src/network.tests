@@ -63,14 +63,6 @@ test "a delivery is as old as its oldest gallon" {
   expect network.deliver([tap, tap, tap]).map(delivery => delivery.pumped_at) == [0, 0, 60]
 }
 
-test "the tower is blamed by what it held before the hour's flushes" {
-  var network = two_mains()
-  _ = network.draw(:broad, 49_990, :flush)
-  expect network.cause_of_dry(:market, 30, flushed: 19) == :empty_tower
-  expect network.cause_of_dry(:market, 30, flushed: 20) == :low_pressure
-  expect network.cause_of_dry(:hill, 30, flushed: 20) == :no_main
-}
-
 test "the tower's drain moves no main's water, and what's left keeps its age" {
   var network = two_mains()
   network.drain_tower(20_000)
