@@ -7,7 +7,7 @@ import ./game { Game, Reading }
 import ./network { Delivery, Network }
 import ./pipe { Minute }
 import ./pressure { Tap }
-import ./pump { Settings, TopUp }
+import ./pump { Bill, Settings, TopUp }
 import ./streets { Street }
 import ./town
 import ./weather { Hour, Weather }
@@ -171,6 +171,7 @@ fn grow(edit state: Game, edit report: Report) {
   state.cents += report.new_homes * hookup_fee
 }
 
+// Runs the pump, then shares out the water, and puts both in the report.
 fn run_hour(edit state: Game, edit report: Report, hour: Hour, settings: Settings) {
   // The pump does just what the day's settings say for this hour.
   claim state.network.meters.pumped
@@ -244,47 +245,59 @@ fn run_hour(edit state: Game, edit report: Report, hour: Hour, settings: Setting
   claim before Service.note_ages(_, _, now) { now == 1440 * (old state.day - 1) + 60 * hour }
 
   bill = settings.run(edit state.network, report.sky, state.day, hour)
-  report.power += bill.cents
-  report.top_up.gallons += bill.top_up.gallons
-  report.top_up.cents += bill.top_up.cents
+  report.note_bill(bill)
 
-  flushes = flushing.taps(report.flushes, hour)
-  wanted = state.town.taps(report.sky, hour)
-    + state.leaks.taps()
-    + (report.fire.map(burning => burning.taps(hour)) else [])
-    + flushes
+  wanted = wanted_taps(state, report, hour)
   supply = state.network.supply()
-  flow = Flow.new(supply, state.network.deliver(wanted, pump.gallons_at(settings.reserve)))
-  report.lowest_tower = min(report.lowest_tower, state.network.tower.gallons)
-  held = flow.held_for_reserve(flushes)
-  for edit flush in report.flushes { flush.note(flow.deliveries, held) }
-  if edit report.fire is some(burning) { burning.note(hour, flow) }
-  if hour == quiet_hour {
-    report.night_use = flow.gallons_for(:home)
-    report.night_flow = report.night_use + flow.gallons_for(:leak)
-  }
-
-  note_service(state, edit report, hour, flow)
+  deliveries = state.network.deliver(wanted, pump.gallons_at(settings.reserve))
+  report.note_flow(state, hour, Flow.new(supply, deliveries))
 }
 
-fn note_service(state: Game, edit report: Report, hour: Hour, flow: Flow) {
-  per_home = town.gallons_per_home(report.sky, hour)
+// Every home, leak, hose and flush that asks for water in this hour.
+fn wanted_taps(state: Game, report: Report, hour: Hour) -> List<Tap> {
+  state.town.taps(report.sky, hour)
+    + state.leaks.taps()
+    + (report.fire.map(burning => burning.taps(hour)) else [])
+    + flushing.taps(report.flushes, hour)
+}
+
+fn Report.note_bill(edit self, bill: Bill) {
+  @power += bill.cents
+  @top_up.gallons += bill.top_up.gallons
+  @top_up.cents += bill.top_up.cents
+}
+
+// `state` is the game as this hour's flow left it.
+fn Report.note_flow(edit self, state: Game, hour: Hour, flow: Flow) {
+  @lowest_tower = min(@lowest_tower, state.network.tower.gallons)
+  @note_flushes(hour, flow)
+  if edit @fire is some(burning) { burning.note(hour, flow) }
+  if hour == quiet_hour { @note_night_flow(flow) }
+  @note_service(state, hour, flow)
+}
+
+fn Report.note_flushes(edit self, hour: Hour, flow: Flow) {
+  held = flow.held_for_reserve(flushing.taps(@flushes, hour))
+  for edit flush in @flushes { flush.note(flow.deliveries, held) }
+}
+
+fn Report.note_night_flow(edit self, flow: Flow) {
+  @night_use = flow.gallons_for(:home)
+  @night_flow = @night_use + flow.gallons_for(:leak)
+}
+
+fn Report.note_service(edit self, state: Game, hour: Hour, flow: Flow) {
+  per_home = town.gallons_per_home(@sky, hour)
   for index, street in Street.all {
     homes = state.town.homes_on(street)
-    edit service = report.service[index]
-    served = flow.to_homes_on(street)
-    service.note_ages(served, pump.minute(state.day, hour))
-    if served.size < homes {
-      service.note_dry(homes, served, hour, flow.cause_of_dry(street, per_home))
-    }
-
     if homes == 0 { continue }
 
-    // The gauge is read with the top house's tap open, even if that went dry.
-    height = town.house_height(street, homes)
-    top = Tap { use: :home, street, number: homes, height, gallons: per_home }
-    if flow.pressure_at(top) is some(left) {
-      service.lowest_pressure = min(service.lowest_pressure else left, left)
+    edit service = @service[index]
+    served = flow.to_homes_on(street)
+    service.note_ages(served, pump.minute(state.day, hour))
+    service.note_pressure(flow, top_house: town.house_tap(street, homes, per_home))
+    if served.size < homes {
+      service.note_dry(homes, served, hour, flow.cause_of_dry(street, per_home))
     }
   }
 }
@@ -302,6 +315,11 @@ fn Service.note_ages(edit self, served: [Delivery], now: Minute) {
     @oldest = max(@oldest, age)
     if age > fresh_minutes { @stale.add(delivery.tap.number) }
   }
+}
+
+fn Service.note_pressure(edit self, flow: Flow, top_house: Tap) {
+  reading = flow.pressure_at(top_house) else return
+  @lowest_pressure = min(@lowest_pressure else reading, reading)
 }
 
 fn Service.note_dry(edit self, homes: Int, served: [Delivery], hour: Hour, cause: Cause) {

@@ -106,6 +106,10 @@ pub spec fn has_taps_for(taps: [Tap], street: Street, houses: Int) -> Bool {
   }
 }
 
+pub fn house_tap(street: Street, number: Int, gallons: Int) -> Tap {
+  Tap { use: :home, street, number, height: house_height(street, number), gallons }
+}
+
 // One tap for each house.
 pub fn Town.taps(self, sky: Weather, hour: Hour) -> List<Tap> {
   claim every tap in result { tap.use is :home and @has_house_at(tap) }
@@ -118,7 +122,7 @@ pub fn Town.taps(self, sky: Weather, hour: Hour) -> List<Tap> {
     for number in 1..=@homes_on(street) {
       invariant has_taps_for(taps, street, number - 1)
 
-      taps.push(Tap { use: :home, street, number, height: house_height(street, number), gallons })
+      taps.push(house_tap(street, number, gallons))
     }
   }
 
