@@ -62,14 +62,6 @@ pub fn Report.wages(self) -> Int {
   daily_wages + @flushes.count(flush => flush.has_run()) * flushing.price
 }
 
-// Whether something happened that the player shouldn't skip past.
-pub fn Report.is_eventful(self) -> Bool {
-  @marks.sum(mark => mark.points) < -2
-    or @fire is not none
-    or @opened is not none
-    or @service.any(service => not service.dry.is_empty())
-}
-
 // Whether the flushes are as the latest hour left them, or have drawn nothing if there's been none.
 spec fn are_as_last_hour_left(flushes: [Flush]) -> Bool {
   if run_hour called {

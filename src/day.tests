@@ -272,16 +272,6 @@ test "water is fresh at four days old, and stale a minute later" {
   expect on(report, :pond).oldest == minutes
 }
 
-test "each kind of news is enough to stop a run of days" {
-  var state = Game.new(1)
-  quiet = run(edit state)
-  expect not Report { ..quiet, marks: [Mark { reason: "", points: -2 }] }.is_eventful()
-  expect Report { ..quiet, marks: [Mark { reason: "", points: -3 }] }.is_eventful()
-  expect Report { ..quiet, opened: :vista }.is_eventful()
-  expect Report { ..quiet, fire: Fire { blaze: :kitchen, street: :pond, start: 0 } }.is_eventful()
-  expect Report { ..quiet, service: [Service { dry: Set.of([1]) }] }.is_eventful()
-}
-
 test "a day builds a home for each 20 of trust, and up to three more" {
   (trust, least) = each((19, 0), (20, 1), (99, 4), (100, 5))
   var built = Set<Int>()

@@ -98,16 +98,19 @@ pub fn flush(edit state: Game, street: Street, frequency: Frequency) {
   state.flushes.book(street, frequency, state.day)
 }
 
-// Lets the tower down to `level`, and returns the gallons that left it. Like any flush, it stops at
-// the day's reserve.
-pub fn flush_tower(edit state: Game, level: Percent) -> Int {
+// The gallons that left the tower, and the day's reserve if that kept more from leaving.
+pub data TowerFlush { gallons: Int, stopped_at_reserve: Percent? }
+
+// Lets the tower down to `level`. Like any flush, it stops at the day's reserve.
+pub fn flush_tower(edit state: Game, level: Percent) -> TowerFlush {
   claim succeeds == can_flush_tower(old state, level)
   claim if fails { identical(state, old state) }
   claim if succeeds { is_tower_flushed(old state, state, level) }
 
   // The crew reports just the gallons that left the tower, and I never pay for none.
   claim if succeeds {
-    result == old state.network.tower.gallons - state.network.tower.gallons and result > 0
+    result.gallons == old state.network.tower.gallons - state.network.tower.gallons
+      and result.gallons > 0
   }
 
   // It never takes water that the pump would have to put back for the reserve, or that I asked to
@@ -121,7 +124,7 @@ pub fn flush_tower(edit state: Game, level: Percent) -> Int {
   if spare <= 0 { fail Refusal.only_reserve_left(reserve) }
   state.network.drain_tower(spare)
   state.cents -= flushing.price
-  spare
+  TowerFlush { gallons: spare, stopped_at_reserve: if reserve > level { reserve } else { none } }
 }
 
 // Returns the gallons an hour that leak from this main and those beyond it.

@@ -42,7 +42,7 @@ test "a leak can be mended while in debt" {
 
 test "the tower is let down to a level for $20, even on credit, and only once" {
   var state = Game { ..Game.new(1), cents: 0 }
-  expect flush_tower(edit state, 52) == 1666
+  expect flush_tower(edit state, 52).gallons == 1666
   expect flush_tower(edit state, 52) fails :no_spare_water
   expect state.network.tower.gallons == 104_000 and state.cents == -2000
 }
@@ -50,14 +50,14 @@ test "the tower is let down to a level for $20, even on credit, and only once" {
 test "a single gallon is enough to let out" {
   var state = Game.new(1)
   set_tower(edit state, 106_001)
-  expect flush_tower(edit state, 53) == 1
+  expect flush_tower(edit state, 53).gallons == 1
 }
 
 test "the tower is let down to the higher of the level and the reserve" {
   (reserve, left) = each((0, 80_000), (39, 80_000), (40, 80_000), (41, 82_000))
   var state = Game.new(1)
   state.usual_settings.reserve = reserve
-  expect flush_tower(edit state, 40) == 105_666 - left
+  expect flush_tower(edit state, 40).gallons == 105_666 - left
   expect state.network.tower.gallons == left
 }
 

@@ -33,6 +33,16 @@ fn Plan.applied_to(self, base: Settings) -> Settings {
   }
 }
 
+// Whether one setting is now as it was asked for, and the other two are as they were.
+pub spec fn is_applied(was: Settings, now: Settings, setting: Setting) -> Bool {
+  match setting {
+    :pump(spans) => now == Settings { ..was, hours: now.hours }
+      and every hour in 0..24 { now.hours[hour] == spans.any(span => span.covers(hour)) }
+    :fill(percent) => now == Settings { ..was, fill_to: percent }
+    :reserve(percent) => now == Settings { ..was, reserve: percent }
+  }
+}
+
 pub fn Setting.applied_to(self, base: Settings) -> Settings {
   var change = Plan {}
   change.set(self)
