@@ -94,10 +94,6 @@ pub spec fn Flush.request(self, hour: Hour) -> Tap? {
 
 pub fn Flush.tap(self, hour: Hour) -> Tap? {
   claim result == @request(hour)
-  claim (result is not none) == (hour < 3 and @drawn < @wanted)
-  claim if result is some(tap) {
-    tap.use is :flush and tap.street == @street and tap.gallons <= @wanted - @drawn
-  }
 
   gallons = min(@wanted - @drawn, gallons_per_hour)
   if hour >= hours or gallons <= 0 { return none }

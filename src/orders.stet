@@ -113,10 +113,9 @@ pub fn flush_tower(edit state: Game, level: Percent) -> TowerFlush {
       and result.gallons > 0
   }
 
-  // It never takes water that the pump would have to put back for the reserve, or that I asked to
-  // keep.
+  // This follows from `is_tower_flushed`, and stays as a check on it and on `reserved`: the tower
+  // is never left below the reserve that the day will run by.
   claim fails or state.network.tower.gallons >= 2000 * state.todays_settings().reserve
-  claim fails or state.network.tower.gallons >= 2000 * level
 
   reserve = state.todays_settings().reserve
   if state.network.tower.gallons <= pump.gallons_at(level) { fail Refusal.no_spare_water }

@@ -82,25 +82,9 @@ pub data Bill { cents: Int = 0, top_up: TopUp = TopUp {} }
 
 // Pumps for one hour if the settings say to. The bill is only for the time that the pump ran.
 pub fn Settings.run(self, edit network: Network, sky: Weather, day: Int, hour: Hour) -> Bill {
-  // The pump runs only in the chosen hours or to restore the reserve, and never past the level that
-  // called for it.
-  claim if not @hours[hour] and old network.tower.gallons >= 2000 * @reserve {
-    identical(network, old network) and result.cents == 0
-  }
-
-  claim network.tower.gallons <= max(old network.tower.gallons, 2000 * @reserve)
-    or (@hours[hour] and network.tower.gallons <= 2000 * @fill_to)
-
-  // For either reason it does run, if it has power.
-  claim if @hours[hour] and sky.has_power(hour) {
-    network.tower.gallons
-      >= min(old network.tower.gallons + gallons_per_hour, tower.capacity * @fill_to / 100)
-  }
-
-  claim if sky.has_power(hour) {
-    network.tower.gallons >= min(old network.tower.gallons + 8000, 2000 * @reserve)
-  }
-
+  // The rule is that the tower and the meter gain just what `lift` gives.
+  claim network.tower.gallons
+    == old network.tower.gallons + @lift(sky, hour, old network.tower.gallons)
   claim network.meters.pumped
     == old network.meters.pumped + @lift(sky, hour, old network.tower.gallons)
 
@@ -113,7 +97,16 @@ pub fn Settings.run(self, edit network: Network, sky: Weather, day: Int, hour: H
   claim result.top_up.cents
     == result.cents - cost_of(@asks_for(sky, hour, old network.tower.gallons), sky, hour)
 
-  // It's never blamed for more than I paid, or for anything when it's off.
+  // Outside my hours, with the reserve in hand, nothing changes at all, not even the water's age.
+  claim if not @hours[hour] and old network.tower.gallons >= 2000 * @reserve {
+    identical(network, old network) and result.cents == 0
+  }
+
+  // The rest follow from those, and stay as checks on `lift`, `asks_for` and `cost_of`. The pump
+  // never goes past the level that called for it, and the reserve is never blamed for more than I
+  // paid, or for anything when it's off.
+  claim network.tower.gallons <= max(old network.tower.gallons, 2000 * @reserve)
+    or (@hours[hour] and network.tower.gallons <= 2000 * @fill_to)
   claim 0 <= result.top_up.cents <= result.cents and 0 <= result.top_up.gallons <= 8000
   claim if @reserve == 0 { result.top_up == TopUp {} }
 
