@@ -42,7 +42,7 @@ Flushing  Ferry, every night
 To do     Orchard will need a main by day 7.
 ```
 
-No water is unaccounted for, so nothing is leaking. The storm will take most of tomorrow's pumping hours, and Orchard will soon need an order such as `lay orchard 4`.
+No water is unaccounted for, so nothing leaked that day. The storm will take most of tomorrow's pumping hours, and Orchard will soon need an order such as `lay orchard 4`.
 
 ### Commands
 | Command | What it does |
@@ -74,7 +74,7 @@ The pump has three settings: its hours, the fill level and the reserve. The rese
 ### Flushing
 A main's flush draws up to 2,000 gallons an hour from 00:00, and gives up at 03:00. It waits in any hour when it would take water or pressure that another tap needs, or leave less than the reserve. The pump lifts nothing extra for it, so it needs a tower that's been filled above the reserve. It looks only at its own hour, so it may still use water that a home or a hose would have wanted later. It costs $20 if it draws any water, and nothing otherwise.
 
-`flush tower` costs $20 then and there, even if that runs into debt, and is refused if there's nothing to let out. It stops at the coming day's reserve, plans included, and says so. Lower the reserve first to go further. The water goes down the tower's own drain, and counts as flushed in the next report. What's left is as old as before, until the pump mixes in fresh water.
+`flush tower` costs $20 then and there, even if that runs into debt, and is refused if there's nothing to let out. It stops at the coming day's reserve, plans included, and says so. Lower the reserve first to go further. The water goes down the tower's own drain, and counts as flushed in the next report and the closing account. What's left is as old as before, until the pump mixes in fresh water.
 
 ### What the warning and the map leave out
 If the coming day would empty the tower, a third Pump line names the first hour that's short: `Homes alone would empty the tower at 16:00.` The reply to `flush tower` ends with the same warning. It starts from the tower's present level, and counts the day's pumping and all that homes with a main want. It leaves out fires, leaks, flushes and pressure, so homes can still go dry without a warning.

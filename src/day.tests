@@ -283,8 +283,9 @@ test "a day builds a home for each 20 of trust, and up to three more" {
   expect built == Set.of([0, 1, 2, 3])
 }
 
-// A model of a day, written from NOTES.md. It leaves only the proved work to the network: pumping,
-// choosing among homes, hoses and leaks, and delivering to a list of taps that can all run.
+// A model of a day, written from the rules in README.md and NOTES.md. It leaves only the proved
+// work to the network: pumping, choosing among homes, hoses and leaks, and delivering to a list of
+// taps that can all run.
 data Model {
   network: Network,
   power: Int = 0,

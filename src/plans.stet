@@ -103,7 +103,7 @@ pub fn Plans.applying(self, today: Weather, tomorrow: Weather) -> List<Occasion>
   occasions.filter(occasion => @by_occasion.has(occasion))
 }
 
-// The rule for a day's settings, in the words of NOTES.md.
+// The rule for a day's settings, in the words of README.md.
 pub spec fn Plans.call_for(self, usual: Settings, today: Weather, tomorrow: Weather) -> Settings {
   on_eve = if tomorrow == today { none } else { @get(Occasion { timing: :before, sky: tomorrow }) }
   on_day = @get(Occasion { timing: :when, sky: today })
