@@ -138,7 +138,12 @@ fn run_with(edit state: Game, outbreak: Fire?) -> Report {
   }
 
   settings = state.todays_settings()
-  for hour in 0..24 { run_hour(edit state, edit report, hour, settings) }
+  for hour in 0..24 {
+    // Without this, the proof about tonight's streets takes a long search.
+    invariant report.flushes.map(flush => flush.street) == (old state.flushes).due(old state.day)
+
+    run_hour(edit state, edit report, hour, settings)
+  }
 
   report.closing = game.take_reading(state.network)
   state.last_reading = report.closing
